@@ -1,0 +1,117 @@
+// The quarterly filings and the annual statements, gathered by employee.
+import ./money { Cents }
+import ./sheet { Sheet }
+import ./taxes { Table }
+import ./wages { Quarter }
+
+// What one row reports: `pay` is by category, and `taxable` by tax, both in the table's order.
+pub data Amounts { pay: List<Cents>, taxable: List<Cents> }
+
+// A unit is the part of the employer that paid, such as a division or a state's payroll.
+pub data Filing { line: Int, quarter: Quarter, unit: Text, amounts: Amounts }
+pub data Statement { line: Int, unit: Text, amounts: Amounts }
+
+pub data Employee {
+  employer: Text,
+  id: Text,
+  filings: List<Filing> = [],
+  statements: List<Statement> = [],
+}
+
+pub type Payroll { employees: Map<(Text, Text), Employee> }
+
+pub fn Payroll.new() -> Payroll { Payroll { employees: Map() } }
+
+pub fn Payroll.read_filings(edit self, text: Str, tax_table: Table) {
+  var rows = Sheet.new(text)
+  quarter_column = rows.column("quarter")
+  columns = Columns.find(rows, tax_table, ["quarter"])
+
+  while rows.next() {
+    quarter = read_quarter(rows, quarter_column)
+    unit = columns.read_unit(rows)
+    amounts = columns.read_amounts(rows)
+    edit employee = @employee(rows.name(columns.employer), rows.name(columns.employee))
+    if employee.filing(quarter, unit) is some(earlier) {
+      fail rows.mistake("line {earlier.line} has the same employee, quarter and unit")
+    }
+
+    employee.filings.push(Filing { line: rows.line(), quarter, unit, amounts })
+  }
+}
+
+pub fn Payroll.read_statements(edit self, text: Str, tax_table: Table) {
+  var rows = Sheet.new(text)
+  columns = Columns.find(rows, tax_table, [])
+
+  while rows.next() {
+    unit = columns.read_unit(rows)
+    amounts = columns.read_amounts(rows)
+    edit employee = @employee(rows.name(columns.employer), rows.name(columns.employee))
+    if employee.statements.first_where(statement => statement.unit == unit) is some(earlier) {
+      fail rows.mistake("line {earlier.line} has the same employee and unit")
+    }
+
+    employee.statements.push(Statement { line: rows.line(), unit, amounts })
+  }
+}
+
+pub fn Payroll.sorted_employees(take self) -> List<Employee> {
+  var sorted = List<Employee>()
+  for _, employee in take @employees { sorted.push(employee) }
+  sorted.sort_by(employee => (employee.employer[..], employee.id[..]))
+  sorted
+}
+
+fn Payroll.employee(edit self, employer: Str, id: Str) -> edit Employee {
+  @employees.get_or_insert((employer, id), Employee { employer, id })
+}
+
+pub fn Employee.filing(self, quarter: Int, unit: Str) -> read Filing? {
+  @filings.first_where(filing => filing.quarter == quarter and filing.unit == unit)
+}
+
+// Where a file has the columns that filings and statements have in common.
+data Columns { employer: Int, employee: Int, unit: Int?, pay: List<Int>, taxable: List<Int> }
+
+// An unknown column is refused, since it may be pay that the table doesn't cover.
+fn Columns.find(rows: Sheet, tax_table: Table, own_headings: [Str]) -> Columns {
+  for heading in rows.headings() {
+    is_known = heading is "employer" | "employee" | "unit"
+      or own_headings.has(heading)
+      or tax_table.categories.has(heading)
+      or tax_table.taxes.any(tax => tax.name == heading)
+    if not is_known {
+      fail rows.mistake("the column \"{heading}\" is neither a pay category nor a tax in the table")
+    }
+  }
+
+  Columns {
+    employer: rows.column("employer"),
+    employee: rows.column("employee"),
+    unit: rows.optional_column("unit"),
+    pay: tax_table.categories.map(category => rows.column(category)),
+    taxable: tax_table.taxes.map(tax => rows.column(tax.name)),
+  }
+}
+
+fn Columns.read_amounts(self, rows: Sheet) -> Amounts {
+  Amounts {
+    pay: @pay.map(column => rows.amount(column)),
+    taxable: @taxable.map(column => rows.amount(column)),
+  }
+}
+
+fn Columns.read_unit(self, rows: Sheet) -> Text {
+  if @unit is some(column) and not rows.cell(column).is_empty() { rows.name(column) } else { "" }
+}
+
+fn read_quarter(rows: Sheet, column: Int) -> Quarter {
+  match rows.cell(column).lower_ascii() {
+    "1" | "q1" => 0
+    "2" | "q2" => 1
+    "3" | "q3" => 2
+    "4" | "q4" => 3
+    else => fail rows.bad_cell(column, "Q1, Q2, Q3 or Q4")
+  }
+}

@@ -1,0 +1,68 @@
+const filing_headings = "employer,employee,quarter,regular,futa\n"
+const statement_headings = "employer,employee,regular,futa\n"
+
+fn read_both(filings: Str, statements: Str) -> List<Employee> {
+  tax_table = taxes.read_table("tax,ceiling,regular\nfuta,70,yes")
+  var payroll = Payroll.new()
+  payroll.read_filings(filings, tax_table)
+  payroll.read_statements(statements, tax_table)
+  payroll.sorted_employees()
+}
+
+fn refusal(filings: Str, statements: Str = statement_headings) -> Text {
+  _ = read_both(filings, statements) catch e { return "{e.line}: {e.message}" }
+  "accepted"
+}
+
+test "columns are found by name, and an empty amount is zero" {
+  employees = read_both(
+    "futa,Quarter,unit,regular,employee,employer\n,q2,east,1.50,ann,acme",
+    "{statement_headings} acme , ann ,2,3",
+  )
+  expect employees == [
+    Employee {
+      employer: "acme",
+      id: "ann",
+      filings: [
+        Filing { line: 2, quarter: 1, unit: "east", amounts: Amounts { pay: [150], taxable: [0] } },
+      ],
+      statements: [
+        Statement { line: 2, unit: "", amounts: Amounts { pay: [200], taxable: [300] } },
+      ],
+    },
+  ]
+}
+
+test "employees are sorted, and two employers can use the same id" {
+  employees = read_both(
+    "{filing_headings}zinc,ann,1,1,1\nacme,bo,1,1,1\nacme,bo,2,1,1",
+    "{statement_headings}acme,ann,1,1",
+  )
+  expect employees.map(each => "{each.employer} {each.id} {each.filings.size}")
+    == ["acme ann 0", "acme bo 2", "zinc ann 1"]
+}
+
+test "a row that's given twice is refused" {
+  expect refusal("{filing_headings}acme,ann,1,1,1\nacme,ann,Q1,2,2")
+    == "3: line 2 has the same employee, quarter and unit"
+  expect refusal(filing_headings, "{statement_headings}acme,ann,1,1\nacme,ann,1,1")
+    == "3: line 2 has the same employee and unit"
+}
+
+test "the columns have to be the table's" {
+  expect refusal("employer,employee,quarter,regular\n") == `1: the column "futa" is missing`
+  expect refusal("employer,employee,quarter,futa\n") == `1: the column "regular" is missing`
+  expect refusal("tips,{filing_headings}")
+    == `1: the column "tips" is neither a pay category nor a tax in the table`
+  expect refusal(filing_headings, filing_headings)
+    == `1: the column "quarter" is neither a pay category nor a tax in the table`
+}
+
+test "bad cells are refused" {
+  expect refusal("{filing_headings}acme,ann,5,1,1")
+    == `2: quarter: expected Q1, Q2, Q3 or Q4, but found "5"`
+  expect refusal("{filing_headings}acme,,1,1,1")
+    == `2: employee: expected a printable name, but found ""`
+  expect refusal("{filing_headings}acme,ann,1,1.005,1")
+    == `2: regular: expected dollars and whole cents, such as 1200.50, but found "1.005"`
+}
