@@ -1,0 +1,29 @@
+// Builds one employee's year from a few short rows.
+import ./ledger { Ledger }
+import ./payroll { Payroll }
+import ./taxes { Table }
+
+// There's one tax, with a ceiling of 1,000. It covers regular pay, bonuses and life insurance, but
+// not meals.
+pub fn tax_table() -> Table {
+  taxes.read_table(
+    "tax,ceiling,prior_ceiling,regular,bonus,life,meals\nstate,1000,950,yes,yes,yes,no"
+  )
+}
+
+// Both sides are given as CSV with a space between rows. The employee's own columns are added, and
+// so are the pay categories that are left out.
+pub fn year(filings: Str, statements: Str) -> Ledger {
+  var payroll = Payroll.new()
+  payroll.read_filings(completed(filings), tax_table())
+  payroll.read_statements(completed(statements), tax_table())
+  Ledger.new(payroll.sorted_employees()[0], tax_table(), 0)
+}
+
+fn completed(short: Str) -> Text {
+  rows = short.words().list()
+  missing = tax_table().categories.filter(category => not rows[0].contains(category))
+  var text = "employer,employee,{rows[0]}{missing.map(name => ",{name}").join("")}\n"
+  for row in rows[1..] { text.add("acme,ann,{row}{",".repeat(missing.size)}\n") }
+  text
+}

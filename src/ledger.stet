@@ -1,0 +1,66 @@
+// One employee's year as one tax sees it: what was paid, and what was reported as taxable.
+import ./money { Cents }
+import ./payroll { Employee }
+import ./taxes { Category, Table, Tax }
+import ./wages { Quarter, Quarterly }
+
+// The five places where a year's taxable wages are reported.
+pub type Form = filing(Quarter) | statement
+
+pub fn Form.title(self) -> Text {
+  match self {
+    :filing(quarter) => wages.quarter_name(quarter)
+    :statement => "statement"
+  }
+}
+
+// Returns what this form shows for a year with these taxable wages.
+pub fn Form.figure(self, taxable: Quarterly) -> Cents {
+  match self {
+    :filing(quarter) => taxable[quarter]
+    :statement => taxable.sum()
+  }
+}
+
+pub data Entry { quarter: Quarter, category: Category, amount: Cents }
+
+pub data Ledger {
+  tax: Tax,
+  entries: List<Entry>,
+  filed: Quarterly,  // The taxable wages in the filings.
+  stated: Cents,     // The taxable wages on the statements.
+}
+
+pub fn Ledger.new(employee: Employee, tax_table: Table, tax_index: Int) -> Ledger {
+  var entries = List<Entry>(), filed: Quarterly = [0; 4]
+  for filing in employee.filings {
+    filed[filing.quarter] += filing.amounts.taxable[tax_index]
+    for category, amount in filing.amounts.pay {
+      if amount != 0 {
+        entries.push(Entry { quarter: filing.quarter, category, amount })
+      }
+    }
+  }
+
+  stated = employee.statements.sum(statement => statement.amounts.taxable[tax_index])
+  Ledger { tax: tax_table.taxes[tax_index], entries, filed, stated }
+}
+
+pub fn Ledger.reported(self, form: Form) -> Cents {
+  match form {
+    :filing(quarter) => @filed[quarter]
+    :statement => @stated
+  }
+}
+
+// Returns the taxable wages that should have been filed.
+pub fn Ledger.corrected(self) -> Quarterly {
+  claim wages.stays_within(result, @tax.ceiling)
+
+  var pay: Quarterly = [0; 4]
+  for entry in @entries {
+    if @tax.is_taxable[entry.category] { pay[entry.quarter] += entry.amount }
+  }
+
+  wages.taxable_by_quarter(pay, @tax.ceiling)
+}
