@@ -1,7 +1,10 @@
 // Builds one employee's year from a few short rows.
 import ./ledger { Ledger }
+import ./money
 import ./payroll { Payroll }
+import ./reconcile
 import ./taxes { Table }
+import ./wording
 
 // There's one tax, with a ceiling of 1,000. It covers regular pay, bonuses and life insurance, but
 // not meals.
@@ -26,4 +29,13 @@ fn completed(short: Str) -> Text {
   var text = "employer,employee,{rows[0]}{missing.map(name => ",{name}").join("")}\n"
   for row in rows[1..] { text.add("acme,ann,{row}{",".repeat(missing.size)}\n") }
   text
+}
+
+// Returns a line for each correction, with its explanations.
+pub fn findings(filings: Str, statements: Str) -> List<Text> {
+  given = year(filings, statements)
+  reconcile.reconcile(given).corrections().map(line => {
+    reasons = line.explanations.map(causes => wording.explanation(causes, given, tax_table()))
+    "{line.form.title()} {money.signed(line.change())}: {reasons.join(" OR ")}"
+  })
 }

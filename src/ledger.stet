@@ -14,6 +14,10 @@ pub fn Form.title(self) -> Text {
   }
 }
 
+pub fn Form.covers(self, quarter: Quarter) -> Bool {
+  self is :statement or self == :filing(quarter)
+}
+
 // Returns what this form shows for a year with these taxable wages.
 pub fn Form.figure(self, taxable: Quarterly) -> Cents {
   match self {
@@ -51,6 +55,10 @@ pub fn Ledger.reported(self, form: Form) -> Cents {
     :filing(quarter) => @filed[quarter]
     :statement => @stated
   }
+}
+
+pub fn Ledger.total(self, is_wanted: fn(Entry) -> Bool) -> Cents {
+  @entries.filter(is_wanted).sum(entry => entry.amount)
 }
 
 // Returns the taxable wages that should have been filed.

@@ -1,15 +1,22 @@
 // Sets each figure that was reported for an employee and a tax beside the correct one.
+import ./causes { Cause, Explanation, recompute }
 import ./ledger { Form, Ledger }
 import ./money { Cents }
-import ./wages { Quarterly }
+import ./search
+import ./wages { Quarter, Quarterly }
 
-pub data Line { form: Form, filed: Cents, corrected: Cents }
+// If a line has several explanations, each one is enough, and the figures can't tell them apart.
+pub data Line { form: Form, filed: Cents, corrected: Cents, explanations: List<Explanation> = [] }
 
 pub fn Line.needs_correction(self) -> Bool { @filed != @corrected }
 
+pub fn Line.is_explained(self) -> Bool { not @explanations.is_empty() }
+
 pub fn Line.change(self) -> Cents { @corrected - @filed }
 
-pub data Reconciliation { quarters: [Line; 4], statement: Line }
+pub type Reconciliation { pub readonly quarters: [Line; 4], pub readonly statement: Line }
+  // After the corrections, the quarters add up to the statement.
+  claim @quarters.sum(line => line.corrected) == @statement.corrected
 
 pub fn reconcile(year: Ledger) -> Reconciliation {
   // The filed figures are the ones that were given.
@@ -20,18 +27,26 @@ pub fn reconcile(year: Ledger) -> Reconciliation {
   claim wages.stays_within(corrected_quarters(result), year.tax.ceiling)
   claim if year.tax.ceiling is some(limit) { result.statement.corrected <= limit }
 
-  // After the corrections, the quarters add up to the statement.
-  claim corrected_quarters(result).sum() == result.statement.corrected
+  // A cause is named only if recomputing with it reproduces the filed figure.
+  claim every quarter in 0..4 {
+    every named in result.quarters[quarter].explanations {
+      recompute(year, named)[quarter] == year.filed[quarter]
+    }
+  }
+
+  claim every named in result.statement.explanations { recompute(year, named).sum() == year.stated }
 
   corrected = year.corrected()
+  var history = List<Cause>()
+  first = filing_line(year, 0, corrected, edit history)
+  second = filing_line(year, 1, corrected, edit history)
+  third = filing_line(year, 2, corrected, edit history)
+  fourth = filing_line(year, 3, corrected, edit history)
+
+  // The statement is worked out apart from the filings, so their mistakes aren't assumed of it.
   Reconciliation {
-    quarters: [
-      line_for(year, :filing(0), corrected),
-      line_for(year, :filing(1), corrected),
-      line_for(year, :filing(2), corrected),
-      line_for(year, :filing(3), corrected),
-    ],
-    statement: line_for(year, :statement, corrected),
+    quarters: [first, second, third, fourth],
+    statement: line_for(year, :statement, corrected, []),
   }
 }
 
@@ -40,12 +55,46 @@ spec fn corrected_quarters(reconciled: Reconciliation) -> Quarterly {
   [lines[0].corrected, lines[1].corrected, lines[2].corrected, lines[3].corrected]
 }
 
-fn line_for(year: Ledger, form: Form, corrected: Quarterly) -> Line {
-  Line { form, filed: year.reported(form), corrected: form.figure(corrected) }
+fn filing_line(
+  year: Ledger,
+  quarter: Quarter,
+  corrected: Quarterly,
+  edit history: List<Cause>,
+) -> Line {
+  line = line_for(year, :filing(quarter), corrected, history)
+  if line.explanations.first() is some(explanation) {
+    history = search.carry_forward(year, line.form, history, explanation)
+  }
+
+  line
+}
+
+fn line_for(year: Ledger, form: Form, corrected: Quarterly, history: [Cause]) -> Line {
+  var line = Line { form, filed: year.reported(form), corrected: form.figure(corrected) }
+  if line.needs_correction() { line.explanations = search.explain(year, form, history) }
+  line
 }
 
 // The original gap: how much more the four filings reported than the statement did.
 pub fn Reconciliation.gap(self) -> Cents { @filed_total() - @statement.filed }
+
+pub data GapSplit { explained: Cents, unexplained: Cents }
+
+// Each part is added up from its own lines. A filing that's too high widens the gap, and so does a
+// statement that's too low.
+pub fn Reconciliation.split_gap(self) -> GapSplit {
+  claim result.explained + result.unexplained
+    == @quarters.sum(line => line.filed) - @statement.filed
+
+  var split = GapSplit { explained: 0, unexplained: 0 }
+  for line in @quarters { split.add(line, line.filed - line.corrected) }
+  split.add(@statement, @statement.corrected - @statement.filed)
+  split
+}
+
+fn GapSplit.add(edit self, line: Line, amount: Cents) {
+  if line.is_explained() { @explained += amount } else { @unexplained += amount }
+}
 
 pub fn Reconciliation.filed_total(self) -> Cents { @quarters.sum(line => line.filed) }
 

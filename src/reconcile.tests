@@ -32,3 +32,14 @@ test "an employer's units share one ceiling" {
   expect reconciled.gap() == 200_00
   expect changes(reconciled) == ["Q1 -200.00"]
 }
+
+test "the gap is split by whether each figure is explained" {
+  reconciled = reconcile(
+    fixtures.year(
+      "quarter,regular,life,meals,state 1,100,10,0,100 2,100,0,4,100.07",
+      "regular,life,meals,state 200,10,4,214",
+    )
+  )
+  expect reconciled.gap() == -13_93
+  expect reconciled.split_gap() == GapSplit { explained: -14_00, unexplained: 7 }
+}

@@ -1,0 +1,51 @@
+import ./fixtures { findings }
+
+test "a benefit is left out of some quarters" {
+  expect findings(
+    "quarter,regular,life,state 1,100,10,100 2,100,11,100 3,100,12,112",
+    "regular,life,state 300,33,333",
+  ) == ["Q1 +10.00: life of 10.00 left out in Q1", "Q2 +11.00: life of 11.00 left out in Q2"]
+}
+
+test "a cause that's one cent off isn't named" {
+  expect findings("quarter,regular,life,state 1,100,10,100.01", "regular,life,state 100,10,110")
+    == ["Q1 +9.99: "]
+}
+
+test "exempt pay is counted on the statement" {
+  expect findings(
+    "quarter,regular,meals,state 1,100,3,100 2,100,4,100",
+    "regular,meals,state 200,7,207",
+  ) == ["statement -7.00: meals of 7.00 wrongly counted on the statement"]
+}
+
+test "an early mistake comes back in the quarter that reaches the ceiling" {
+  expect findings(
+    "quarter,regular,life,state 1,400,10,400 2,400,10,410 3,400,10,190",
+    "regular,life,state 1200,30,1000",
+  ) == ["Q1 +10.00: life of 10.00 left out in Q1", "Q3 -10.00: life of 10.00 left out in Q1"]
+}
+
+test "a quarter that was filed correctly isn't blamed for a later one" {
+  expect findings(
+    "quarter,regular,life,state 1,600,10,610 2,600,0,400",
+    "regular,life,state 1200,10,1000",
+  ) == ["Q2 -10.00: "]
+}
+
+test "causes that fit equally well are all named" {
+  expect findings(
+    "quarter,regular,bonus,life,state 1,100,10,10,110",
+    "regular,bonus,life,state 100,10,10,120",
+  ) == ["Q1 +10.00: bonus of 10.00 left out in Q1 OR life of 10.00 left out in Q1"]
+}
+
+test "three causes are combined, but only if fewer won't do" {
+  top = "regular,bonus,life,meals,state"
+  expect findings("quarter,{top} 1,100,20,10,1,101", "{top} 100,20,10,1,130") == [
+    "Q1 +29.00: bonus of 20.00 left out in Q1 and life of 10.00 left out in Q1"
+      + " and meals of 1.00 wrongly counted in Q1",
+  ]
+  expect findings("quarter,{top} 1,100,20,10,10,120", "{top} 100,20,10,10,130")
+    == ["Q1 +10.00: life of 10.00 left out in Q1"]
+}
