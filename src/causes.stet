@@ -20,6 +20,11 @@ pub fn recompute(year: Ledger, causes: [Cause]) -> Quarterly {
 }
 
 pub fn reproduces(year: Ledger, causes: [Cause], form: Form) -> Bool {
+  claim result == match form {
+    :filing(quarter) => recompute(year, causes)[quarter] == year.filed[quarter]
+    :statement => recompute(year, causes).sum() == year.stated
+  }
+
   form.figure(recompute(year, causes)) == year.reported(form)
 }
 

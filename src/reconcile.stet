@@ -1,5 +1,5 @@
 // Sets each figure that was reported for an employee and a tax beside the correct one.
-import ./causes { Cause, Explanation, recompute }
+import ./causes { Cause, Explanation, reproduces }
 import ./ledger { Form, Ledger }
 import ./money { Cents }
 import ./search
@@ -30,11 +30,11 @@ pub fn reconcile(year: Ledger) -> Reconciliation {
   // A cause is named only if recomputing with it reproduces the filed figure.
   claim every quarter in 0..4 {
     every named in result.quarters[quarter].explanations {
-      recompute(year, named)[quarter] == year.filed[quarter]
+      reproduces(year, named, :filing(quarter))
     }
   }
 
-  claim every named in result.statement.explanations { recompute(year, named).sum() == year.stated }
+  claim every named in result.statement.explanations { reproduces(year, named, :statement) }
 
   corrected = year.corrected()
   var history = List<Cause>()
@@ -70,6 +70,10 @@ fn filing_line(
 }
 
 fn line_for(year: Ledger, form: Form, corrected: Quarterly, history: [Cause]) -> Line {
+  claim result.form == form and result.filed == year.reported(form)
+  claim result.corrected == form.figure(corrected)
+  claim every named in result.explanations { reproduces(year, named, form) }
+
   var line = Line { form, filed: year.reported(form), corrected: form.figure(corrected) }
   if line.needs_correction() { line.explanations = search.explain(year, form, history) }
   line
