@@ -1,10 +1,11 @@
 // The mistakes that a payroll system may have made, and the figures that each would lead to.
 import ./ledger { Entry, Form, Ledger }
 import ./taxes { Category }
-import ./wages { Quarterly }
+import ./wages { Ceiling, Quarterly }
 
 pub type Cause =
   | miscounted(Category, Form)  // Taxable pay was left out of this form, or exempt pay was counted.
+  | wrong_ceiling(Ceiling?)     // This ceiling was applied in place of the tax's own.
 
 // Causes that give a filed figure when they're taken together.
 pub type Explanation = List<Cause>
@@ -16,7 +17,7 @@ pub fn recompute(year: Ledger, causes: [Cause]) -> Quarterly {
     if is_counted(year, entry, causes) { pay[entry.quarter] += entry.amount }
   }
 
-  wages.taxable_by_quarter(pay, year.tax.ceiling)
+  wages.taxable_by_quarter(pay, applied_ceiling(year, causes))
 }
 
 pub fn reproduces(year: Ledger, causes: [Cause], form: Form) -> Bool {
@@ -36,4 +37,12 @@ fn is_counted(year: Ledger, entry: Entry, causes: [Cause]) -> Bool {
   })
 
   year.tax.is_taxable[entry.category] != is_miscounted
+}
+
+fn applied_ceiling(year: Ledger, causes: [Cause]) -> Ceiling? {
+  for cause in reverse causes {
+    if cause is :wrong_ceiling(ceiling) { return ceiling }
+  }
+
+  year.tax.ceiling
 }

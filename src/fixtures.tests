@@ -3,29 +3,40 @@ import ./ledger { Ledger }
 import ./money
 import ./payroll { Payroll }
 import ./reconcile
-import ./taxes { Table }
+import ./taxes { Table, Tax }
 import ./wording
 
-// There's one tax, with a ceiling of 1,000. It covers regular pay, bonuses and life insurance, but
-// not meals.
-pub fn tax_table() -> Table {
-  taxes.read_table(
-    "tax,ceiling,prior_ceiling,regular,bonus,life,meals\nstate,1000,950,yes,yes,yes,no"
-  )
+// The tests are about the first tax. The second only lends its ceiling.
+pub const tax_table: Table = Table {
+  categories: ["regular", "bonus", "life", "meals"],
+  taxes: [
+    Tax {
+      name: "state",
+      ceiling: 1000_00,
+      prior_ceiling: 950_00,
+      is_taxable: [true, true, true, false],
+    },
+    Tax {
+      name: "futa",
+      ceiling: 700_00,
+      prior_ceiling: none,
+      is_taxable: [true, true, true, true],
+    },
+  ],
 }
 
 // Both sides are given as CSV with a space between rows. The employee's own columns are added, and
 // so are the pay categories that are left out.
 pub fn year(filings: Str, statements: Str) -> Ledger {
   var payroll = Payroll.new()
-  payroll.read_filings(completed(filings), tax_table())
-  payroll.read_statements(completed(statements), tax_table())
-  Ledger.new(payroll.sorted_employees()[0], tax_table(), 0)
+  payroll.read_filings(completed(filings), tax_table)
+  payroll.read_statements(completed(statements), tax_table)
+  Ledger.new(payroll.sorted_employees()[0], tax_table, 0)
 }
 
 fn completed(short: Str) -> Text {
   rows = short.words().list()
-  missing = tax_table().categories.filter(category => not rows[0].contains(category))
+  missing = tax_table.categories.filter(category => not rows[0].contains(category)) + ["futa"]
   var text = "employer,employee,{rows[0]}{missing.map(name => ",{name}").join("")}\n"
   for row in rows[1..] { text.add("acme,ann,{row}{",".repeat(missing.size)}\n") }
   text
@@ -35,7 +46,7 @@ fn completed(short: Str) -> Text {
 pub fn findings(filings: Str, statements: Str) -> List<Text> {
   given = year(filings, statements)
   reconcile.reconcile(given).corrections().map(line => {
-    reasons = line.explanations.map(causes => wording.explanation(causes, given, tax_table()))
+    reasons = line.explanations.map(causes => wording.explanation(causes, given))
     "{line.form.title()} {money.signed(line.change())}: {reasons.join(" OR ")}"
   })
 }

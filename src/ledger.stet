@@ -29,13 +29,16 @@ pub fn Form.figure(self, taxable: Quarterly) -> Cents {
 pub data Entry { quarter: Quarter, category: Category, amount: Cents }
 
 pub data Ledger {
-  tax: Tax,
+  tax_table: read Table,
+  tax: read Tax,
   entries: List<Entry>,
   filed: Quarterly,  // The taxable wages in the filings.
   stated: Cents,     // The taxable wages on the statements.
 }
 
 pub fn Ledger.new(employee: Employee, tax_table: Table, tax_index: Int) -> Ledger {
+  from tax_table
+
   var entries = List<Entry>(), filed: Quarterly = [0; 4]
   for filing in employee.filings {
     filed[filing.quarter] += filing.amounts.taxable[tax_index]
@@ -47,7 +50,7 @@ pub fn Ledger.new(employee: Employee, tax_table: Table, tax_index: Int) -> Ledge
   }
 
   stated = employee.statements.sum(statement => statement.amounts.taxable[tax_index])
-  Ledger { tax: tax_table.taxes[tax_index], entries, filed, stated }
+  Ledger { tax_table, tax: tax_table.taxes[tax_index], entries, filed, stated }
 }
 
 pub fn Ledger.reported(self, form: Form) -> Cents {

@@ -1,20 +1,21 @@
 // Looks for the simplest explanations of a figure that's wrong.
-import ./causes { Cause, Explanation, reproduces }
+import ./causes { Cause, Explanation, recompute, reproduces }
 import ./ledger { Form, Ledger }
 import ./suspects
+import ./wages
 
 // With more new causes than this, some combination would often fit by chance.
 const max_new_causes = 3
 
-// Returns every explanation that needs the fewest new causes. `history` has the causes that were
+// Returns the likeliest explanations that need the fewest new causes. `history` has those that were
 // found in earlier quarters, since those move the point where the ceiling is reached.
 pub fn explain(year: Ledger, form: Form, history: [Cause]) -> List<Explanation> {
   claim every explanation in result { reproduces(year, explanation, form) }
 
-  candidates = suspects.on_record(year, form)
+  candidates = suspects.list(year, form)
   for count in 0..=max_new_causes {
     found = fits(year, form, history, candidates, count)
-    if not found.is_empty() { return found }
+    if not found.is_empty() { return likeliest(year, form, found) }
   }
 
   []
@@ -44,7 +45,9 @@ fn fits(
 
   var found = List<Explanation>()
   for trial in combinations(history, candidates, count) {
-    if reproduces(year, trial, form) { found.push_unique(essentials(year, form, trial)) }
+    if reproduces(year, trial, form) and respects_earlier(year, form, history, trial) {
+      found.push_unique(essentials(year, form, trial))
+    }
   }
 
   if found.is_empty() and not history.is_empty() {
@@ -52,6 +55,31 @@ fn fits(
   } else {
     found
   }
+}
+
+// A mistake about the ceiling reaches back, and mustn't predict an earlier figure that wasn't
+// filed.
+fn respects_earlier(year: Ledger, form: Form, history: [Cause], trial: [Cause]) -> Bool {
+  :filing(quarter) = form else return true
+  before = recompute(year, history)
+  after = recompute(year, trial)
+  every earlier in 0..quarter {
+    after[earlier] == before[earlier] or after[earlier] == year.filed[earlier]
+  }
+}
+
+// Keeps the explanations that the rest of the year bears out best.
+fn likeliest(year: Ledger, form: Form, found: [Explanation]) -> List<Explanation> {
+  claim every explanation in result { found.has(explanation) }
+
+  best = found.map(explanation => later_matches(year, form, explanation)).max()
+  found.filter(explanation => later_matches(year, form, explanation) == best)
+}
+
+fn later_matches(year: Ledger, form: Form, explanation: [Cause]) -> Int {
+  :filing(quarter) = form else return 0
+  predicted = recompute(year, explanation)
+  wages.quarters.count(later => later > quarter and predicted[later] == year.filed[later])
 }
 
 // Returns each way to add `count` of the candidates to `start`.

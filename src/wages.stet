@@ -6,6 +6,8 @@ pub type Quarter = Int where 0 <= it <= 3
 pub type Quarterly = [Cents; 4]
 pub type Ceiling = Cents where it >= 0
 
+pub const quarters: [Quarter; 4] = [0, 1, 2, 3]
+
 pub fn quarter_name(quarter: Quarter) -> Text { "Q{quarter + 1}" }
 
 // Returns how much of the year's pay so far is taxable.
