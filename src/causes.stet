@@ -5,19 +5,29 @@ import ./wages { Ceiling, Quarterly }
 
 pub type Cause =
   | miscounted(Category, Form)  // Taxable pay was left out of this form, or exempt pay was counted.
-  | wrong_ceiling(Ceiling?)     // This ceiling was applied in place of the tax's own.
+  | wrong_ceiling(Ceiling?)  // This ceiling was applied in place of the tax's own.
+  | ceiling_restarted(period: Size)  // The year's running total went back to zero here.
+  | ceiling_per_unit  // Each unit kept a running total of its own.
 
 // Causes that give a filed figure when they're taken together.
 pub type Explanation = List<Cause>
 
 // Returns the taxable wages that a system would have arrived at by making these mistakes.
 pub fn recompute(year: Ledger, causes: [Cause]) -> Quarterly {
-  var pay: Quarterly = [0; 4]
+  var pay_by_total = List<Quarterly>.filled(year.periods.size, [0; 4])
   for entry in year.entries {
-    if is_counted(year, entry, causes) { pay[entry.quarter] += entry.amount }
+    if is_counted(year, entry, causes) {
+      pay_by_total[running_total(year, entry.period, causes)][entry.quarter] += entry.amount
+    }
   }
 
-  wages.taxable_by_quarter(pay, applied_ceiling(year, causes))
+  ceiling = applied_ceiling(year, causes)
+  var taxable: Quarterly = [0; 4]
+  for pay in pay_by_total {
+    for quarter, amount in wages.taxable_by_quarter(pay, ceiling) { taxable[quarter] += amount }
+  }
+
+  taxable
 }
 
 pub fn reproduces(year: Ledger, causes: [Cause], form: Form) -> Bool {
@@ -37,6 +47,21 @@ fn is_counted(year: Ledger, entry: Entry, causes: [Cause]) -> Bool {
   })
 
   year.tax.is_taxable[entry.category] != is_miscounted
+}
+
+// There should be one running total that the ceiling applies to, but some mistakes keep several.
+// Returns the one that this period's pay was added to, as the period in which that total began.
+fn running_total(year: Ledger, period: Size, causes: [Cause]) -> Size {
+  var start: Size = 0
+  for cause in causes {
+    if cause is :ceiling_restarted(restart) and restart <= period { start = max(start, restart) }
+  }
+
+  if causes.has(:ceiling_per_unit) {
+    while year.periods[start].unit != year.periods[period].unit { start += 1 }
+  }
+
+  start
 }
 
 fn applied_ceiling(year: Ledger, causes: [Cause]) -> Ceiling? {

@@ -1,6 +1,7 @@
 // One employee's year as one tax sees it: what was paid, and what was reported as taxable.
 import ./money { Cents }
 import ./payroll { Employee }
+import ./periods { Period }
 import ./taxes { Category, Table, Tax }
 import ./wages { Quarter, Quarterly }
 
@@ -26,11 +27,13 @@ pub fn Form.figure(self, taxable: Quarterly) -> Cents {
   }
 }
 
-pub data Entry { quarter: Quarter, category: Category, amount: Cents }
+// Pay in one category. `period` is a position in `Ledger.periods`.
+pub data Entry { quarter: Quarter, period: Size, category: Category, amount: Cents }
 
 pub data Ledger {
   tax_table: read Table,
   tax: read Tax,
+  periods: List<Period>,
   entries: List<Entry>,
   filed: Quarterly,  // The taxable wages in the filings.
   stated: Cents,     // The taxable wages on the statements.
@@ -40,17 +43,19 @@ pub fn Ledger.new(employee: Employee, tax_table: Table, tax_index: Int) -> Ledge
   from tax_table
 
   var entries = List<Entry>(), filed: Quarterly = [0; 4]
-  for filing in employee.filings {
+  timeline = periods.in_order(employee)
+  for index, period in timeline {
+    filing = employee.filing(period.quarter, period.unit) else panic("each period has a filing")
     filed[filing.quarter] += filing.amounts.taxable[tax_index]
     for category, amount in filing.amounts.pay {
       if amount != 0 {
-        entries.push(Entry { quarter: filing.quarter, category, amount })
+        entries.push(Entry { quarter: period.quarter, period: index, category, amount })
       }
     }
   }
 
   stated = employee.statements.sum(statement => statement.amounts.taxable[tax_index])
-  Ledger { tax_table, tax: tax_table.taxes[tax_index], entries, filed, stated }
+  Ledger { tax_table, tax: tax_table.taxes[tax_index], periods: timeline, entries, filed, stated }
 }
 
 pub fn Ledger.reported(self, form: Form) -> Cents {

@@ -68,12 +68,18 @@ fn respects_earlier(year: Ledger, form: Form, history: [Cause], trial: [Cause]) 
   }
 }
 
-// Keeps the explanations that the rest of the year bears out best.
+// Keeps the explanations that the rest of the year bears out best, and of those, the ones that
+// suppose the least.
 fn likeliest(year: Ledger, form: Form, found: [Explanation]) -> List<Explanation> {
   claim every explanation in result { found.has(explanation) }
 
-  best = found.map(explanation => later_matches(year, form, explanation)).max()
-  found.filter(explanation => later_matches(year, form, explanation) == best)
+  best = found.map(explanation => support(year, form, explanation)).max()
+  found.filter(explanation => support(year, form, explanation) == best)
+}
+
+fn support(year: Ledger, form: Form, explanation: [Cause]) -> (Int, Int) {
+  suppositions = explanation.count(cause => suspects.is_unrecorded(year, cause))
+  (later_matches(year, form, explanation), -suppositions)
 }
 
 fn later_matches(year: Ledger, form: Form, explanation: [Cause]) -> Int {

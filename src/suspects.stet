@@ -1,9 +1,17 @@
 // Lists the causes that are worth trying for a figure.
 import ./causes { Cause }
 import ./ledger { Form, Ledger }
+import ./periods
 import ./wages { Ceiling }
 
-pub fn list(year: Ledger, form: Form) -> List<Cause> { categories(year, form) + ceilings(year) }
+pub fn list(year: Ledger, form: Form) -> List<Cause> {
+  categories(year, form) + restarts(year) + ceilings(year)
+}
+
+// Returns whether the cause supposes an event that the records don't show.
+pub fn is_unrecorded(year: Ledger, cause: Cause) -> Bool {
+  cause is :ceiling_restarted(period) and year.periods[period].came_from is none
+}
 
 fn categories(year: Ledger, form: Form) -> List<Cause> {
   var suspects = List<Cause>()
@@ -11,6 +19,23 @@ fn categories(year: Ledger, form: Form) -> List<Cause> {
     if form.covers(entry.quarter) { suspects.push_unique(:miscounted(entry.category, form)) }
   }
 
+  suspects
+}
+
+// A restart is tried at each transfer, and at the start of each quarter.
+fn restarts(year: Ledger) -> List<Cause> {
+  if not could_reach(year, year.tax.ceiling) { return [] }
+
+  var suspects = List<Cause>()
+  for index in 1..year.periods.size {
+    period = year.periods[index]
+    if period.came_from is not none or period.quarter != year.periods[index - 1].quarter {
+      suspects.push(:ceiling_restarted(index))
+    }
+  }
+
+  // Unless units alternate, this would be the same as a restart at each transfer.
+  if periods.units_alternate(year.periods) { suspects.push(:ceiling_per_unit) }
   suspects
 }
 

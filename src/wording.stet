@@ -2,7 +2,8 @@
 import ./causes { Cause }
 import ./ledger { Form, Ledger }
 import ./money { grouped }
-import ./wages { Ceiling }
+import ./periods { Period }
+import ./wages { Ceiling, quarter_name }
 
 pub fn explanation(causes: [Cause], year: Ledger) -> Text {
   causes.map(cause => describe(cause, year)).join(" and ")
@@ -17,7 +18,22 @@ fn describe(cause: Cause, year: Ledger) -> Text {
     }
     :wrong_ceiling(none) => "no ceiling applied"
     :wrong_ceiling(some(ceiling)) => "{owner(ceiling, year)} ceiling of {grouped(ceiling)} applied"
+    :ceiling_restarted(period) => restart(year.periods[period])
+    :ceiling_per_unit => "ceiling applied separately by each unit"
   }
+}
+
+fn restart(period: Period) -> Text {
+  quarter = quarter_name(period.quarter)
+  if period.came_from is some(unit) {
+    "ceiling restarted after the {quarter} transfer from {unit_name(unit)} to {unit_name(period.unit)}"
+  } else {
+    "ceiling restarted in {quarter}, with no transfer on record"
+  }
+}
+
+fn unit_name(unit: Str) -> Str {
+  if unit.is_empty() { "an unnamed unit" } else { unit }
 }
 
 fn owner(ceiling: Ceiling, year: Ledger) -> Text {

@@ -1,0 +1,54 @@
+import ./fixtures { findings }
+
+// Rows are a quarter and a unit. In the result, > marks a transfer.
+fn timeline(rows: Str) -> Text {
+  filings = "quarter,unit,state {rows.words().map(row => "{row},0").join(" ")}"
+  fixtures.year(filings, "state").periods
+    .map(period => {
+      "{if period.came_from is none { "" } else { ">" }}{period.unit}{period.quarter + 1}"
+    })
+    .join(" ")
+}
+
+expect timeline("1,a 3,a") == "a1 a3"
+expect timeline("3,a 2,a 2,z 1,z") == "z1 z2 >a2 a3"
+expect timeline("1,a 1,z 2,a") == "z1 >a1 a2"
+expect timeline("1,a 2,b 4,a") == "a1 >b2 >a4"
+expect timeline("1,a 1,b 2,a 2,b") == "a1 b1 a2 b2"
+
+test "the ceiling restarts after a transfer in the middle of a quarter" {
+  cause = "ceiling restarted after the Q2 transfer from west to east"
+  expect findings(
+    "quarter,unit,regular,state 1,west,600,600 2,east,300,300 2,west,300,300 3,east,600,600 4,east,600,100",
+    "unit,regular,state west,900,900 east,1500,1000",
+  )
+    == [
+      "Q2 -200.00: {cause}",
+      "Q3 -600.00: {cause}",
+      "Q4 -100.00: {cause}",
+      "statement -900.00: {cause}",
+    ]
+}
+
+test "a restart may look just like no ceiling" {
+  expect findings("quarter,unit,regular,state 1,a,600,600 2,b,600,600", "regular,state 1200,1000")
+    == ["Q2 -200.00: ceiling restarted after the Q2 transfer from a to b OR no ceiling applied"]
+}
+
+test "a restart is found even if the filings name no units" {
+  expect findings(
+    "quarter,regular,state 1,1200,1000 2,1200,0 3,1200,1000",
+    "regular,state 3600,1000",
+  ) == ["Q3 -1,000.00: ceiling restarted in Q3, with no transfer on record"]
+}
+
+test "units that pay side by side each use a ceiling" {
+  expect findings(
+    "quarter,unit,regular,state 1,a,600,600 1,b,600,600 2,a,600,400 2,b,600,400",
+    "regular,state 2400,1000",
+  )
+    == [
+      "Q1 -200.00: ceiling applied separately by each unit",
+      "Q2 -800.00: ceiling applied separately by each unit",
+    ]
+}
