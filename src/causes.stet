@@ -1,13 +1,18 @@
 // The mistakes that a payroll system may have made, and the figures that each would lead to.
 import ./ledger { Entry, Form, Ledger }
+import ./money { Cents }
+import ./payroll { VoidDates }
 import ./taxes { Category }
 import ./wages { Ceiling, Quarterly }
 
 pub type Cause =
-  | miscounted(Category, Form)  // Taxable pay was left out of this form, or exempt pay was counted.
-  | wrong_ceiling(Ceiling?)  // This ceiling was applied in place of the tax's own.
-  | ceiling_restarted(period: Size)  // The year's running total went back to zero here.
-  | ceiling_per_unit  // Each unit kept a running total of its own.
+  | miscounted(Category, Form)         // Taxable pay was left out, or exempt pay was counted.
+  | wrong_ceiling(Ceiling?)            // This ceiling was applied in place of the tax's own.
+  | ceiling_restarted(period: Size)    // The year's running total went back to zero here.
+  | ceiling_per_unit                   // Each unit kept a running total of its own.
+  | void_kept(VoidDates)               // A voided check stayed in the quarter that paid it.
+  | void_deducted_late(VoidDates)      // It was taken off the quarter that voided it.
+  | unrecorded_void(VoidDates, Cents)  // Both happened to a check that's no longer in the pay.
 
 // Causes that give a filed figure when they're taken together.
 pub type Explanation = List<Cause>
@@ -18,6 +23,13 @@ pub fn recompute(year: Ledger, causes: [Cause]) -> Quarterly {
   for entry in year.entries {
     if is_counted(year, entry, causes) {
       pay_by_total[running_total(year, entry.period, causes)][entry.quarter] += entry.amount
+    }
+  }
+
+  for cause in causes {
+    if cause is :unrecorded_void(dates, amount) {
+      pay_by_total[0][dates.paid] += amount
+      pay_by_total[0][dates.voided] -= amount
     }
   }
 
@@ -46,7 +58,16 @@ fn is_counted(year: Ledger, entry: Entry, causes: [Cause]) -> Bool {
       and form.covers(entry.quarter)
   })
 
-  year.tax.is_taxable[entry.category] != is_miscounted
+  is_booked(entry, causes) and year.tax.is_taxable[entry.category] != is_miscounted
+}
+
+// Returns whether a system that made these mistakes had the entry in its books.
+pub fn is_booked(entry: Entry, causes: [Cause]) -> Bool {
+  match entry.source {
+    :filing => true
+    :void(dates) => not causes.has(:void_kept(dates))
+    :late_void(dates) => causes.has(:void_deducted_late(dates))
+  }
 }
 
 // There should be one running total that the ceiling applies to, but some mistakes keep several.

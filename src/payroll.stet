@@ -11,10 +11,15 @@ pub data Amounts { pay: List<Cents>, taxable: List<Cents> }
 pub data Filing { line: Int, quarter: Quarter, unit: Text, amounts: Amounts }
 pub data Statement { line: Int, unit: Text, amounts: Amounts }
 
+// A check that was paid in one quarter and voided in a later one. Its pay is negative.
+pub data Void { line: Int, dates: VoidDates, unit: Text, amounts: Amounts }
+pub data VoidDates { paid: Quarter, voided: Quarter } where paid < voided
+
 pub data Employee {
   employer: Text,
   id: Text,
   filings: List<Filing> = [],
+  voids: List<Void> = [],
   statements: List<Statement> = [],
 }
 
@@ -25,18 +30,38 @@ pub fn Payroll.new() -> Payroll { Payroll { employees: Map() } }
 pub fn Payroll.read_filings(edit self, text: Str, tax_table: Table) {
   var rows = Sheet.new(text)
   quarter_column = rows.column("quarter")
-  columns = Columns.find(rows, tax_table, ["quarter"])
+  voids_column = rows.optional_column("voids")
+  columns = Columns.find(rows, tax_table, ["quarter", "voids"])
 
   while rows.next() {
     quarter = read_quarter(rows, quarter_column)
     unit = columns.read_unit(rows)
     amounts = columns.read_amounts(rows)
     edit employee = @employee(rows.name(columns.employer), rows.name(columns.employee))
-    if employee.filing(quarter, unit) is some(earlier) {
+    if voids_column is some(column) and not rows.cell(column).is_empty() {
+      paid = read_quarter(rows, column)
+      if paid >= quarter { fail rows.bad_cell(column, "an earlier quarter") }
+      if amounts.pay.sum() >= 0 { fail rows.mistake("a voided check's pay has to be negative") }
+      dates = VoidDates { paid, voided: quarter }
+      employee.voids.push(Void { line: rows.line(), dates, unit, amounts })
+    } else if employee.filing(quarter, unit) is some(earlier) {
       fail rows.mistake("line {earlier.line} has the same employee, quarter and unit")
+    } else {
+      employee.filings.push(Filing { line: rows.line(), quarter, unit, amounts })
     }
+  }
 
-    employee.filings.push(Filing { line: rows.line(), quarter, unit, amounts })
+  for _, employee in @employees { employee.check_voids() }
+}
+
+// Rows come in any order, so this waits until they've all been read.
+fn Employee.check_voids(self) {
+  for void in @voids {
+    if @filing(void.dates.paid, void.unit) is none {
+      quarter = wages.quarter_name(void.dates.paid)
+      message = "this voids a check from {quarter}, which has no row for the employee and unit"
+      fail sheet.Mistake { line: void.line, message }
+    }
   }
 }
 

@@ -66,3 +66,13 @@ test "bad cells are refused" {
   expect refusal("{filing_headings}acme,ann,1,1.005,1")
     == `2: regular: expected dollars and whole cents, such as 1200.50, but found "1.005"`
 }
+
+test "a void has to take back pay from an earlier row" {
+  top = "employer,employee,quarter,voids,regular,futa\n"
+  expect refusal("{top}acme,ann,2,1,-5,-5\nacme,ann,2,1,-5,-5\nacme,ann,1,,20,20") == "accepted"
+  expect refusal("{top}acme,ann,2,2,-5,-5")
+    == `2: voids: expected an earlier quarter, but found "2"`
+  expect refusal("{top}acme,ann,2,1,5,5") == "2: a voided check's pay has to be negative"
+  expect refusal("{top}acme,ann,2,1,-5,-5")
+    == "2: this voids a check from Q1, which has no row for the employee and unit"
+}

@@ -1,16 +1,53 @@
 // Lists the causes that are worth trying for a figure.
 import ./causes { Cause }
 import ./ledger { Form, Ledger }
+import ./payroll { VoidDates }
 import ./periods
 import ./wages { Ceiling }
 
 pub fn list(year: Ledger, form: Form) -> List<Cause> {
-  categories(year, form) + restarts(year) + ceilings(year)
+  voids(year)
+    + unrecorded_voids(year, form)
+    + categories(year, form)
+    + restarts(year)
+    + ceilings(year)
 }
 
 // Returns whether the cause supposes an event that the records don't show.
 pub fn is_unrecorded(year: Ledger, cause: Cause) -> Bool {
-  cause is :ceiling_restarted(period) and year.periods[period].came_from is none
+  cause is :unrecorded_void(_, _)
+    or (cause is :ceiling_restarted(period) and year.periods[period].came_from is none)
+}
+
+fn voids(year: Ledger) -> List<Cause> {
+  var suspects = List<Cause>()
+  for entry in year.entries {
+    if entry.source is :void(dates) { suspects.push_unique(:void_kept(dates)) }
+    if entry.source is :late_void(dates) { suspects.push_unique(:void_deducted_late(dates)) }
+  }
+
+  suspects
+}
+
+// A void with no row shows as a quarter that's too high, and a later one that's too low by exactly
+// as much. Once the ceiling is reached, any excess would come back like that, so it shows nothing.
+fn unrecorded_voids(year: Ledger, form: Form) -> List<Cause> {
+  :filing(quarter) = form else return []
+  corrected = year.corrected()
+  var suspects = List<Cause>()
+  for voided in wages.quarters {
+    if year.tax.ceiling is some(limit) and corrected[..voided + 1].sum() == limit { break }
+    shortfall = corrected[voided] - year.filed[voided]
+    for paid in wages.quarters[..voided] {
+      excess = year.filed[paid] - corrected[paid]
+      if excess <= 0 or excess != shortfall or (quarter != paid and quarter != voided) { continue }
+      dates = VoidDates { paid, voided }
+      is_recorded = year.entries.any(entry => entry.source == :void(dates))
+      if not is_recorded { suspects.push(:unrecorded_void(dates, excess)) }
+    }
+  }
+
+  suspects
 }
 
 fn categories(year: Ledger, form: Form) -> List<Cause> {

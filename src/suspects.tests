@@ -32,3 +32,44 @@ test "a ceiling that a later quarter went past gives way to a cause that fits bo
     "regular,life,state 800,50,850",
   ) == ["Q1 +50.00: life of 50.00 left out in Q1"]
 }
+
+const kept = "Q1 check of 205.00 voided in Q2 but still counted in Q1"
+
+test "a void is taken off the wrong quarter, which leaves no gap" {
+  expect findings(
+    "quarter,voids,regular,meals,state 1,,500,5,500 2,,300,0,300 2,1,-200,-5,-200",
+    "regular,state 600,600",
+  ) == ["Q1 -200.00: {kept}", "Q2 +200.00: Q1 check of 205.00 voided in Q2 and taken off Q2"]
+}
+
+test "a void is never taken off the filings" {
+  expect findings(
+    "quarter,voids,regular,meals,state 1,,500,5,500 2,1,-200,-5,0",
+    "regular,state 300,300",
+  ) == ["Q1 -200.00: {kept}"]
+}
+
+test "a void moves the point where the ceiling is reached" {
+  expect findings(
+    "quarter,voids,regular,meals,state 1,,1100,5,1000 2,1,-200,-5,0 4,,500,0,0",
+    "regular,state 1400,1000",
+  ) == ["Q1 -100.00: {kept}", "Q4 +100.00: {kept}"]
+}
+
+test "a void whose quarter was amended needs nothing" {
+  expect findings("quarter,voids,regular,state 1,,500,300 2,1,-200,0", "regular,state 300,300")
+    .is_empty()
+}
+
+test "a void with no row is found by two quarters that are off by the same amount" {
+  cause = "Q1 check of 77.00 voided in Q3, with no void on record"
+  expect findings("quarter,regular,state 1,300,377 3,300,223", "regular,state 600,600")
+    == ["Q1 -77.00: {cause}", "Q3 +77.00: {cause}"]
+  expect findings("quarter,regular,state 1,300,377 3,300,223.01", "regular,state 600,600")
+    == ["Q1 -77.00: ", "Q3 +76.99: "]
+}
+
+test "a slip that the ceiling evens out isn't called a void" {
+  expect findings("quarter,regular,state 1,300,377 3,800,623", "regular,state 1100,1000")
+    == ["Q1 -77.00: ", "Q3 +77.00: "]
+}

@@ -1,18 +1,23 @@
 // Says what a cause is in a payroll clerk's words.
-import ./causes { Cause }
+import ./causes { Cause, is_booked }
 import ./ledger { Form, Ledger }
-import ./money { grouped }
+import ./money { Cents, grouped }
+import ./payroll { VoidDates }
 import ./periods { Period }
 import ./wages { Ceiling, quarter_name }
 
 pub fn explanation(causes: [Cause], year: Ledger) -> Text {
-  causes.map(cause => describe(cause, year)).join(" and ")
+  causes.map(cause => describe(cause, causes, year)).join(" and ")
 }
 
-fn describe(cause: Cause, year: Ledger) -> Text {
+fn describe(cause: Cause, together: [Cause], year: Ledger) -> Text {
   match cause {
     :miscounted(category, form) => {
-      amount = year.total(entry => entry.category == category and form.covers(entry.quarter))
+      amount = year.total(
+        entry => entry.category == category
+          and form.covers(entry.quarter)
+          and is_booked(entry, together)
+      )
       verb = if year.tax.is_taxable[category] { "left out" } else { "wrongly counted" }
       "{year.tax_table.categories[category]} of {grouped(amount)} {verb} {place(form)}"
     }
@@ -20,7 +25,20 @@ fn describe(cause: Cause, year: Ledger) -> Text {
     :wrong_ceiling(some(ceiling)) => "{owner(ceiling, year)} ceiling of {grouped(ceiling)} applied"
     :ceiling_restarted(period) => restart(year.periods[period])
     :ceiling_per_unit => "ceiling applied separately by each unit"
+    :void_kept(dates) =>
+      "{recorded_void(dates, year)} but still counted in {quarter_name(dates.paid)}"
+    :void_deducted_late(dates) =>
+      "{recorded_void(dates, year)} and taken off {quarter_name(dates.voided)}"
+    :unrecorded_void(dates, amount) => "{voided_check(dates, amount)}, with no void on record"
   }
+}
+
+fn recorded_void(dates: VoidDates, year: Ledger) -> Text {
+  voided_check(dates, -year.total(entry => entry.source == :void(dates)))
+}
+
+fn voided_check(dates: VoidDates, amount: Cents) -> Text {
+  "{quarter_name(dates.paid)} check of {grouped(amount)} voided in {quarter_name(dates.voided)}"
 }
 
 fn restart(period: Period) -> Text {
