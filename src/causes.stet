@@ -3,7 +3,7 @@ import ./ledger { Entry, Form, Ledger }
 import ./money { Cents }
 import ./payroll { VoidDates }
 import ./taxes { Category }
-import ./wages { Ceiling, Quarterly }
+import ./wages { Ceiling, Quarter, Quarterly }
 
 pub type Cause =
   | miscounted(Category, Form)         // Taxable pay was left out, or exempt pay was counted.
@@ -13,6 +13,7 @@ pub type Cause =
   | void_kept(VoidDates)               // A voided check stayed in the quarter that paid it.
   | void_deducted_late(VoidDates)      // It was taken off the quarter that voided it.
   | unrecorded_void(VoidDates, Cents)  // Both happened to a check that's no longer in the pay.
+  | year_end_missed(Quarter)           // This filing lacks the statement's adjustments to pay.
 
 // Causes that give a filed figure when they're taken together.
 pub type Explanation = List<Cause>
@@ -67,6 +68,7 @@ pub fn is_booked(entry: Entry, causes: [Cause]) -> Bool {
     :filing => true
     :void(dates) => not causes.has(:void_kept(dates))
     :late_void(dates) => causes.has(:void_deducted_late(dates))
+    :year_end => not causes.has(:year_end_missed(entry.quarter))
   }
 }
 

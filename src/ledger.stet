@@ -4,6 +4,7 @@ import ./payroll { Employee, VoidDates }
 import ./periods { Period }
 import ./taxes { Category, Table, Tax }
 import ./wages { Quarter, Quarterly }
+import ./year_end
 
 // The five places where a year's taxable wages are reported.
 pub type Form = filing(Quarter) | statement
@@ -29,12 +30,15 @@ pub fn Form.figure(self, taxable: Quarterly) -> Cents {
 
 pub type Source =
   | filing
-  | void(VoidDates)  // A void in the quarter when its check was paid, which is where it belongs.
-  // The same void in the quarter when it was made. It only counts by mistake.
-  | late_void(VoidDates)
+  | void(VoidDates)       // A void in the quarter when its check was paid.
+  | late_void(VoidDates)  // The same void in the quarter when it was made.
+  | year_end              // Pay that the statement adds or takes away.
 
 // Pay in one category. `period` is a position in `Ledger.periods`.
 pub data Entry { quarter: Quarter, period: Size, category: Category, amount: Cents, source: Source }
+
+// A late void only counts by mistake.
+pub fn Entry.belongs(self) -> Bool { @source is not :late_void(_) }
 
 pub data Ledger {
   tax_table: read Table,
@@ -43,12 +47,15 @@ pub data Ledger {
   entries: List<Entry>,
   filed: Quarterly,  // The taxable wages in the filings.
   stated: Cents,     // The taxable wages on the statements.
+  has_filing: Bool,
+  has_statement: Bool,
 }
 
 pub fn Ledger.new(employee: Employee, tax_table: Table, tax_index: Int) -> Ledger {
   from tax_table
 
-  timeline = periods.in_order(employee)
+  has_filing = not employee.filings.is_empty()
+  timeline = if has_filing { periods.in_order(employee) } else { [Period { quarter: 3, unit: "" }] }
   var year = Ledger {
     tax_table,
     tax: tax_table.taxes[tax_index],
@@ -56,30 +63,28 @@ pub fn Ledger.new(employee: Employee, tax_table: Table, tax_index: Int) -> Ledge
     entries: [],
     filed: [0; 4],
     stated: employee.statements.sum(statement => statement.amounts.taxable[tax_index]),
+    has_filing,
+    has_statement: not employee.statements.is_empty(),
   }
 
-  for index, period in timeline {
-    filing = employee.filing(period.quarter, period.unit) else panic("each period has a filing")
+  for filing in employee.filings {
     year.filed[filing.quarter] += filing.amounts.taxable[tax_index]
-    year.post(filing.amounts.pay, filing.quarter, index, :filing)
+    year.post(filing.amounts.pay, filing.quarter, filing.unit, :filing)
   }
 
   for void in employee.voids {
-    VoidDates { paid, voided } = void.dates
-    year.filed[voided] += void.amounts.taxable[tax_index]
-    year.post(void.amounts.pay, paid, year.latest_period(void.unit, paid), :void(void.dates))
-    year.post(
-      void.amounts.pay,
-      voided,
-      year.latest_period(void.unit, voided),
-      :late_void(void.dates),
-    )
+    year.filed[void.dates.voided] += void.amounts.taxable[tax_index]
+    year.post(void.amounts.pay, void.dates.paid, void.unit, :void(void.dates))
+    year.post(void.amounts.pay, void.dates.voided, void.unit, :late_void(void.dates))
   }
 
+  if year.has_statement { year.entries.append(year_end.adjustments(year, employee)) }
   year
 }
 
-fn Ledger.post(edit self, pay: [Cents], quarter: Quarter, period: Size, source: Source) {
+fn Ledger.post(edit self, pay: [Cents], quarter: Quarter, unit: Str, source: Source) {
+  period = @periods.find_last_where(each => each.unit == unit and each.quarter <= quarter)
+    else panic("every filing has a period, and every void has a filing")
   for category, amount in pay {
     if amount != 0 {
       @entries.push(Entry { quarter, period, category, amount, source })
@@ -87,9 +92,9 @@ fn Ledger.post(edit self, pay: [Cents], quarter: Quarter, period: Size, source: 
   }
 }
 
-fn Ledger.latest_period(self, unit: Str, quarter: Quarter) -> Size {
-  @periods.find_last_where(period => period.unit == unit and period.quarter <= quarter)
-    else panic("a void is only accepted if its unit paid the check")
+// Returns whether the employee is in the file that this form comes from.
+pub fn Ledger.is_listed(self, form: Form) -> Bool {
+  if form is :statement { @has_statement } else { @has_filing }
 }
 
 pub fn Ledger.reported(self, form: Form) -> Cents {
@@ -109,8 +114,7 @@ pub fn Ledger.corrected(self) -> Quarterly {
 
   var pay: Quarterly = [0; 4]
   for entry in @entries {
-    if entry.source is :late_void(_) { continue }
-    if @tax.is_taxable[entry.category] { pay[entry.quarter] += entry.amount }
+    if entry.belongs() and @tax.is_taxable[entry.category] { pay[entry.quarter] += entry.amount }
   }
 
   wages.taxable_by_quarter(pay, @tax.ceiling)

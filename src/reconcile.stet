@@ -75,7 +75,10 @@ fn line_for(year: Ledger, form: Form, corrected: Quarterly, history: [Cause]) ->
   claim every named in result.explanations { reproduces(year, named, form) }
 
   var line = Line { form, filed: year.reported(form), corrected: form.figure(corrected) }
-  if line.needs_correction() { line.explanations = search.explain(year, form, history) }
+  if line.needs_correction() and year.is_listed(form) {
+    line.explanations = search.explain(year, form, history)
+  }
+
   line
 }
 

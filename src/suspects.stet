@@ -53,7 +53,12 @@ fn unrecorded_voids(year: Ledger, form: Form) -> List<Cause> {
 fn categories(year: Ledger, form: Form) -> List<Cause> {
   var suspects = List<Cause>()
   for entry in year.entries {
-    if form.covers(entry.quarter) { suspects.push_unique(:miscounted(entry.category, form)) }
+    if not form.covers(entry.quarter) { continue }
+    if entry.source is :year_end and form is :filing(quarter) {
+      suspects.push_unique(:year_end_missed(quarter))
+    } else {
+      suspects.push_unique(:miscounted(entry.category, form))
+    }
   }
 
   suspects

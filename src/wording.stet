@@ -1,13 +1,29 @@
 // Says what a cause is in a payroll clerk's words.
 import ./causes { Cause, is_booked }
-import ./ledger { Form, Ledger }
-import ./money { Cents, grouped }
+import ./ledger { Entry, Form, Ledger }
+import ./money { Cents, grouped, signed }
 import ./payroll { VoidDates }
 import ./periods { Period }
 import ./wages { Ceiling, quarter_name }
 
 pub fn explanation(causes: [Cause], year: Ledger) -> Text {
   causes.map(cause => describe(cause, causes, year)).join(" and ")
+}
+
+// Returns what has to be checked before this year's corrections can be trusted.
+pub fn note(year: Ledger) -> Text? {
+  if not year.has_statement { return "the employee has no statement" }
+  if not year.has_filing { return "the employee is in no filing, so Q4 is assumed" }
+
+  assumed =
+    year.entries.filter(entry => entry.source is :year_end and year.tax.is_taxable[entry.category])
+  if assumed.is_empty() { return none }
+  changes = assumed.map(entry => "{change_in_pay(entry, year)} in {quarter_name(entry.quarter)}")
+  "the statement's pay differs from the filings', so a quarter is assumed: {changes.join(", ")}"
+}
+
+fn change_in_pay(entry: Entry, year: Ledger) -> Text {
+  "{year.tax_table.categories[entry.category]} {signed(entry.amount)}"
 }
 
 fn describe(cause: Cause, together: [Cause], year: Ledger) -> Text {
@@ -30,6 +46,11 @@ fn describe(cause: Cause, together: [Cause], year: Ledger) -> Text {
     :void_deducted_late(dates) =>
       "{recorded_void(dates, year)} and taken off {quarter_name(dates.voided)}"
     :unrecorded_void(dates, amount) => "{voided_check(dates, amount)}, with no void on record"
+    :year_end_missed(quarter) => {
+      missed = year.entries.filter(entry => entry.source is :year_end and entry.quarter == quarter)
+      changes = missed.map(entry => change_in_pay(entry, year)).join(", ")
+      "statement's adjustment ({changes}) left out in {quarter_name(quarter)}"
+    }
   }
 }
 

@@ -1,0 +1,46 @@
+import ./fixtures { findings }
+import ./wording
+
+test "a benefit that's only on the statement goes in the employee's last quarter" {
+  filings = "quarter,regular,state 1,100,100 3,100,100"
+  statement = "regular,life,state 200,40,240"
+  expect findings(filings, statement)
+    == ["Q3 +40.00: statement's adjustment (life +40.00) left out in Q3"]
+  expect wording.note(fixtures.year(filings, statement))
+    == "the statement's pay differs from the filings', so a quarter is assumed: life +40.00 in Q3"
+}
+
+test "pay that the statement lacks comes off the quarter that paid exactly that much" {
+  expect findings("quarter,bonus,state 1,50,50 3,80,80 4,0,0", "bonus,state 80,80")
+    == ["Q1 -50.00: statement's adjustment (bonus -50.00) left out in Q1"]
+}
+
+test "otherwise it comes off the latest quarters that had any" {
+  expect findings("quarter,bonus,state 1,50,50 3,80,80 4,0,0", "bonus,state 40,40") == [
+    "Q1 -10.00: statement's adjustment (bonus -10.00) left out in Q1",
+    "Q3 -80.00: statement's adjustment (bonus -80.00) left out in Q3",
+  ]
+}
+
+test "pay that moves between taxable categories needs no correction" {
+  expect findings("quarter,regular,bonus,state 1,100,50,150 4,100,0,100", "regular,state 250,250")
+    .is_empty()
+}
+
+test "a statement that still has a voided check doesn't undo the void" {
+  expect findings("quarter,voids,regular,state 1,,500,300 2,1,-200,0", "regular,state 500,500")
+    == ["statement -200.00: Q1 check of 200.00 voided in Q2 but still counted in Q1"]
+}
+
+test "a missing statement doesn't erase the filings" {
+  filings = "quarter,regular,state 1,100,100"
+  expect findings(filings, "state") == ["statement +100.00: "]
+  expect wording.note(fixtures.year(filings, "state")) == "the employee has no statement"
+}
+
+test "no cause is named for an employee who's in no filing" {
+  statement = "regular,state 100,100"
+  expect findings("quarter,state", statement) == ["Q4 +100.00: "]
+  expect wording.note(fixtures.year("quarter,state", statement))
+    == "the employee is in no filing, so Q4 is assumed"
+}
