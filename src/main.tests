@@ -27,14 +27,22 @@ fn with_tool(scene: fn()) {
 test "corrections are printed by employee and quarter" with scenarios {
   expected = """
     acme / ann / state
-      filings 700.00, statement 710.00, gap -10.00
-      Q1  600.00  ->  610.00  +10.00
+      filings 700.00, statement 710.00, gap -10.00 (explained -10.00, unexplained 0.00)
+      Q1  600.00  ->  610.00  +10.00  life of 10.00 left out in Q1
 
     acme / bo / income
-      filings 1,200.00, statement 1,200.01, gap -0.01
-      statement  1,200.01  ->  1,200.00  -0.01
+      filings 1,200.00, statement 1,200.01, gap -0.01 (explained 0.00, unexplained -0.01)
+      statement  1,200.01  ->  1,200.00  -0.01  UNEXPLAINED
 
-    2 employees checked, 2 corrections.
+    Totals for acme / income
+      gap -0.01 (explained 0.00, unexplained -0.01)
+      statement  1,900.01  ->  1,900.00  -0.01
+
+    Totals for acme / state
+      gap -10.00 (explained -10.00, unexplained 0.00)
+      Q1  1,600.00  ->  1,610.00  +10.00
+
+    2 employees checked, 2 corrections, 1 unexplained.
 
     """
   with_tool(() => {
@@ -47,7 +55,22 @@ test "once they're made, there's nothing to correct" with scenarios {
     write_file("filings", filings_csv.replace("600,600", "600,610"))
     write_file("statements", statements_csv.replace("1200.01", "1200"))
     expect run_command(all_files)
-      == CommandResult { stdout: "2 employees checked, 0 corrections.\n" }
+      == CommandResult { stdout: "2 employees checked, 0 corrections, 0 unexplained.\n" }
+  })
+}
+
+test "each explanation has a line, and so does a note" with scenarios {
+  expected = """
+    acme / cy / state
+      filings 10.00, statement 0.00, gap +10.00 (explained -10.00, unexplained +20.00)
+      Q1         10.00  ->  20.00  +10.00  regular of 10.00 left out in Q1
+                                           or life of 10.00 left out in Q1
+      statement   0.00  ->  20.00  +20.00  UNEXPLAINED
+      note: the employee has no statement
+    """
+  with_tool(() => {
+    write_file("filings", "{filings_csv}\nacme,cy,1,10,10,10,10")
+    expect run_command(all_files).stdout.contains(expected)
   })
 }
 

@@ -105,8 +105,8 @@ fn GapSplit.add(edit self, line: Line, amount: Cents) {
 
 pub fn Reconciliation.filed_total(self) -> Cents { @quarters.sum(line => line.filed) }
 
+pub fn Reconciliation.lines(self) -> List<Line> { @quarters[..] + [@statement] }
+
 pub fn Reconciliation.corrections(self) -> List<Line> {
-  var lines = @quarters.filter(line => line.needs_correction())
-  if @statement.needs_correction() { lines.push(@statement) }
-  lines
+  @lines().filter(line => line.needs_correction())
 }

@@ -1,44 +1,45 @@
 // Reconciles every employee under every tax, and writes out the corrections as it goes.
-import unicode
+import ./layout
 import ./ledger { Ledger }
-import ./money { grouped, signed }
+import ./money { grouped }
 import ./payroll { Employee }
-import ./reconcile { Reconciliation }
+import ./reconcile { Line, Reconciliation }
 import ./taxes { Table }
+import ./totals { Totals }
+import ./wording
 
 // Returns whether anything needs correcting.
 pub fn write<E>(employees: [Employee], tax_table: Table, add: fn([u8]) fails E) -> Bool {
-  var count = 0
+  var totals = Totals.new()
   for employee in employees {
-    for tax_index in 0..tax_table.taxes.size {
+    for tax_index, tax in tax_table.taxes {
       year = Ledger.new(employee, tax_table, tax_index)
       reconciled = reconcile.reconcile(year)
-      if reconciled.corrections().is_empty() { continue }
-      count += reconciled.corrections().size
-      add(section(employee, year, reconciled))
+      totals.add(employee.employer, tax.name, reconciled)
+      if not reconciled.corrections().is_empty() { add(section(employee, year, reconciled)) }
     }
   }
 
-  add("{employees.size.with_noun("employee", "employees")} checked, ")
-  add("{count.with_noun("correction", "corrections")}.\n")
-  count > 0
+  add(totals.sections() + totals.summary(employees.size))
+  totals.correction_count > 0
 }
 
 fn section(employee: Employee, year: Ledger, reconciled: Reconciliation) -> Text {
+  split = reconciled.split_gap()
   var text = "{employee.employer} / {employee.id} / {year.tax.name}\n"
   text.add("  filings {grouped(reconciled.filed_total())}, statement {grouped(year.stated)}, ")
-  text.add("gap {signed(reconciled.gap())}\n")
+  text.add("{layout.gap(reconciled.gap(), split.explained, split.unexplained)}\n")
+  text.add(layout.aligned(reconciled.corrections().flat_map(line => rows(line, year))))
+  if wording.note(year) is some(note) { text.add("  note: {note}\n") }
+  text + "\n"
+}
 
-  var rows = List<List<Text>>()
-  for line in reconciled.corrections() {
-    rows.push([
-      "  {line.form.title()}",
-      grouped(line.filed),
-      "->",
-      grouped(line.corrected),
-      signed(line.change()),
-    ])
-  }
+fn rows(line: Line, year: Ledger) -> List<List<Text>> {
+  figures = layout.row(line.form, line.filed, line.corrected)
+  reasons = line.explanations.map(causes => wording.explanation(causes, year))
+  if reasons.is_empty() { return [figures + ["UNEXPLAINED"]] }
 
-  text + unicode.format_table(rows, [:left, :right, :left, :right, :right]) + "\n"
+  var all: List<List<Text>> = [figures + [reasons[0]]]
+  for reason in reasons[1..] { all.push(layout.continuation("or {reason}")) }
+  all
 }

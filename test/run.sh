@@ -24,7 +24,7 @@ printf 'employer,employee,quarter,regular,futa\nacme,ann,Q1,9000,9000\n' > wrong
 printf 'employer,employee,regular,futa\nacme,ann,9000,7000\n' > statements
 
 expect_exit 0 "$PROGRAM" taxes right statements
-expect_text out '1 employee checked, 0 corrections.'
+expect_text out '1 employee checked, 0 corrections, 0 unexplained.'
 
 expect_exit 1 "$PROGRAM" taxes wrong statements
 expect_text out 'Q1  9,000.00  ->  7,000.00  -2,000.00'
