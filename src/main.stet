@@ -10,13 +10,14 @@ import ./taxes
 // Reconciles a year's quarterly wage filings with the annual employee statements, and prints
 // corrections by employee and quarter. It exits with 0 if there are none, and with 1 if there are.
 data Options {
-  taxes: cli.File,       // CSV of each tax's yearly ceiling and taxable pay categories
-  filings: cli.File,     // CSV of pay and taxable wages, by employee and quarter
-  statements: cli.File,  // CSV of pay and taxable wages for the year, by employee
+  taxes: cli.File,                // CSV of each tax's yearly ceiling and taxable pay categories
+  filings: cli.File,              // CSV of pay and taxable wages, by employee and quarter
+  statements: cli.File,           // CSV of pay and taxable wages for the year, by employee
+  format: report.Format = :text,  // a report to read, or a row for each correction
 }
 
 Options is cli.Cli {
-  taxes as "TAXES", filings as "FILINGS", statements as "STATEMENTS"
+  taxes as "TAXES", filings as "FILINGS", statements as "STATEMENTS", format as "--format"
 }
 
 type Failure = bad_input(Text) | lost_output(Text)
@@ -46,7 +47,9 @@ fn run(options: Options) -> Bool {
 
   employees = payroll.sorted_employees()
   var needs_correction = false
-  io.with_stdout(add => needs_correction = report.write(employees, tax_table, add)) catch e {
+  io.with_stdout(
+    add => needs_correction = report.write(employees, tax_table, options.format, add)
+  ) catch e {
     fail Failure.lost_output("the output is incomplete: {e.text()}")
   }
 

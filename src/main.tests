@@ -74,6 +74,23 @@ test "each explanation has a line, and so does a note" with scenarios {
   })
 }
 
+test "CSV has a row for each correction, and no formulas" with scenarios {
+  // The library quotes all of a row in which a cell begins with a sign.
+  expected = [
+    "employer,employee,tax,form,filed,corrected,change,cause,note",
+    `"acme","'=cy","state","statement","0.00","5.00","5.00","UNEXPLAINED",`
+      + `"the employee has no statement"`,
+    "acme,ann,state,Q1,600.00,610.00,10.00,life of 10.00 left out in Q1,",
+    `"acme","bo","income","statement","1200.01","1200.00","-0.01","UNEXPLAINED",""`,
+    "",
+  ].join("\n")
+  with_tool(() => {
+    write_file("filings", "{filings_csv}\nacme,=cy,1,0,5,0,5")
+    expect run_command("--format csv {all_files}")
+      == CommandResult { exit_code: 1, stdout: expected }
+  })
+}
+
 test "bad input is refused with its file and line" with scenarios {
   with_tool(() => {
     expect run_command("taxes filings x")

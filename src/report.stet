@@ -1,4 +1,5 @@
 // Reconciles every employee under every tax, and writes out the corrections as it goes.
+import ./export
 import ./layout
 import ./ledger { Ledger }
 import ./money { grouped }
@@ -8,19 +9,32 @@ import ./taxes { Table }
 import ./totals { Totals }
 import ./wording
 
+pub type Format = text | csv
+
 // Returns whether anything needs correcting.
-pub fn write<E>(employees: [Employee], tax_table: Table, add: fn([u8]) fails E) -> Bool {
+pub fn write<E>(
+  employees: [Employee],
+  tax_table: Table,
+  format: Format,
+  add: fn([u8]) fails E,
+) -> Bool {
+  if format is :csv { add(export.headings()) }
+
   var totals = Totals.new()
   for employee in employees {
     for tax_index, tax in tax_table.taxes {
       year = Ledger.new(employee, tax_table, tax_index)
       reconciled = reconcile.reconcile(year)
       totals.add(employee.employer, tax.name, reconciled)
-      if not reconciled.corrections().is_empty() { add(section(employee, year, reconciled)) }
+      if reconciled.corrections().is_empty() { continue }
+      match format {
+        :text => add(section(employee, year, reconciled))
+        :csv => add(export.rows(employee, year, reconciled))
+      }
     }
   }
 
-  add(totals.sections() + totals.summary(employees.size))
+  if format is :text { add(totals.sections() + totals.summary(employees.size)) }
   totals.correction_count > 0
 }
 
@@ -37,7 +51,7 @@ fn section(employee: Employee, year: Ledger, reconciled: Reconciliation) -> Text
 fn rows(line: Line, year: Ledger) -> List<List<Text>> {
   figures = layout.row(line.form, line.filed, line.corrected)
   reasons = line.explanations.map(causes => wording.explanation(causes, year))
-  if reasons.is_empty() { return [figures + ["UNEXPLAINED"]] }
+  if reasons.is_empty() { return [figures + [wording.unexplained]] }
 
   var all: List<List<Text>> = [figures + [reasons[0]]]
   for reason in reasons[1..] { all.push(layout.continuation("or {reason}")) }

@@ -6,6 +6,8 @@ import ./payroll { VoidDates }
 import ./periods { Period }
 import ./wages { Ceiling, quarter_name }
 
+pub const unexplained = "UNEXPLAINED"
+
 pub fn explanation(causes: [Cause], year: Ledger) -> Text {
   causes.map(cause => describe(cause, causes, year)).join(" and ")
 }
