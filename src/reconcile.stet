@@ -43,10 +43,9 @@ pub fn reconcile(year: Ledger) -> Reconciliation {
   third = filing_line(year, 2, corrected, edit history)
   fourth = filing_line(year, 3, corrected, edit history)
 
-  // The statement is worked out apart from the filings, so their mistakes aren't assumed of it.
   Reconciliation {
     quarters: [first, second, third, fourth],
-    statement: line_for(year, :statement, corrected, []),
+    statement: line_for(year, :statement, corrected, history),
   }
 }
 

@@ -13,6 +13,31 @@ pub fn explain(year: Ledger, form: Form, history: [Cause]) -> List<Explanation> 
   claim every explanation in result { reproduces(year, explanation, form) }
 
   candidates = suspects.list(year, form)
+  found = with_fewest_new_causes(year, form, history, candidates)
+
+  // A ceiling can hide an earlier quarter's mistake, and keep it out of the history. So the last
+  // resort is to try the mistakes that last all year, which are the statement's suspects.
+  if found.is_empty() and form is :filing(1..=3) and suspects.could_reach(year, year.tax.ceiling) {
+    return with_fewest_new_causes(year, form, [], suspects.list(year, :statement))
+  }
+
+  // What takes a cause for each quarter may take just one for the year.
+  if form is :statement and found.first() is some(inherited) and inherited.size > 1 {
+    afresh = with_fewest_new_causes(year, form, [], candidates)
+    if afresh.first() is some(own) and own.size < inherited.size { return afresh }
+  }
+
+  found
+}
+
+fn with_fewest_new_causes(
+  year: Ledger,
+  form: Form,
+  history: [Cause],
+  candidates: [Cause],
+) -> List<Explanation> {
+  claim every explanation in result { reproduces(year, explanation, form) }
+
   for count in 0..=max_new_causes {
     found = fits(year, form, history, candidates, count)
     if not found.is_empty() { return likeliest(year, form, found) }

@@ -16,7 +16,7 @@ test "exempt pay is counted on the statement" {
   expect findings(
     "quarter,regular,meals,state 1,100,3,100 2,100,4,100",
     "regular,meals,state 200,7,207",
-  ) == ["statement -7.00: meals of 7.00 wrongly counted on the statement"]
+  ) == ["statement -7.00: meals of 7.00 wrongly counted for the year"]
 }
 
 test "an early mistake comes back in the quarter that reaches the ceiling" {
@@ -48,4 +48,28 @@ test "three causes are combined, but only if fewer won't do" {
   ]
   expect findings("quarter,{top} 1,100,20,10,10,120", "{top} 100,20,10,10,130")
     == ["Q1 +10.00: life of 10.00 left out in Q1"]
+}
+
+test "a statement can inherit one quarter's mistake" {
+  expect findings(
+    "quarter,regular,meals,state 1,100,3,103 2,100,4,100",
+    "regular,meals,state 200,7,203",
+  )
+    == [
+      "Q1 -3.00: meals of 3.00 wrongly counted in Q1",
+      "statement -3.00: meals of 3.00 wrongly counted in Q1",
+    ]
+}
+
+test "a mistake that's made in every quarter is named once for the statement" {
+  found =
+    findings("quarter,regular,meals,state 1,100,3,103 2,100,4,104", "regular,meals,state 200,7,207")
+  expect found[2] == "statement -7.00: meals of 7.00 wrongly counted for the year"
+}
+
+test "a restart that another mistake hid in one quarter is found in the next" {
+  expect findings(
+    "quarter,unit,regular,life,state 1,a,400,10,400 1,b,600,0,600 2,b,500,0,400",
+    "regular,life,state 1500,10,1000",
+  ) == ["Q2 -400.00: ceiling restarted after the Q1 transfer from a to b"]
 }

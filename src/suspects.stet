@@ -95,6 +95,6 @@ fn ceilings(year: Ledger) -> List<Cause> {
 }
 
 // A ceiling that's out of the employee's reach acts like none at all.
-fn could_reach(year: Ledger, ceiling: Ceiling?) -> Bool {
+pub fn could_reach(year: Ledger, ceiling: Ceiling?) -> Bool {
   ceiling is some(limit) and year.total(entry => entry.amount > 0) > limit
 }

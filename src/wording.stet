@@ -84,5 +84,5 @@ fn owner(ceiling: Ceiling, year: Ledger) -> Text {
 }
 
 fn place(form: Form) -> Text {
-  if form is :statement { "on the statement" } else { "in {form.title()}" }
+  if form is :statement { "for the year" } else { "in {form.title()}" }
 }
