@@ -34,6 +34,10 @@ pub type Source =
   | late_void(VoidDates)  // The same void in the quarter when it was made.
   | year_end              // Pay that the statement adds or takes away.
 
+fn Source.dates(self) -> (Int, Int) {
+  if self is :void(dates) | :late_void(dates) { (dates.paid, dates.voided) } else { (0, 0) }
+}
+
 // Pay in one category. `period` is a position in `Ledger.periods`.
 pub data Entry { quarter: Quarter, period: Size, category: Category, amount: Cents, source: Source }
 
@@ -78,6 +82,8 @@ pub fn Ledger.new(employee: Employee, tax_table: Table, tax_index: Int) -> Ledge
     year.post(void.amounts.pay, void.dates.voided, void.unit, :late_void(void.dates))
   }
 
+  // Ties between causes go by the order of the entries, which mustn't depend on that of the rows.
+  year.entries.sort_by(entry => (entry.quarter, entry.category, entry.source.dates()))
   if year.has_statement { year.entries.append(year_end.adjustments(year, employee)) }
   year
 }
