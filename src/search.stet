@@ -69,8 +69,8 @@ fn fits(
   claim every explanation in result { reproduces(year, explanation, form) }
 
   var found = List<Explanation>()
-  for trial in combinations(history, candidates, count) {
-    if reproduces(year, trial, form) and respects_earlier(year, form, history, trial) {
+  for trial in completions(year, form, history, candidates, count) {
+    if respects_earlier(year, form, history, trial) {
       found.push_unique(essentials(year, form, trial))
     }
   }
@@ -113,14 +113,24 @@ fn later_matches(year: Ledger, form: Form, explanation: [Cause]) -> Int {
   wages.quarters.count(later => later > quarter and predicted[later] == year.filed[later])
 }
 
-// Returns each way to add `count` of the candidates to `start`.
-fn combinations(start: [Cause], candidates: [Cause], count: Int) -> List<Explanation> {
-  if count == 0 { return [start] }
+// Returns each way to reproduce the figure by adding `count` of the candidates to `start`.
+fn completions(
+  year: Ledger,
+  form: Form,
+  start: [Cause],
+  candidates: [Cause],
+  count: Int,
+) -> List<Explanation> {
+  claim every trial in result { reproduces(year, trial, form) }
+
+  if count == 0 {
+    return if reproduces(year, start, form) { [start] } else { [] }
+  }
+
   var all = List<Explanation>()
   for index, cause in candidates {
-    if not start.has(cause) {
-      all.append(combinations(start + [cause], candidates[index + 1..], count - 1))
-    }
+    if start.has(cause) { continue }
+    all.append(completions(year, form, start + [cause], candidates[index + 1..], count - 1))
   }
 
   all
