@@ -91,11 +91,20 @@ pub data GapSplit { explained: Cents, unexplained: Cents }
 pub fn Reconciliation.split_gap(self) -> GapSplit {
   claim result.explained + result.unexplained
     == @quarters.sum(line => line.filed) - @statement.filed
+  claim result.explained + result.unexplained == @gap()
+
+  // Only a figure with a named cause counts as explained.
+  claim result.explained
+    == @quarters.sum(line => explained_excess(line)) - explained_excess(@statement)
 
   var split = GapSplit { explained: 0, unexplained: 0 }
   for line in @quarters { split.add(line, line.filed - line.corrected) }
   split.add(@statement, @statement.corrected - @statement.filed)
   split
+}
+
+spec fn explained_excess(line: Line) -> Int {
+  if line.explanations.size > 0 { line.filed - line.corrected } else { 0 }
 }
 
 fn GapSplit.add(edit self, line: Line, amount: Cents) {
