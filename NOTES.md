@@ -2,6 +2,7 @@
 
 ## Open questions
 - **Which side is right when the pay itself differs?** The spec has the filings made to agree with the statements, so the statement's pay by category is taken as the year's pay. Its taxable wages are recomputed like any other figure, and may be corrected too.
+- **Which quarter gets pay that differs on the statement?** A statement has no dates, so it's assumed, with a note. Extra pay goes in the employee's last filed quarter, even if an earlier quarter has no row. Missing pay comes off a quarter that paid exactly that much in the category, or else off the latest that paid any.
 - **Does a ceiling follow an employee to another employer?** Here it doesn't: an employee has one ceiling for each tax and employer, and a transfer is a move between units of one employer. Companies that share a ceiling, such as a successor and its predecessor, have to be given as units of one employer.
 
 ## Rules that must always hold
@@ -11,3 +12,16 @@
 4. Corrected taxable wages never exceed an employee's yearly ceiling.
 5. After the corrections, the four quarters add up to the statement.
 6. A figure that was right is left alone.
+
+## Other rules
+- A quarter's taxable wages are what it adds to the year so far, which is held between zero and the ceiling. So negative pay that isn't marked as a void can make a quarter negative.
+- A figure is explained in full or not at all. Unexplained figures can cancel out in the gap, so the last line counts them too.
+- A new cause is rejected if it would change an earlier quarter to a figure that wasn't filed. Between equally small explanations, the one that fits more later quarters wins, and then the one that supposes fewer unrecorded events. If they still tie, later figures build on the first.
+- Voids with the same two quarters are tried together, as one check.
+- If a statement's pay in a category is over by exactly one void, or by all of them, the statement is taken to be out of date, and the void stands.
+- Differences in pay that change no taxable wages, such as a move between two taxable categories, aren't reported.
+- An employee who's missing from one file is corrected from the other, with a note, and the missing figure is unexplained.
+- A repeated row, an unknown or missing column, and a void whose unit has no row in the quarter that paid it are refused, with the file and line. Nothing else is printed then.
+- Headings and tax names ignore case. Employers, employees and units have to match exactly, apart from the spaces around them.
+- Output is sorted by employer and employee as text, and then by the table's order of taxes. Totals show only the figures that change.
+- In CSV output, a name that a spreadsheet would run as a formula gets a leading `'`.

@@ -135,3 +135,14 @@ test "a reader that goes away ends the tool with 141" with scenarios {
     expect process.wait_for_exit(1m) == 141
   })
 }
+
+const readme: [u8] = embed "../README.md"
+const example_files = embed "../example/"
+
+test "the README shows what its example prints" with scenarios {
+  with_tool(() => {
+    for (name, contents) in example_files { write_file(name, contents) }
+    outcome = run_command("taxes.csv filings.csv statements.csv")
+    expect outcome.exit_code == 1 and readme.contains("```\n{outcome.stdout}```")
+  })
+}
