@@ -91,6 +91,16 @@ test "CSV has a row for each correction, and no formulas" with scenarios {
   })
 }
 
+test "CSV names every explanation that fits" with scenarios {
+  row = `"acme","cy","state","Q1","10.00","20.00","10.00",`
+    + `"regular of 10.00 left out in Q1; or life of 10.00 left out in Q1",""`
+  with_tool(() => {
+    write_file("filings", "{filings_csv}\nacme,cy,1,10,10,10,10")
+    write_file("statements", "{statements_csv}\nacme,cy,10,10,10,20")
+    expect run_command("--format csv {all_files}").stdout.ends_with("\n{row}\n")
+  })
+}
+
 test "bad input is refused with its file and line" with scenarios {
   with_tool(() => {
     expect run_command("taxes filings x")

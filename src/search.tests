@@ -50,6 +50,22 @@ test "three causes are combined, but only if fewer won't do" {
     == ["Q1 +10.00: life of 10.00 left out in Q1"]
 }
 
+test "four new causes aren't combined, though they would fit" {
+  top = "regular,bonus,life,meals,state"
+  expect findings("quarter,{top} 1,100,20,10,1,1", "{top} 100,20,10,1,1")
+    == ["Q1 +129.00: ", "statement +129.00: "]
+}
+
+test "an earlier quarter's cause doesn't count toward the three" {
+  top = "regular,bonus,life,meals,state"
+  expect findings("quarter,{top} 1,1100,0,0,0,1100 2,100,20,10,1,101", "{top} 1200,20,10,1,1000")
+    == [
+      "Q1 -100.00: no ceiling applied",
+      "Q2 -101.00: no ceiling applied and bonus of 20.00 left out in Q2"
+        + " and life of 10.00 left out in Q2 and meals of 1.00 wrongly counted in Q2",
+    ]
+}
+
 test "a statement can inherit one quarter's mistake" {
   expect findings(
     "quarter,regular,meals,state 1,100,3,103 2,100,4,100",

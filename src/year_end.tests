@@ -32,6 +32,25 @@ test "a statement that still has a voided check doesn't undo the void" {
     == ["statement -200.00: Q1 check of 200.00 voided in Q2 but still counted in Q1"]
 }
 
+const two_voids = "quarter,voids,regular,state 1,,500,300 2,,400,370 2,1,-200,0 3,2,-30,0"
+const first_kept = "Q1 check of 200.00 voided in Q2 but still counted in Q1"
+const second_kept = "Q2 check of 30.00 voided in Q3 but still counted in Q2"
+
+test "a statement that still has all of several voided checks undoes none" {
+  expect findings(two_voids, "regular,state 900,900")
+    == ["statement -230.00: {first_kept} and {second_kept}"]
+}
+
+test "a statement that still has one of several voided checks undoes none" {
+  expect findings(two_voids, "regular,state 870,870") == ["statement -200.00: {first_kept}"]
+  expect findings(two_voids, "regular,state 700,700") == ["statement -30.00: {second_kept}"]
+}
+
+test "a statement that's a cent away from the voided checks has extra pay" {
+  expect findings(two_voids, "regular,state 900.01,900.01")
+    == ["Q2 +230.01: statement's adjustment (regular +230.01) left out in Q2"]
+}
+
 test "a missing statement doesn't erase the filings" {
   filings = "quarter,regular,state 1,100,100"
   expect findings(filings, "state") == ["statement +100.00: "]
