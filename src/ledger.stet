@@ -114,12 +114,48 @@ pub fn Ledger.total(self, is_wanted: fn(Entry) -> Bool) -> Cents {
   @entries.filter(is_wanted).sum(entry => entry.amount)
 }
 
+// A quarter's pay in the categories that the tax applies to. A void counts in the quarter that paid
+// its check, and not again in the one that voided it.
+pub spec fn taxable_pay(entries: [Entry], tax: Tax, quarter: Int) -> Int {
+  entries.sum(entry => {
+    counts = entry.quarter == quarter
+      and entry.source is not :late_void(_)
+      and tax.is_taxable.get(entry.category) == true
+    if counts { entry.amount } else { 0 }
+  })
+}
+
+// The taxable wages of the year's first `count` quarters.
+pub spec fn Ledger.wages_in_first(self, count: Int) -> Int {
+  pay = [0, 1, 2, 3].sum(quarter => if quarter < count {
+    taxable_pay(@entries, @tax, quarter)
+  } else {
+    0
+  })
+
+  wages.capped(pay, @tax.ceiling)
+}
+
+// What a form ought to show, going by the pay and the table alone.
+pub spec fn Ledger.right_figure(self, form: Form) -> Int {
+  match form {
+    :filing(quarter) => @wages_in_first(quarter + 1) - @wages_in_first(quarter)
+    :statement => @wages_in_first(4)
+  }
+}
+
 // Returns the taxable wages that should have been filed.
 pub fn Ledger.corrected(self) -> Quarterly {
   claim wages.stays_within(result, @tax.ceiling)
+  claim every quarter in 0..4 { result[quarter] == @right_figure(:filing(quarter)) }
+  claim result.sum() == @right_figure(:statement)
 
   var pay: Quarterly = [0; 4]
-  for entry in @entries {
+  for index, entry in @entries {
+    invariant every quarter in 0..4 {
+      pay[quarter] == taxable_pay(@entries[..index], @tax, quarter)
+    }
+
     if entry.belongs() and @tax.is_taxable[entry.category] { pay[entry.quarter] += entry.amount }
   }
 

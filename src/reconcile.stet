@@ -17,11 +17,34 @@ pub fn Line.change(self) -> Cents { @corrected - @filed }
 pub type Reconciliation { pub readonly quarters: [Line; 4], pub readonly statement: Line }
   // After the corrections, the quarters add up to the statement.
   claim @quarters.sum(line => line.corrected) == @statement.corrected
+  claim every quarter in 0..4 { @quarters[quarter].form == :filing(quarter) }
+  claim @statement.form == :statement
+
+spec fn Reconciliation.line_of(self, form: Form) -> Line {
+  if form is :filing(quarter) { @quarters[quarter] } else { @statement }
+}
 
 pub fn reconcile(year: Ledger) -> Reconciliation {
   // The filed figures are the ones that were given.
   claim every quarter in 0..4 { result.quarters[quarter].filed == year.filed[quarter] }
   claim result.statement.filed == year.stated
+
+  // The corrected figures are the taxable pay, up to the ceiling.
+  claim every quarter in 0..4 {
+    result.quarters[quarter].corrected == year.right_figure(:filing(quarter))
+  }
+
+  claim result.statement.corrected == year.right_figure(:statement)
+
+  // A figure that was right is left alone. A wrong one gets one correction, which makes it right.
+  claim every form: Form {
+    result.corrections().count(line => line.form == form)
+      == if year.reported(form) == year.right_figure(form) { 0 } else { 1 }
+  }
+
+  claim every line in result.corrections() {
+    line.filed == year.reported(line.form) and line.corrected == year.right_figure(line.form)
+  }
 
   // Corrected taxable wages never exceed the ceiling.
   claim wages.stays_within(corrected_quarters(result), year.tax.ceiling)
@@ -116,5 +139,12 @@ pub fn Reconciliation.filed_total(self) -> Cents { @quarters.sum(line => line.fi
 pub fn Reconciliation.lines(self) -> List<Line> { @quarters[..] + [@statement] }
 
 pub fn Reconciliation.corrections(self) -> List<Line> {
+  claim every line in result { line == @line_of(line.form) }
+  claim every form: Form {
+    result.count(line => line.form == form)
+      == if @line_of(form).filed == @line_of(form).corrected { 0 } else { 1 }
+  }
+
+  prove @lines() == [@quarters[0], @quarters[1], @quarters[2], @quarters[3], @statement]
   @lines().filter(line => line.needs_correction())
 }

@@ -10,15 +10,14 @@ pub const quarters: [Quarter; 4] = [0, 1, 2, 3]
 
 pub fn quarter_name(quarter: Quarter) -> Text { "Q{quarter + 1}" }
 
+// The year's taxable pay so far, held between zero and the ceiling.
+pub spec fn capped(pay: Int, ceiling: Ceiling?) -> Int {
+  if pay <= 0 { 0 } else if ceiling is some(limit) and pay > limit { limit } else { pay }
+}
+
 // Returns how much of the year's pay so far is taxable.
 pub fn taxable_to_date(pay: Cents, ceiling: Ceiling?) -> Cents {
-  claim if pay <= 0 {
-    result == 0
-  } else if ceiling is some(limit) and pay > limit {
-    result == limit
-  } else {
-    result == pay
-  }
+  claim result == capped(pay, ceiling)
 
   earned = max(pay, 0)
   if ceiling is some(limit) { min(earned, limit) } else { earned }
@@ -37,6 +36,9 @@ pub spec fn stays_within(taxable: Quarterly, ceiling: Ceiling?) -> Bool {
 pub fn taxable_by_quarter(pay: Quarterly, ceiling: Ceiling?) -> Quarterly {
   claim stays_within(result, ceiling)
   claim result.sum() == taxable_to_date(pay.sum(), ceiling)
+  claim every quarter in 0..4 {
+    result[..quarter + 1].sum() == capped(pay[..quarter + 1].sum(), ceiling)
+  }
 
   march = taxable_to_date(pay[0], ceiling)
   june = taxable_to_date(pay[0] + pay[1], ceiling)
