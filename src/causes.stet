@@ -29,8 +29,9 @@ pub fn recompute(year: Ledger, causes: [Cause]) -> Quarterly {
 
   for cause in causes {
     if cause is :unrecorded_void(dates, amount) {
-      pay_by_total[0][dates.paid] += amount
-      pay_by_total[0][dates.voided] -= amount
+      (paid_in, voided_in) = assumed_periods(year, dates)
+      pay_by_total[running_total(year, paid_in, causes)][dates.paid] += amount
+      pay_by_total[running_total(year, voided_in, causes)][dates.voided] -= amount
     }
   }
 
@@ -70,6 +71,13 @@ pub fn is_booked(entry: Entry, causes: [Cause]) -> Bool {
     :late_void(dates) => causes.has(:void_deducted_late(dates))
     :year_end => not causes.has(:year_end_missed(entry.quarter))
   }
+}
+
+// A void with no row names no unit. The last one to pay in the check's quarter is taken to have
+// paid it, and to have voided it.
+fn assumed_periods(year: Ledger, dates: VoidDates) -> (Size, Size) {
+  paid_in = year.periods.find_last_where(period => period.quarter <= dates.paid) else return (0, 0)
+  (paid_in, year.latest_period(year.periods[paid_in].unit, dates.voided))
 }
 
 // There should be one running total that the ceiling applies to, but some mistakes keep several.

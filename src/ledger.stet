@@ -89,13 +89,18 @@ pub fn Ledger.new(employee: Employee, tax_table: Table, tax_index: Int) -> Ledge
 }
 
 fn Ledger.post(edit self, pay: [Cents], quarter: Quarter, unit: Str, source: Source) {
-  period = @periods.find_last_where(each => each.unit == unit and each.quarter <= quarter)
-    else panic("every filing has a period, and every void has a filing")
+  period = @latest_period(unit, quarter)
   for category, amount in pay {
     if amount != 0 {
       @entries.push(Entry { quarter, period, category, amount, source })
     }
   }
+}
+
+// Returns the last period for which this unit had paid by the end of the quarter.
+pub fn Ledger.latest_period(self, unit: Str, quarter: Quarter) -> Size {
+  @periods.find_last_where(period => period.unit == unit and period.quarter <= quarter)
+    else panic("every filing has a period, and every void has a filing")
 }
 
 // Returns whether the employee is in the file that this form comes from.

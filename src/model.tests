@@ -33,15 +33,12 @@ fn World.stints(self) -> List<Stint> {
 
 // Returns the taxable wages from the start of the year to the end of quarter `through`.
 fn World.to_date(self, mistakes: [Cause], through: Int) -> Int {
-  var ceiling = 1000, extra = 0
+  var ceiling = 1000
   for mistake in mistakes {
     if mistake is :wrong_ceiling(cents) { ceiling = Int((cents else 1_000_000_00) / 100) }
-    if mistake is :unrecorded_void(dates, cents) and dates.paid <= through < dates.voided {
-      extra += Int(cents / 100)
-    }
   }
 
-  var closed = 0, running = extra
+  var closed = 0, running = 0
   for index, stint in @stints() {
     if stint.quarter > through { break }
     if mistakes.has(:ceiling_restarted(index)) {
@@ -57,6 +54,14 @@ fn World.to_date(self, mistakes: [Cause], through: Int) -> Int {
     if is_amended and counts(mistakes, 0, 0) { running -= 100 }
     is_deducted = index == min(@transfer, 2) and mistakes.has(:void_deducted_late(void_dates))
     if is_deducted and through >= 2 and counts(mistakes, 0, 2) { running -= 100 }
+    for mistake in mistakes {
+      :unrecorded_void(dates, cents) = mistake else continue
+      is_west = dates.paid < @transfer
+      paid_in = if is_west { dates.paid } else { dates.paid + 1 }
+      voided_in = if is_west { min(dates.voided, @transfer) } else { dates.voided + 1 }
+      if index == paid_in { running += Int(cents / 100) }
+      if index == voided_in and through >= dates.voided { running -= Int(cents / 100) }
+    }
   }
 
   closed + running.clamp(0, ceiling)

@@ -73,3 +73,20 @@ test "a slip that the ceiling evens out isn't called a void" {
   expect findings("quarter,regular,state 1,300,377 3,800,623", "regular,state 1100,1000")
     == ["Q1 -77.00: ", "Q3 +77.00: "]
 }
+
+test "a void with no row counts toward the total that was running when its check was paid" {
+  // The new unit's ceiling would have stopped Q2 at 1,000, so a restart can't explain 1,300.
+  expect findings(
+    "quarter,unit,regular,state 1,a,100,100 2,b,800,1300 3,b,50,-450 4,b,500,500",
+    "regular,state 1450,1000",
+  )[0]
+    == "Q2 -500.00: Q2 check of 500.00 voided in Q3, with no void on record and no ceiling applied"
+
+  // Here only the old unit's ceiling would have been in the way.
+  expect findings(
+    "quarter,unit,regular,state 1,a,600,600 2,b,100,600 3,b,200,-300 4,b,900,700",
+    "regular,state 1800,1000",
+  )[0]
+    == "Q2 -500.00: Q2 check of 500.00 voided in Q3, with no void on record"
+      + " and ceiling restarted after the Q2 transfer from a to b"
+}
