@@ -2,7 +2,7 @@
 import ./ledger { Entry, Form, Ledger }
 import ./money { Cents }
 import ./payroll { VoidDates }
-import ./taxes { Category }
+import ./taxes { Category, Tax }
 import ./wages { Ceiling, Quarter, Quarterly }
 
 pub type Cause =
@@ -20,14 +20,23 @@ pub type Explanation = List<Cause>
 
 // Returns the taxable wages that a system would have arrived at by making these mistakes.
 pub fn recompute(year: Ledger, causes: [Cause]) -> Quarterly {
+  // With no mistakes, they're the right ones.
+  claim if causes.is_empty() {
+    every quarter in 0..4 { result[quarter] == year.right_figure(:filing(quarter)) }
+  }
+
   var pay_by_total = List<Quarterly>.filled(year.periods.size, [0; 4])
-  for entry in year.entries {
+  for index, entry in year.entries {
+    invariant if causes.is_empty() { is_one_total(pay_by_total, year.entries[..index], year.tax) }
+
     if is_counted(year, entry, causes) {
       pay_by_total[running_total(year, entry.period, causes)][entry.quarter] += entry.amount
     }
   }
 
   for cause in causes {
+    invariant if causes.is_empty() { is_one_total(pay_by_total, year.entries, year.tax) }
+
     if cause is :unrecorded_void(dates, amount) {
       (paid_in, voided_in) = assumed_periods(year, dates)
       pay_by_total[running_total(year, paid_in, causes)][dates.paid] += amount
@@ -37,11 +46,28 @@ pub fn recompute(year: Ledger, causes: [Cause]) -> Quarterly {
 
   ceiling = applied_ceiling(year, causes)
   var taxable: Quarterly = [0; 4]
-  for pay in pay_by_total {
-    for quarter, amount in wages.taxable_by_quarter(pay, ceiling) { taxable[quarter] += amount }
+  for index, pay in pay_by_total {
+    invariant if causes.is_empty() {
+      every each in 0..4 {
+        taxable[each] == if index == 0 { 0 } else { year.right_figure(:filing(each)) }
+      }
+    }
+
+    taxable = added(taxable, wages.taxable_by_quarter(pay, ceiling))
   }
 
   taxable
+}
+
+fn added(a: Quarterly, b: Quarterly) -> Quarterly {
+  [a[0] + b[0], a[1] + b[1], a[2] + b[2], a[3] + b[3]]
+}
+
+// All of the taxable pay is in the first running total, and there's nothing in the others.
+spec fn is_one_total(pay_by_total: [Quarterly], entries: [Entry], tax: Tax) -> Bool {
+  first = pay_by_total.first() else [0; 4]
+  (every quarter in 0..4 { first[quarter] == ledger.taxable_pay(entries, tax, quarter) })
+    and every other in 1..pay_by_total.size { pay_by_total[other] == [0; 4] }
 }
 
 pub fn reproduces(year: Ledger, causes: [Cause], form: Form) -> Bool {
@@ -83,6 +109,8 @@ fn assumed_periods(year: Ledger, dates: VoidDates) -> (Size, Size) {
 // There should be one running total that the ceiling applies to, but some mistakes keep several.
 // Returns the one that this period's pay was added to, as the period in which that total began.
 fn running_total(year: Ledger, period: Size, causes: [Cause]) -> Size {
+  claim if causes.is_empty() { result == 0 }
+
   var start: Size = 0
   for cause in causes {
     if cause is :ceiling_restarted(restart) and restart <= period { start = max(start, restart) }

@@ -59,6 +59,10 @@ pub fn reconcile(year: Ledger) -> Reconciliation {
 
   claim every named in result.statement.explanations { reproduces(year, named, :statement) }
 
+  // A figure that was right isn't blamed on anything, and no explanation is blank.
+  claim every line in result.quarters { blames_fairly(line) }
+  claim blames_fairly(result.statement)
+
   corrected = year.corrected()
   var history = List<Cause>()
   first = filing_line(year, 0, corrected, edit history)
@@ -70,6 +74,10 @@ pub fn reconcile(year: Ledger) -> Reconciliation {
     quarters: [first, second, third, fourth],
     statement: line_for(year, :statement, corrected, history),
   }
+}
+
+spec fn blames_fairly(line: Line) -> Bool {
+  every named in line.explanations { line.filed != line.corrected and named.size > 0 }
 }
 
 spec fn corrected_quarters(reconciled: Reconciliation) -> Quarterly {
@@ -95,6 +103,7 @@ fn line_for(year: Ledger, form: Form, corrected: Quarterly, history: [Cause]) ->
   claim result.form == form and result.filed == year.reported(form)
   claim result.corrected == form.figure(corrected)
   claim every named in result.explanations { reproduces(year, named, form) }
+  claim if result.filed == result.corrected { result.explanations.is_empty() }
 
   var line = Line { form, filed: year.reported(form), corrected: form.figure(corrected) }
   if line.needs_correction() and year.is_listed(form) {
