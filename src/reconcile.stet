@@ -20,7 +20,7 @@ pub type Reconciliation { pub readonly quarters: [Line; 4], pub readonly stateme
   claim every quarter in 0..4 { @quarters[quarter].form == :filing(quarter) }
   claim @statement.form == :statement
 
-spec fn Reconciliation.line_of(self, form: Form) -> Line {
+pub spec fn Reconciliation.line_of(self, form: Form) -> Line {
   if form is :filing(quarter) { @quarters[quarter] } else { @statement }
 }
 
