@@ -9,12 +9,8 @@ import ./taxes { Category }
 // But pay that only moved between two taxable categories mustn't move wages between quarters, so
 // no more than the net shortfall is taken from earlier periods.
 pub fn adjustments(year: Ledger, employee: Employee) -> List<Entry> {
-  differences = List.filled_by(year.tax.is_taxable.size, category => difference(employee, category))
-  var shortfall: Cents = 0, entries = List<Entry>()
-  for category, amount in differences {
-    if year.tax.is_taxable[category] { shortfall -= amount }
-  }
-
+  differences = to_adjust(employee, year.tax.is_taxable)
+  var shortfall = -taxable_total(differences, year.tax.is_taxable), entries = List<Entry>()
   for category, amount in differences {
     var unplaced = amount
     if amount < 0 and year.tax.is_taxable[category] {
@@ -35,14 +31,43 @@ pub fn adjustments(year: Ledger, employee: Employee) -> List<Entry> {
   entries
 }
 
-// Returns how much more the statement has in this category than the filings do. If that's exactly
-// what was voided, it's the statement that's out of date, and the void isn't undone.
+// Returns the pay to add in each category. A statement that's out of date doesn't undo a void. But
+// if it has the same taxable pay as the filings, then pay has only moved between categories, even
+// if the amount is that of a void.
+fn to_adjust(employee: Employee, is_taxable: [Bool]) -> List<Cents> {
+  whole = List.filled_by(is_taxable.size, category => difference(employee, category))
+  without_voids = List.filled_by(whole.size, category => {
+    if matches_voids(employee, category, whole[category]) { 0 } else { whole[category] }
+  })
+
+  has_only_moved = taxable_total(whole, is_taxable) == 0
+  if has_only_moved and taxable_total(without_voids, is_taxable) != 0 {
+    whole
+  } else {
+    without_voids
+  }
+}
+
+fn taxable_total(amounts: [Cents], is_taxable: [Bool]) -> Cents {
+  var total: Cents = 0
+  for category, amount in amounts {
+    if is_taxable[category] { total += amount }
+  }
+
+  total
+}
+
+// Returns how much more the statement has in this category than the filings do, after their voids.
 fn difference(employee: Employee, category: Int) -> Cents {
-  stated = employee.statements.sum(statement => statement.amounts.pay[category])
-  filed = employee.filings.sum(filing => filing.amounts.pay[category])
+  employee.statements.sum(statement => statement.amounts.pay[category])
+    - employee.filings.sum(filing => filing.amounts.pay[category])
+    - employee.voids.sum(void => void.amounts.pay[category])
+}
+
+// Returns whether this is exactly what one void took back in the category, or what they all did.
+fn matches_voids(employee: Employee, category: Int, extra: Cents) -> Bool {
   voids = employee.voids.map(void => void.amounts.pay[category])
-  extra = stated - filed - voids.sum()
-  if stated == filed or voids.has(-extra) { 0 } else { extra }
+  voids.has(-extra) or voids.sum() == -extra
 }
 
 // A period that paid exactly the missing amount comes first, and otherwise the latest does.

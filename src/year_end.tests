@@ -27,6 +27,14 @@ test "pay that moves between taxable categories needs no correction" {
     .is_empty()
 }
 
+test "nor does it if the amount that moves is that of a void" {
+  // A regular check is voided, and paid again as a bonus. The statement still calls it regular pay.
+  expect findings(
+    "quarter,voids,regular,bonus,state 1,,500,0,300 2,1,-200,0,0 2,,0,200,200",
+    "regular,bonus,state 500,0,500",
+  ).is_empty()
+}
+
 test "a statement that still has a voided check doesn't undo the void" {
   expect findings("quarter,voids,regular,state 1,,500,300 2,1,-200,0", "regular,state 500,500")
     == ["statement -200.00: Q1 check of 200.00 voided in Q2 but still counted in Q1"]
