@@ -130,6 +130,10 @@ pub spec fn taxable_pay(entries: [Entry], tax: Tax, quarter: Int) -> Int {
   })
 }
 
+pub spec fn yearly_pay(entries: [Entry], tax: Tax) -> Int {
+  [0, 1, 2, 3].sum(quarter => taxable_pay(entries, tax, quarter))
+}
+
 // The taxable wages of the year's first `count` quarters.
 pub spec fn Ledger.wages_in_first(self, count: Int) -> Int {
   pay = [0, 1, 2, 3].sum(quarter => if quarter < count {

@@ -1,5 +1,6 @@
 // Brings the filings' pay into line with the statement's. A statement has no dates, so the quarter
 // of each adjustment has to be assumed.
+import ./given
 import ./ledger { Entry, Ledger }
 import ./money { Cents }
 import ./payroll { Employee }
@@ -9,12 +10,31 @@ import ./taxes { Category }
 // But pay that only moved between two taxable categories mustn't move wages between quarters, so
 // no more than the net shortfall is taken from earlier periods.
 pub fn adjustments(year: Ledger, employee: Employee) -> List<Entry> {
+  // If the two sides agree on the year's taxable pay, no quarter's pay changes.
+  claim if given.surplus(employee, year.tax.is_taxable) == 0 {
+    every quarter in 0..4 { ledger.taxable_pay(result, year.tax, quarter) == 0 }
+  }
+
+  // Without voids, the adjustments add up to the whole difference.
+  claim if employee.voids.is_empty() {
+    ledger.yearly_pay(result, year.tax) == given.surplus(employee, year.tax.is_taxable)
+  }
+
   differences = to_adjust(employee, year.tax.is_taxable)
   var shortfall = -taxable_total(differences, year.tax.is_taxable), entries = List<Entry>()
+  spec is_even = shortfall == 0
   for category, amount in differences {
+    invariant ledger.yearly_pay(entries, year.tax)
+      == given.taxable_in_first(category, differences, year.tax.is_taxable)
+    invariant if is_even { shortfall == 0 and is_all_last(entries, year) }
+
     var unplaced = amount
     if amount < 0 and year.tax.is_taxable[category] {
       for period in periods_to_take_from(year, category, -amount) {
+        invariant ledger.yearly_pay(entries, year.tax) + unplaced
+          == given.taxable_in_first(category + 1, differences, year.tax.is_taxable)
+        invariant if is_even { shortfall == 0 and is_all_last(entries, year) }
+
         taken = min(paid_in(year, period, category), min(-unplaced, shortfall))
         if taken <= 0 { continue }
         entries.push(adjustment(year, period, category, -taken))
@@ -31,11 +51,24 @@ pub fn adjustments(year: Ledger, employee: Employee) -> List<Entry> {
   entries
 }
 
+// No quarter but the employee's last has any taxable pay in these entries.
+spec fn is_all_last(entries: [Entry], year: Ledger) -> Bool {
+  every quarter in 0..4 {
+    year.periods.last()?.quarter == quarter or ledger.taxable_pay(entries, year.tax, quarter) == 0
+  }
+}
+
 // Returns the pay to add in each category. A statement that's out of date doesn't undo a void. But
 // if it has the same taxable pay as the filings, then pay has only moved between categories, even
 // if the amount is that of a void.
 fn to_adjust(employee: Employee, is_taxable: [Bool]) -> List<Cents> {
+  claim result.size == is_taxable.size
+  claim if employee.voids.is_empty() or given.surplus(employee, is_taxable) == 0 {
+    given.taxable_part(result, is_taxable) == given.surplus(employee, is_taxable)
+  }
+
   whole = List.filled_by(is_taxable.size, category => difference(employee, category))
+  proof given.surplus_by_category(is_taxable.size, employee, is_taxable, whole)
   without_voids = List.filled_by(whole.size, category => {
     if matches_voids(employee, category, whole[category]) { 0 } else { whole[category] }
   })
@@ -49,8 +82,12 @@ fn to_adjust(employee: Employee, is_taxable: [Bool]) -> List<Cents> {
 }
 
 fn taxable_total(amounts: [Cents], is_taxable: [Bool]) -> Cents {
+  claim result == given.taxable_in_first(amounts.size, amounts, is_taxable)
+
   var total: Cents = 0
   for category, amount in amounts {
+    invariant total == given.taxable_in_first(category, amounts, is_taxable)
+
     if is_taxable[category] { total += amount }
   }
 
@@ -59,6 +96,8 @@ fn taxable_total(amounts: [Cents], is_taxable: [Bool]) -> Cents {
 
 // Returns how much more the statement has in this category than the filings do, after their voids.
 fn difference(employee: Employee, category: Int) -> Cents {
+  claim result == given.difference(employee, category)
+
   employee.statements.sum(statement => statement.amounts.pay[category])
     - employee.filings.sum(filing => filing.amounts.pay[category])
     - employee.voids.sum(void => void.amounts.pay[category])

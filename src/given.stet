@@ -1,0 +1,106 @@
+// What an employee's rows say, in terms for claims. The ledger is proved against these.
+import ./money { Cents }
+import ./payroll { Amounts, Employee, Filing, Void }
+
+// The taxable pay in a row's first `count` categories.
+pub spec fn taxable_in_first(count: Int, pay: [Cents], is_taxable: [Bool]) -> Int {
+  if count <= 0 { return 0 }
+  last = if is_taxable.get(count - 1) == true { pay.get(count - 1) else 0 } else { 0 }
+  taxable_in_first(count - 1, pay, is_taxable) + last
+}
+
+pub spec fn taxable_part(pay: [Cents], is_taxable: [Bool]) -> Int {
+  taxable_in_first(is_taxable.size, pay, is_taxable)
+}
+
+// A quarter's taxable pay by the filings, without the checks that were voided later.
+pub spec fn pay_in(employee: Employee, is_taxable: [Bool], quarter: Int) -> Int {
+  pay_filed(employee.filings, is_taxable, quarter) + pay_voided(employee.voids, is_taxable, quarter)
+}
+
+pub spec fn pay_filed(filings: [Filing], is_taxable: [Bool], quarter: Int) -> Int {
+  filings.sum(filing => {
+    if filing.quarter == quarter { taxable_part(filing.amounts.pay, is_taxable) } else { 0 }
+  })
+}
+
+pub spec fn pay_voided(voids: [Void], is_taxable: [Bool], quarter: Int) -> Int {
+  voids.sum(void => {
+    if void.dates.paid == quarter { taxable_part(void.amounts.pay, is_taxable) } else { 0 }
+  })
+}
+
+// The taxable wages on a quarter's ordinary rows.
+pub spec fn wages_filed(filings: [Filing], tax_index: Int, quarter: Int) -> Int {
+  filings.sum(filing => {
+    if filing.quarter == quarter { filing.amounts.taxable.get(tax_index) else 0 } else { 0 }
+  })
+}
+
+// The change that a quarter's voids made to its filing.
+pub spec fn wages_voided(voids: [Void], tax_index: Int, quarter: Int) -> Int {
+  voids.sum(void => {
+    if void.dates.voided == quarter { void.amounts.taxable.get(tax_index) else 0 } else { 0 }
+  })
+}
+
+// How much more taxable pay the statement has than the filings, in the first `count` categories.
+pub spec fn surplus_in_first(count: Int, employee: Employee, is_taxable: [Bool]) -> Int {
+  employee.statements.sum(row => taxable_in_first(count, row.amounts.pay, is_taxable))
+    - employee.filings.sum(row => taxable_in_first(count, row.amounts.pay, is_taxable))
+    - employee.voids.sum(row => taxable_in_first(count, row.amounts.pay, is_taxable))
+}
+
+pub spec fn surplus(employee: Employee, is_taxable: [Bool]) -> Int {
+  surplus_in_first(is_taxable.size, employee, is_taxable)
+}
+
+pub spec fn difference(employee: Employee, category: Int) -> Int {
+  employee.statements.sum(row => row.amounts.pay.get(category) else 0)
+    - employee.filings.sum(row => row.amounts.pay.get(category) else 0)
+    - employee.voids.sum(row => row.amounts.pay.get(category) else 0)
+}
+
+// Adding up by category gives the same surplus as adding up by row.
+pub proof fn surplus_by_category(
+  count: Int,
+  employee: Employee,
+  is_taxable: [Bool],
+  differences: [Cents],
+) {
+  require 0 <= count <= differences.size
+  require every category in 0..differences.size {
+    differences[category] == difference(employee, category)
+  }
+
+  claim taxable_in_first(count, differences, is_taxable)
+    == surplus_in_first(count, employee, is_taxable)
+
+  if count > 0 {
+    surplus_by_category(count - 1, employee, is_taxable, differences)
+  }
+
+  last_column(count, employee.statements, row => row.amounts, is_taxable)
+  last_column(count, employee.filings, row => row.amounts, is_taxable)
+  last_column(count, employee.voids, row => row.amounts, is_taxable)
+}
+
+proof fn last_column<T: Exact>(
+  count: Int,
+  rows: [T],
+  amounts: fn(T) -> Amounts,
+  is_taxable: [Bool],
+) {
+  claim rows.sum(row => taxable_in_first(count, amounts(row).pay, is_taxable))
+    == if count <= 0 {
+      0
+    } else {
+      column = rows.sum(row => amounts(row).pay.get(count - 1) else 0)
+      rows.sum(row => taxable_in_first(count - 1, amounts(row).pay, is_taxable))
+        + if is_taxable.get(count - 1) == true { column } else { 0 }
+    }
+
+  if rows.size > 0 {
+    last_column(count, rows[..rows.size - 1], amounts, is_taxable)
+  }
+}
