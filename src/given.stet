@@ -104,3 +104,19 @@ proof fn last_column<T: Exact>(
     last_column(count, rows[..rows.size - 1], amounts, is_taxable)
   }
 }
+
+// Counting categories that the row or the table doesn't have adds nothing.
+pub proof fn beyond_the_end(a: Int, b: Int, pay: [Cents], is_taxable: [Bool]) {
+  require min(a, b) >= min(pay.size, is_taxable.size)
+  claim taxable_in_first(a, pay, is_taxable) == taxable_in_first(b, pay, is_taxable)
+  decreases a + b
+
+  if a != b { beyond_the_end(min(a, b), max(a, b) - 1, pay, is_taxable) }
+}
+
+pub proof fn quarters_add_up(filings: [Filing], is_taxable: [Bool]) {
+  claim [0, 1, 2, 3].sum(quarter => pay_filed(filings, is_taxable, quarter))
+    == filings.sum(row => taxable_part(row.amounts.pay, is_taxable))
+
+  if filings.size > 0 { quarters_add_up(filings[..filings.size - 1], is_taxable) }
+}

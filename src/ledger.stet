@@ -1,6 +1,7 @@
 // One employee's year as one tax sees it: what was paid, and what was reported as taxable.
+import ./given
 import ./money { Cents }
-import ./payroll { Employee, VoidDates }
+import ./payroll { Employee, Filing, Void, VoidDates }
 import ./periods { Period }
 import ./taxes { Category, Table, Tax }
 import ./wages { Quarter, Quarterly }
@@ -57,6 +58,29 @@ pub data Ledger {
 
 pub fn Ledger.new(employee: Employee, tax_table: Table, tax_index: Int) -> Ledger {
   from tax_table
+  claim tax_table.taxes.get(tax_index) == result.tax
+
+  // The reported figures are the sums of the employee's rows, under this tax.
+  claim every quarter in 0..4 {
+    result.filed[quarter]
+      == given.wages_filed(employee.filings, tax_index, quarter)
+        + given.wages_voided(employee.voids, tax_index, quarter)
+  }
+
+  claim result.stated == employee.statements.sum(row => row.amounts.taxable.get(tax_index) else 0)
+
+  // Unless a statement has other taxable pay, each quarter's is that of its filings less its voids.
+  claim if employee.statements.is_empty() or given.surplus(employee, result.tax.is_taxable) == 0 {
+    every quarter in 0..4 {
+      result.pay_in(quarter) == given.pay_in(employee, result.tax.is_taxable, quarter)
+    }
+  }
+
+  // Without voids, the year's taxable pay is the statement's.
+  claim if employee.voids.is_empty() and not employee.statements.is_empty() {
+    yearly_pay(result.entries, result.tax)
+      == employee.statements.sum(row => given.taxable_part(row.amounts.pay, result.tax.is_taxable))
+  }
 
   has_filing = not employee.filings.is_empty()
   timeline = if has_filing { periods.in_order(employee) } else { [Period { quarter: 3, unit: "" }] }
@@ -71,26 +95,84 @@ pub fn Ledger.new(employee: Employee, tax_table: Table, tax_index: Int) -> Ledge
     has_statement: not employee.statements.is_empty(),
   }
 
-  for filing in employee.filings {
-    year.filed[filing.quarter] += filing.amounts.taxable[tax_index]
-    year.post(filing.amounts.pay, filing.quarter, filing.unit, :filing)
-  }
-
-  for void in employee.voids {
-    year.filed[void.dates.voided] += void.amounts.taxable[tax_index]
-    year.post(void.amounts.pay, void.dates.paid, void.unit, :void(void.dates))
-    year.post(void.amounts.pay, void.dates.voided, void.unit, :late_void(void.dates))
-  }
+  year.post_filings(employee.filings, tax_index)
+  year.post_voids(employee.voids, tax_index)
 
   // Ties between causes go by the order of the entries, which mustn't depend on that of the rows.
   year.entries.sort_by(entry => (entry.quarter, entry.category, entry.source.dates()))
+  prove every quarter in 0..4 {
+    year.pay_in(quarter) == given.pay_in(employee, year.tax.is_taxable, quarter)
+  }
+
+  proof given.quarters_add_up(employee.filings, year.tax.is_taxable)
+  prove if employee.voids.is_empty() {
+    yearly_pay(year.entries, year.tax)
+      == employee.filings.sum(row => given.taxable_part(row.amounts.pay, year.tax.is_taxable))
+  }
+
   if year.has_statement { year.entries.append(year_end.adjustments(year, employee)) }
   year
 }
 
+fn Ledger.post_filings(edit self, filings: [Filing], tax_index: Int) {
+  claim every quarter in 0..4 {
+    @filed[quarter] == (old @filed)[quarter] + given.wages_filed(filings, tax_index, quarter)
+      and @pay_in(quarter)
+        == (old self).pay_in(quarter) + given.pay_filed(filings, @tax.is_taxable, quarter)
+  }
+
+  for index, filing in filings {
+    invariant every quarter in 0..4 {
+      @filed[quarter]
+          == (old @filed)[quarter] + given.wages_filed(filings[..index], tax_index, quarter)
+        and @pay_in(quarter)
+          == (old self).pay_in(quarter)
+            + given.pay_filed(filings[..index], @tax.is_taxable, quarter)
+    }
+
+    @filed[filing.quarter] += filing.amounts.taxable[tax_index]
+    @post(filing.amounts.pay, filing.quarter, filing.unit, :filing)
+  }
+}
+
+fn Ledger.post_voids(edit self, voids: [Void], tax_index: Int) {
+  claim every quarter in 0..4 {
+    @filed[quarter] == (old @filed)[quarter] + given.wages_voided(voids, tax_index, quarter)
+      and @pay_in(quarter)
+        == (old self).pay_in(quarter) + given.pay_voided(voids, @tax.is_taxable, quarter)
+  }
+
+  for index, void in voids {
+    invariant every quarter in 0..4 {
+      @filed[quarter]
+          == (old @filed)[quarter] + given.wages_voided(voids[..index], tax_index, quarter)
+        and @pay_in(quarter)
+          == (old self).pay_in(quarter) + given.pay_voided(voids[..index], @tax.is_taxable, quarter)
+    }
+
+    @filed[void.dates.voided] += void.amounts.taxable[tax_index]
+    @post(void.amounts.pay, void.dates.paid, void.unit, :void(void.dates))
+    @post(void.amounts.pay, void.dates.voided, void.unit, :late_void(void.dates))
+  }
+}
+
 fn Ledger.post(edit self, pay: [Cents], quarter: Quarter, unit: Str, source: Source) {
+  claim every each in 0..4 {
+    counts = each == quarter and source is not :late_void(_)
+    @pay_in(each)
+      == (old self).pay_in(each) + if counts { given.taxable_part(pay, @tax.is_taxable) } else { 0 }
+  }
+
   period = @latest_period(unit, quarter)
+  proof given.beyond_the_end(pay.size, @tax.is_taxable.size, pay, @tax.is_taxable)
   for category, amount in pay {
+    invariant every each in 0..4 {
+      counts = each == quarter and source is not :late_void(_)
+      @pay_in(each)
+        == (old self).pay_in(each)
+          + if counts { given.taxable_in_first(category, pay, @tax.is_taxable) } else { 0 }
+    }
+
     if amount != 0 {
       @entries.push(Entry { quarter, period, category, amount, source })
     }
@@ -134,14 +216,11 @@ pub spec fn yearly_pay(entries: [Entry], tax: Tax) -> Int {
   [0, 1, 2, 3].sum(quarter => taxable_pay(entries, tax, quarter))
 }
 
+pub spec fn Ledger.pay_in(self, quarter: Int) -> Int { taxable_pay(@entries, @tax, quarter) }
+
 // The taxable wages of the year's first `count` quarters.
 pub spec fn Ledger.wages_in_first(self, count: Int) -> Int {
-  pay = [0, 1, 2, 3].sum(quarter => if quarter < count {
-    taxable_pay(@entries, @tax, quarter)
-  } else {
-    0
-  })
-
+  pay = [0, 1, 2, 3].sum(quarter => if quarter < count { @pay_in(quarter) } else { 0 })
   wages.capped(pay, @tax.ceiling)
 }
 
