@@ -67,6 +67,14 @@ fn to_adjust(employee: Employee, is_taxable: [Bool]) -> List<Cents> {
     given.taxable_part(result, is_taxable) == given.surplus(employee, is_taxable)
   }
 
+  // If the taxable pay differs, no void is undone, and every other difference is adjusted in full.
+  claim if given.surplus(employee, is_taxable) != 0 {
+    every category, amount in result {
+      amount
+        == if is_out_of_date(employee, category) { 0 } else { given.difference(employee, category) }
+    }
+  }
+
   whole = List.filled_by(is_taxable.size, category => difference(employee, category))
   proof given.surplus_by_category(is_taxable.size, employee, is_taxable, whole)
   without_voids = List.filled_by(whole.size, category => {
@@ -78,6 +86,15 @@ fn to_adjust(employee: Employee, is_taxable: [Bool]) -> List<Cents> {
     whole
   } else {
     without_voids
+  }
+}
+
+// The statement has this category's pay as it was before any void, or lacks just one void.
+spec fn is_out_of_date(employee: Employee, category: Int) -> Bool {
+  stated = employee.statements.sum(row => row.amounts.pay.get(category) else 0)
+  filed = employee.filings.sum(row => row.amounts.pay.get(category) else 0)
+  stated == filed or any void in employee.voids {
+    given.difference(employee, category) + (void.amounts.pay.get(category) else 0) == 0
   }
 }
 
@@ -105,8 +122,12 @@ fn difference(employee: Employee, category: Int) -> Cents {
 
 // Returns whether this is exactly what one void took back in the category, or what they all did.
 fn matches_voids(employee: Employee, category: Int, extra: Cents) -> Bool {
-  voids = employee.voids.map(void => void.amounts.pay[category])
-  voids.has(-extra) or voids.sum() == -extra
+  claim if extra == given.difference(employee, category) {
+    result == is_out_of_date(employee, category)
+  }
+
+  employee.voids.any(void => void.amounts.pay[category] == -extra)
+    or employee.voids.sum(void => void.amounts.pay[category]) == -extra
 }
 
 // A period that paid exactly the missing amount comes first, and otherwise the latest does.
