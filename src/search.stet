@@ -21,6 +21,11 @@ pub fn explain(year: Ledger, form: Form, history: [Cause]) -> List<Explanation> 
     return with_fewest_new_causes(year, form, [], suspects.list(year, :statement))
   }
 
+  // A statement may have inherited only some of the quarters' mistakes.
+  if found.is_empty() and form is :statement {
+    return with_fewest_new_causes(year, form, [], history)
+  }
+
   // What takes a cause for each quarter may take just one for the year.
   if form is :statement and found.first() is some(inherited) and inherited.size > 1 {
     afresh = with_fewest_new_causes(year, form, [], candidates)

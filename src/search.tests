@@ -77,6 +77,18 @@ test "a statement can inherit one quarter's mistake" {
     ]
 }
 
+test "a statement can inherit one mistake without another" {
+  expect findings(
+    "quarter,regular,bonus,state 3,100,5,100 4,100,0,100",
+    "regular,bonus,state 200,8,203",
+  )
+    == [
+      "Q3 +5.00: bonus of 5.00 left out in Q3",
+      "Q4 +3.00: statement's adjustment (bonus +3.00) left out in Q4",
+      "statement +5.00: bonus of 5.00 left out in Q3",
+    ]
+}
+
 test "a mistake that's made in every quarter is named once for the statement" {
   found =
     findings("quarter,regular,meals,state 1,100,3,103 2,100,4,104", "regular,meals,state 200,7,207")
