@@ -1,140 +1,311 @@
 // A plain model of a payroll system that can be told to make mistakes. It calls none of the
-// program's arithmetic. Its amounts are whole dollars, under the table in fixtures.tests.
+// program's arithmetic, and its amounts are whole dollars.
 import ./causes { Cause }
-import ./fixtures
 import ./ledger { Form, Ledger }
-import ./payroll { VoidDates }
+import ./payroll { Payroll, VoidDates }
 import ./reconcile
+import ./taxes { Table }
 import ./wages { Quarter }
+
+pub const taxes_csv = """
+  tax,ceiling,prior_ceiling,regular,bonus,life,meals,pension
+  state,1000,950,yes,yes,yes,no,no
+  futa,700,,yes,yes,no,yes,no
+  income,,,yes,yes,yes,no,yes
+  """
+const amount_headings = "regular,bonus,life,meals,pension,state,futa,income"
+pub const filing_headings: Text = "employer,employee,quarter,unit,voids,{amount_headings}\n"
+pub const statement_headings: Text = "employer,employee,{amount_headings}\n"
+
+const out_of_reach = 1_000_000
+
+pub table Tax | ceiling: Int | is_taxable: [Bool; 5] {
+  state       | 1000         | [true, true, true, false, false]
+  futa        | 700          | [true, true, false, true, false]
+  income      | out_of_reach | [true, true, true, false, true]
+}
 
 type Salary = Int where 0 <= it <= 500
 type Extra = Int where 0 <= it <= 60
+type Benefit = Int where 1 <= it <= 4  // Any category but regular pay.
 
-data Pay { raise: Salary, bonus: Extra, life: Extra, meals: Extra }
+data Pay { raise: Salary, bonus: Extra, life: Extra, meals: Extra, pension: Extra }
+
+// A voided check of regular pay. In the quarter of the transfer, either unit may have paid it.
+data Check { dates: VoidDates, is_after_transfer: Bool }
+type CheckIndex = Int where 0 <= it <= 2
+
+const check_amounts = [100, 30, 7]
+
+// How the statement's pay differs from the filings'.
+type Drift =
+  | same
+  | extra(Benefit, Extra)
+  | missing(Benefit, Extra)
+  | bonus_as_regular(Extra)
+  | one_check_kept(CheckIndex)
+  | all_checks_kept
 
 // The employee moves from the west unit to the east during one quarter, so there are five stints.
-// A check of 100 from the first one is voided in Q3.
-data World { pay: [Pay; 5], transfer: Quarter }
-data Stint { quarter: Quarter, unit: Text, pay: [Int; 4] }
-
-const void_dates = VoidDates { paid: 0, voided: 2 }
+data World { pay: [Pay; 5], transfer: Quarter, checks: [Check?; 3], drift: Drift }
+data Stint { quarter: Quarter, unit: Text, pay: [Int; 5] }
 
 fn World.stints(self) -> List<Stint> {
   List.filled_by(5, index => {
-    Pay { raise, bonus, life, meals } = @pay[index]
+    Pay { raise, bonus, life, meals, pension } = @pay[index]
     is_west = index <= @transfer
     Stint {
       quarter: if is_west { index } else { index - 1 },
       unit: if is_west { "west" } else { "east" },
-      pay: [150 + raise, bonus, life, meals],
+      pay: [150 + raise, bonus, life, meals, -pension],
     }
   })
 }
 
-// Returns the taxable wages from the start of the year to the end of quarter `through`.
-fn World.to_date(self, mistakes: [Cause], through: Int) -> Int {
-  var ceiling = 1000
-  for mistake in mistakes {
-    if mistake is :wrong_ceiling(cents) { ceiling = Int((cents else 1_000_000_00) / 100) }
+// A void, with the stint that paid its check and that unit's last stint by the time it was voided.
+data Void { dates: VoidDates, amount: Int, paid_in: Int, voided_in: Int }
+
+fn World.void(self, check: Check, amount: Int) -> Void {
+  dates = check.dates
+  if dates.paid > @transfer or (dates.paid == @transfer and check.is_after_transfer) {
+    Void { dates, amount, paid_in: dates.paid + 1, voided_in: dates.voided + 1 }
+  } else {
+    Void { dates, amount, paid_in: dates.paid, voided_in: min(dates.voided, @transfer) }
+  }
+}
+
+fn World.voids(self) -> List<Void> {
+  [0, 1, 2].filter_map(index => @checks[index].map(check => @void(check, check_amounts[index])))
+}
+
+// Returns the pay that the statement rightly adds to the filings', by category.
+fn World.year_end_pay(self) -> [Int; 5] {
+  var pay = [0; 5]
+  match @drift {
+    :extra(category, amount) => pay[category] = amount
+    :missing(category, amount) => pay[category] = -amount
+    :bonus_as_regular(amount) => pay = [amount, -amount, 0, 0, 0]
+    :same | :one_check_kept(_) | :all_checks_kept => {}
   }
 
+  pay
+}
+
+// Returns that pay by stint. It's all in the last, except for taxable pay that's missing.
+fn World.adjustments(self, tax: Tax) -> [[Int; 5]; 5] {
+  var by_stint = [[0; 5]; 5]
+  by_stint[4] = @year_end_pay()
+  if @drift is :missing(category, amount) and tax.is_taxable[category] {
+    var left = @stints().map(stint => stint.pay[category])
+    exact = left.find_last_where(paid => paid == amount)
+    for _dollar in 0..amount {
+      stint = exact else left.find_last_where(paid => paid > 0) else 4
+      left[stint] -= 1
+      by_stint[stint][category] -= 1
+      by_stint[4][category] += 1
+    }
+  }
+
+  by_stint
+}
+
+data Booking { stint: Int, quarter: Quarter, category: Size = 0, amount: Int }
+
+// Returns the pay that's on the books of a system that makes these mistakes.
+fn World.books(self, tax: Tax, mistakes: [Cause]) -> List<Booking> {
+  var books = List<Booking>()
+  adjustments = @adjustments(tax)
+  for stint, Stint { quarter, pay, .. } in @stints() {
+    for category, paid in pay {
+      added = if mistakes.has(:year_end_missed(quarter)) { 0 } else { adjustments[stint][category] }
+      books.push(Booking { stint, quarter, category, amount: paid + added })
+    }
+  }
+
+  for void in @voids() {
+    if not mistakes.has(:void_kept(void.dates)) { books.push(void.when_paid(-void.amount)) }
+    if mistakes.has(:void_deducted_late(void.dates)) { books.push(void.when_voided()) }
+  }
+
+  for mistake in mistakes {
+    :unrecorded_void(dates, cents) = mistake else continue
+    void = @void(Check { dates, is_after_transfer: true }, Int(cents / 100))
+    books.extend([void.when_paid(void.amount), void.when_voided()])
+  }
+
+  books
+}
+
+fn Void.when_paid(self, amount: Int) -> Booking {
+  Booking { stint: @paid_in, quarter: @dates.paid, amount }
+}
+
+fn Void.when_voided(self) -> Booking {
+  Booking { stint: @voided_in, quarter: @dates.voided, amount: -@amount }
+}
+
+// Returns the taxable wages from the start of the year to the end of quarter `through`.
+fn World.to_date(self, tax: Tax, mistakes: [Cause], through: Int) -> Int {
+  var ceiling = tax.ceiling
+  for mistake in mistakes {
+    :wrong_ceiling(applied) = mistake else continue
+    ceiling = applied.map(cents => Int(cents / 100)) else out_of_reach
+  }
+
+  counted = @books(tax, mistakes).filter(booking => {
+    is_wrong = mistakes.has(:miscounted(booking.category, :filing(booking.quarter)))
+      or mistakes.has(:miscounted(booking.category, :statement))
+    booking.quarter <= through and tax.is_taxable[booking.category] != is_wrong
+  })
+
   var closed = 0, running = 0
-  for index, stint in @stints() {
-    if stint.quarter > through { break }
-    if mistakes.has(:ceiling_restarted(index)) {
+  for stint in 0..5 {
+    if mistakes.has(:ceiling_restarted(stint)) {
       closed += running.clamp(0, ceiling)
       running = 0
     }
 
-    for category, amount in stint.pay {
-      if counts(mistakes, category, stint.quarter) { running += amount }
-    }
-
-    is_amended = index == 0 and not mistakes.has(:void_kept(void_dates))
-    if is_amended and counts(mistakes, 0, 0) { running -= 100 }
-    is_deducted = index == min(@transfer, 2) and mistakes.has(:void_deducted_late(void_dates))
-    if is_deducted and through >= 2 and counts(mistakes, 0, 2) { running -= 100 }
-    for mistake in mistakes {
-      :unrecorded_void(dates, cents) = mistake else continue
-      is_west = dates.paid < @transfer
-      paid_in = if is_west { dates.paid } else { dates.paid + 1 }
-      voided_in = if is_west { min(dates.voided, @transfer) } else { dates.voided + 1 }
-      if index == paid_in { running += Int(cents / 100) }
-      if index == voided_in and through >= dates.voided { running -= Int(cents / 100) }
-    }
+    running += counted.filter(booking => booking.stint == stint).sum(booking => booking.amount)
   }
 
   closed + running.clamp(0, ceiling)
 }
 
-fn counts(mistakes: [Cause], category: Size, quarter: Quarter) -> Bool {
-  is_wrong = mistakes.has(:miscounted(category, :filing(quarter)))
-    or mistakes.has(:miscounted(category, :statement))
-  if category == 3 { is_wrong } else { not is_wrong }
-}
-
-fn World.figure(self, mistakes: [Cause], form: Form) -> Int {
+fn World.figure(self, tax: Tax, mistakes: [Cause], form: Form) -> Int {
   match form {
-    :filing(quarter) => @to_date(mistakes, quarter) - @to_date(mistakes, quarter - 1)
-    :statement => @to_date(mistakes, 3)
+    :filing(quarter) => @to_date(tax, mistakes, quarter) - @to_date(tax, mistakes, quarter - 1)
+    :statement => @to_date(tax, mistakes, 3)
   }
 }
-
-fn World.file(self, in_filings: [Cause], on_statement: [Cause]) -> Ledger {
-  var filings = "quarter,unit,voids,regular,bonus,life,meals,state 3,west,1,-100,0,0,0,0"
-  var total = [-100, 0, 0, 0]
-  for index, stint in @stints() {
-    // The quarter of the transfer has its whole figure on its second row.
-    figure = if index == @transfer { 0 } else { @figure(in_filings, :filing(stint.quarter)) }
-    filings.add(" {stint.quarter + 1},{stint.unit},,{cells(stint.pay)},{figure}")
-    for category, amount in stint.pay { total[category] += amount }
-  }
-
-  stated = @figure(on_statement, :statement)
-  fixtures.year(filings, "regular,bonus,life,meals,state {cells(total)},{stated}")
-}
-
-fn cells(amounts: [Int]) -> Text { amounts.map(amount => "{amount}").join(",") }
 
 type Fault =
   | no_fault
-  | life_never_counted
+  | life_miscounted
   | bonus_left_out(Quarter)
-  | meals_counted(Quarter)
+  | meals_miscounted(Quarter)
+  | pension_miscounted(Quarter)
   | no_ceiling
-  | last_years_ceiling
+  | other_ceiling
   | restart
-  | restart_without_life
-  | void_ignored
-  | void_booked_late
+  | restart_and_life
+  | voids_ignored
+  | voids_booked_late
 
-fn Fault.mistakes(self, world: World) -> List<Cause> {
-  match self {
+// One employee's year, and what the system did wrong in it.
+pub data Case { world: World, fault: Fault, is_on_statement: Bool }
+
+// Income tax has no ceiling to restart.
+fn Case.planted(self, tax: Tax) -> List<Cause> {
+  restart: List<Cause> = if tax is :income { [] } else { [:ceiling_restarted(@world.transfer + 1)] }
+  kept = @world.voids().map(void => Cause.void_kept(void.dates))
+  match @fault {
     :no_fault => []
-    :life_never_counted => [:miscounted(2, :statement)]
+    :life_miscounted => [:miscounted(2, :statement)]
     :bonus_left_out(quarter) => [:miscounted(1, :filing(quarter))]
-    :meals_counted(quarter) => [:miscounted(3, :filing(quarter))]
+    :meals_miscounted(quarter) => [:miscounted(3, :filing(quarter))]
+    :pension_miscounted(quarter) => [:miscounted(4, :filing(quarter))]
     :no_ceiling => [:wrong_ceiling(none)]
-    :last_years_ceiling => [:wrong_ceiling(950_00)]
-    :restart => [:ceiling_restarted(world.transfer + 1)]
-    :restart_without_life => [:ceiling_restarted(world.transfer + 1), :miscounted(2, :statement)]
-    :void_ignored => [:void_kept(void_dates)]
-    :void_booked_late => [:void_kept(void_dates), :void_deducted_late(void_dates)]
+    :other_ceiling => [:wrong_ceiling(if tax is :state { 950_00 } else { 1000_00 })]
+    :restart => restart
+    :restart_and_life => restart + [:miscounted(2, :statement)]
+    :voids_ignored => kept
+    :voids_booked_late => kept + @world.voids().map(void => Cause.void_deducted_late(void.dates))
   }
 }
 
-test "a planted fault is corrected and explained, as the model confirms" (
-  world: World,
-  fault: Fault,
-  is_on_statement: Bool,
-) {
-  mistakes = fault.mistakes(world)
-  year = world.file(mistakes, if is_on_statement { mistakes } else { [] })
-  for line in reconcile.reconcile(year).lines() {
-    expect line.corrected == world.figure([], line.form) * 100
-    expect line.is_explained() == (line.filed != line.corrected)
-    for explanation in line.explanations {
-      expect world.figure(explanation, line.form) * 100 == line.filed
+// The filings also lack whatever pay the statement adds or takes away.
+fn Case.mistakes(self, tax: Tax, form: Form) -> List<Cause> {
+  if form is :statement {
+    return if @is_on_statement { @planted(tax) } else { [] }
+  }
+
+  var all = @planted(tax)
+  for index, stint in @world.stints() {
+    if @world.adjustments(tax)[index] != [0; 5] { all.push_unique(:year_end_missed(stint.quarter)) }
+  }
+
+  all
+}
+
+pub fn Case.reported(self, tax: Tax, form: Form) -> Int {
+  @world.figure(tax, @mistakes(tax, form), form)
+}
+
+pub fn Case.right(self, tax: Tax, form: Form) -> Int { @world.figure(tax, [], form) }
+
+// `who` is the employer's and the employee's cells.
+pub fn Case.filing_rows(self, who: Str) -> List<Text> {
+  stints = @world.stints()
+  var rows = @world.voids().map(void => {
+    VoidDates { paid, voided } = void.dates
+    "{who},{voided + 1},{stints[void.paid_in].unit},{paid + 1},{-void.amount},,,,,,,\n"
+  })
+
+  for index, stint in stints {
+    // The quarter of the transfer has its whole figure on its second row.
+    figures = if index == @world.transfer { ",," } else { @figure_cells(:filing(stint.quarter)) }
+    rows.push("{who},{stint.quarter + 1},{stint.unit},,{cells(stint.pay)},{figures}\n")
+  }
+
+  rows
+}
+
+pub fn Case.statement_row(self, who: Str) -> Text {
+  var pay = @world.year_end_pay()
+  for stint in @world.stints() {
+    for category, amount in stint.pay { pay[category] += amount }
+  }
+
+  for index, check in @world.checks {
+    is_kept = @world.drift is :all_checks_kept or @world.drift == :one_check_kept(index)
+    if check is not none and not is_kept { pay[0] -= check_amounts[index] }
+  }
+
+  "{who},{cells(pay)},{@figure_cells(:statement)}\n"
+}
+
+fn Case.figure_cells(self, form: Form) -> Text { cells(Tax.all.map(tax => @reported(tax, form))) }
+
+fn cells(amounts: [Int]) -> Text { amounts.map(amount => "{amount}").join(",") }
+
+// Returns what the program reads from files that have only this employee.
+pub fn Case.ledger(self, tax_table: Table, tax: Tax) -> Ledger {
+  from tax_table
+
+  var payroll = Payroll.new()
+  payroll.read_filings(filing_headings + @filing_rows("acme,ann").join(""), tax_table)
+  payroll.read_statements(statement_headings + @statement_row("acme,ann"), tax_table)
+  Ledger.new(payroll.sorted_employees()[0], tax_table, Int(tax))
+}
+
+// The search combines at most three causes. It also builds on the simplest explanation of each
+// earlier quarter, which can be the wrong one if a fault and a year-end adjustment are for the same
+// amount. So where a year has both, only the first filing that either one changes has to be
+// explained.
+fn Case.is_within_search(self, tax: Tax, form: Form) -> Bool {
+  if @mistakes(tax, form).size > 3 { return false }
+  if @planted(tax).is_empty() or @world.year_end_pay() == [0; 5] { return true }
+  :filing(quarter) = form else return false
+  every earlier in 0..quarter {
+    right = @right(tax, :filing(earlier))
+    @reported(tax, :filing(earlier)) == right
+      and @world.figure(tax, @planted(tax), :filing(earlier)) == right
+  }
+}
+
+test "a planted fault is corrected and explained, as the model confirms" (case: Case) {
+  tax_table = taxes.read_table(taxes_csv)
+  for tax in Tax.all {
+    for line in reconcile.reconcile(case.ledger(tax_table, tax)).lines() {
+      expect line.filed == case.reported(tax, line.form) * 100
+      expect line.corrected == case.right(tax, line.form) * 100
+      for explanation in line.explanations {
+        expect case.world.figure(tax, explanation, line.form) * 100 == line.filed
+      }
+
+      if case.is_within_search(tax, line.form) {
+        expect line.is_explained() == (line.filed != line.corrected)
+      }
     }
   }
 }

@@ -15,9 +15,9 @@ pub fn explain(year: Ledger, form: Form, history: [Cause]) -> List<Explanation> 
   candidates = suspects.list(year, form)
   found = with_fewest_new_causes(year, form, history, candidates)
 
-  // A ceiling can hide an earlier quarter's mistake, and keep it out of the history. So the last
+  // An earlier quarter's mistake can be hidden, which keeps it out of the history. So the last
   // resort is to try the mistakes that last all year, which are the statement's suspects.
-  if found.is_empty() and form is :filing(1..=3) and suspects.could_reach(year, year.tax.ceiling) {
+  if found.is_empty() and form is :filing(quarter) and suspects.could_be_hidden(year, quarter) {
     return with_fewest_new_causes(year, form, [], suspects.list(year, :statement))
   }
 

@@ -3,7 +3,7 @@ import ./causes { Cause }
 import ./ledger { Form, Ledger }
 import ./payroll { VoidDates }
 import ./periods
-import ./wages { Ceiling }
+import ./wages { Ceiling, Quarter }
 
 pub fn list(year: Ledger, form: Form) -> List<Cause> {
   voids(year)
@@ -11,6 +11,7 @@ pub fn list(year: Ledger, form: Form) -> List<Cause> {
     + categories(year, form)
     + restarts(year)
     + ceilings(year)
+    + hidden_at_zero(year, form)
 }
 
 // Returns whether the cause supposes an event that the records don't show.
@@ -64,6 +65,33 @@ fn categories(year: Ledger, form: Form) -> List<Cause> {
   suspects
 }
 
+// The year so far is never below zero. A quarter that negative pay holds there can be filed
+// correctly in spite of a mistake, which only shows in a later one.
+fn hidden_at_zero(year: Ledger, form: Form) -> List<Cause> {
+  :filing(quarter) = form else return []
+  corrected = year.corrected()
+  var suspects = List<Cause>()
+  for earlier in wages.quarters[..quarter] {
+    if is_filed_at_zero(year, earlier) and corrected[..earlier + 1].sum() == 0 {
+      suspects.append(categories(year, :filing(earlier)))
+    }
+  }
+
+  suspects
+}
+
+fn is_filed_at_zero(year: Ledger, quarter: Quarter) -> Bool {
+  year.filed[..quarter + 1].sum() == 0 and year.entries.any(entry => {
+    entry.quarter <= quarter and entry.amount < 0 and year.tax.is_taxable[entry.category]
+  })
+}
+
+// Returns whether the ceiling, or the floor of zero, may have hidden a mistake before this quarter.
+pub fn could_be_hidden(year: Ledger, quarter: Quarter) -> Bool {
+  wages.quarters[..quarter].any(earlier => is_filed_at_zero(year, earlier))
+    or (quarter > 0 and could_reach(year, year.tax.ceiling))
+}
+
 // A restart is tried at each transfer, and at the start of each quarter.
 fn restarts(year: Ledger) -> List<Cause> {
   if not could_reach(year, year.tax.ceiling) { return [] }
@@ -95,6 +123,6 @@ fn ceilings(year: Ledger) -> List<Cause> {
 }
 
 // A ceiling that's out of the employee's reach acts like none at all.
-pub fn could_reach(year: Ledger, ceiling: Ceiling?) -> Bool {
+fn could_reach(year: Ledger, ceiling: Ceiling?) -> Bool {
   ceiling is some(limit) and year.total(entry => entry.amount > 0) > limit
 }

@@ -90,3 +90,22 @@ test "a void with no row counts toward the total that was running when its check
     == "Q2 -500.00: Q2 check of 500.00 voided in Q3, with no void on record"
       + " and ceiling restarted after the Q2 transfer from a to b"
 }
+
+test "a mistake in a quarter that's held at zero is found in the next" {
+  // The negative bonus takes back all of Q1's pay.
+  expect findings(
+    "quarter,regular,bonus,life,state 1,20,-21,1,0 2,150,0,5,154",
+    "regular,bonus,life,state 170,-21,6,155",
+  ) == ["Q2 +1.00: life of 1.00 left out in Q1"]
+}
+
+test "a quarter that's filed as zero fits several causes, and the next needn't build on the first" {
+  expect findings(
+    "quarter,regular,bonus,life,state 1,20,-22,5,0 2,150,0,5,148",
+    "regular,bonus,life,state 170,-22,10,158",
+  )
+    == [
+      "Q1 +3.00: regular of 20.00 left out in Q1 OR life of 5.00 left out in Q1",
+      "Q2 +7.00: life of 10.00 left out for the year",
+    ]
+}
