@@ -109,7 +109,8 @@ fn World.adjustments(self, tax: Tax) -> [[Int; 5]; 5] {
   by_stint
 }
 
-data Booking { stint: Int, quarter: Quarter, category: Size = 0, amount: Int }
+// A void with no row has no category, since only its taxable wages are known.
+data Booking { stint: Int, quarter: Quarter, category: Size? = 0, amount: Int }
 
 // Returns the pay that's on the books of a system that makes these mistakes.
 fn World.books(self, tax: Tax, mistakes: [Cause]) -> List<Booking> {
@@ -130,7 +131,8 @@ fn World.books(self, tax: Tax, mistakes: [Cause]) -> List<Booking> {
   for mistake in mistakes {
     :unrecorded_void(dates, cents) = mistake else continue
     void = @void(Check { dates, is_after_transfer: true }, Int(cents / 100))
-    books.extend([void.when_paid(void.amount), void.when_voided()])
+    books.push(Booking { ..void.when_paid(void.amount), category: none })
+    books.push(Booking { ..void.when_voided(), category: none })
   }
 
   books
@@ -153,14 +155,18 @@ fn World.to_date(self, tax: Tax, mistakes: [Cause], through: Int) -> Int {
   }
 
   counted = @books(tax, mistakes).filter(booking => {
-    is_wrong = mistakes.has(:miscounted(booking.category, :filing(booking.quarter)))
-      or mistakes.has(:miscounted(booking.category, :statement))
-    booking.quarter <= through and tax.is_taxable[booking.category] != is_wrong
+    if booking.quarter > through { return false }
+    category = booking.category else return true
+    is_wrong = mistakes.has(:miscounted(category, :filing(booking.quarter)))
+      or mistakes.has(:miscounted(category, :statement))
+    tax.is_taxable[category] != is_wrong
   })
 
   var closed = 0, running = 0
   for stint in 0..5 {
-    if mistakes.has(:ceiling_restarted(stint)) {
+    is_new_unit = stint == @transfer + 1
+    if mistakes.has(:ceiling_restarted(stint))
+        or (is_new_unit and mistakes.has(:ceiling_per_unit)) {
       closed += running.clamp(0, ceiling)
       running = 0
     }
@@ -307,5 +313,46 @@ test "a planted fault is corrected and explained, as the model confirms" (case: 
         expect line.is_explained() == (line.filed != line.corrected)
       }
     }
+  }
+}
+
+type Position = Int where 0 <= it <= 4  // A category or a stint.
+
+// A Cause with only the values that the model has.
+type Mistake =
+  | miscounted(Position, Form)
+  | wrong_ceiling(Salary?)
+  | ceiling_restarted(Position)
+  | ceiling_per_unit
+  | void_kept(VoidDates)
+  | void_deducted_late(VoidDates)
+  | unrecorded_void(VoidDates, Salary)
+  | year_end_missed(Quarter)
+
+fn Mistake.cause(self) -> Cause {
+  match self {
+    :miscounted(category, form) => :miscounted(category, form)
+    :wrong_ceiling(none) => :wrong_ceiling(none)
+    :wrong_ceiling(some(dollars)) => :wrong_ceiling(dollars * 100)
+    :ceiling_restarted(stint) => :ceiling_restarted(stint)
+    :ceiling_per_unit => :ceiling_per_unit
+    :void_kept(dates) => :void_kept(dates)
+    :void_deducted_late(dates) => :void_deducted_late(dates)
+    :unrecorded_void(dates, dollars) => :unrecorded_void(dates, dollars * 100)
+    :year_end_missed(quarter) => :year_end_missed(quarter)
+  }
+}
+
+// That a named cause reproduces its figure is only worth as much as `recompute` is.
+test "any mistakes together are recomputed as the model makes them" (
+  world: World,
+  mistakes: List<Mistake>,
+  tax: Tax,
+) {
+  tax_table = taxes.read_table(taxes_csv)
+  year = Case { world, fault: :no_fault, is_on_statement: false }.ledger(tax_table, tax)
+  made = mistakes.map(mistake => mistake.cause())
+  for quarter, figure in causes.recompute(year, made) {
+    expect figure == world.figure(tax, made, :filing(quarter)) * 100
   }
 }
