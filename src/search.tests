@@ -101,3 +101,23 @@ test "a restart that another mistake hid in one quarter is found in the next" {
     "regular,life,state 1500,10,1000",
   ) == ["Q2 -400.00: ceiling restarted after the Q1 transfer from a to b"]
 }
+
+test "a cause that fits later quarters beats one that supposes less" {
+  cause = "ceiling restarted in Q2, with no transfer on record"
+  expect findings("quarter,regular,state 1,600,600 2,600,600", "regular,state 1200,1000")
+    == ["Q2 -200.00: no ceiling applied"]
+  expect findings("quarter,regular,state 1,600,600 2,600,600 3,600,400", "regular,state 1800,1000")
+    == ["Q2 -200.00: {cause}", "Q3 -400.00: {cause}"]
+}
+
+test "a mistake that a later quarter didn't build on isn't carried further" {
+  expect findings(
+    "quarter,regular,life,meals,state 1,400,10,0,400 2,560,0,50,590 3,-100,0,0,-80",
+    "regular,life,meals,state 860,10,50,870",
+  )
+    == [
+      "Q1 +10.00: life of 10.00 left out in Q1",
+      "Q2 -30.00: meals of 50.00 wrongly counted in Q2",
+      "Q3 -20.00: meals of 50.00 wrongly counted in Q2",
+    ]
+}

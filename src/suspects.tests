@@ -9,6 +9,13 @@ test "the ceiling is ignored" {
     ]
 }
 
+test "so is one that's passed by a cent, or only with exempt pay" {
+  expect findings("quarter,regular,state 1,1000.01,1000.01", "regular,state 1000.01,1000")
+    == ["Q1 -0.01: no ceiling applied"]
+  expect findings("quarter,regular,meals,state 1,900,200,1100", "regular,meals,state 900,200,900")
+    == ["Q1 -200.00: meals of 200.00 wrongly counted in Q1 and no ceiling applied"]
+}
+
 test "last year's ceiling is used, or another tax's" {
   expect findings("quarter,regular,state 1,600,600 2,600,350", "regular,state 1200,700") == [
     "Q2 +50.00: last year's ceiling of 950.00 applied",
@@ -49,6 +56,13 @@ test "a void is never taken off the filings" {
   ) == ["Q1 -200.00: {kept}"]
 }
 
+test "a miscounted category's amount includes a voided check that was kept" {
+  expect findings(
+    "quarter,voids,regular,meals,state 1,,500,8,508 2,1,-200,-5,0",
+    "regular,meals,state 300,3,300",
+  ) == ["Q1 -208.00: {kept} and meals of 8.00 wrongly counted in Q1"]
+}
+
 test "a void moves the point where the ceiling is reached" {
   expect findings(
     "quarter,voids,regular,meals,state 1,,1100,5,1000 2,1,-200,-5,0 4,,500,0,0",
@@ -67,6 +81,11 @@ test "a void with no row is found by two quarters that are off by the same amoun
     == ["Q1 -77.00: {cause}", "Q3 +77.00: {cause}"]
   expect findings("quarter,regular,state 1,300,377 3,300,223.01", "regular,state 600,600")
     == ["Q1 -77.00: ", "Q3 +76.99: "]
+}
+
+test "a quarter that's too low before one that's too high isn't called a void" {
+  expect findings("quarter,regular,state 1,300,223 3,300,377", "regular,state 600,600")
+    == ["Q1 +77.00: ", "Q3 -77.00: "]
 }
 
 test "a slip that the ceiling evens out isn't called a void" {

@@ -22,6 +22,32 @@ test "otherwise it comes off the latest quarters that had any" {
   ]
 }
 
+test "earlier quarters lose no more than their category lacks, or than the year does" {
+  filings = "quarter,regular,bonus,life,state 1,0,50,0,50 2,0,0,40,40 4,100,0,0,100"
+  expect findings(filings, "regular,bonus,life,state 100,30,10,140") == [
+    "Q1 -20.00: statement's adjustment (bonus -20.00) left out in Q1",
+    "Q2 -30.00: statement's adjustment (life -30.00) left out in Q2",
+  ]
+  expect findings(filings, "regular,bonus,life,state 130,0,0,130") == [
+    "Q1 -50.00: statement's adjustment (bonus -50.00) left out in Q1",
+    "Q2 -10.00: statement's adjustment (life -10.00) left out in Q2",
+  ]
+}
+
+test "a quarter that voided an earlier check still has all of its own pay to lose" {
+  expect findings(
+    "quarter,voids,regular,state 1,,500,300 2,,300,300 2,1,-200,0",
+    "regular,state 350,350",
+  ) == ["Q2 -250.00: statement's adjustment (regular -250.00) left out in Q2"]
+}
+
+test "exempt pay that the statement lacks leaves earlier quarters alone, and needs no note" {
+  filings = "quarter,regular,meals,state 1,100,3,103 2,100,0,100"
+  statement = "regular,state 200,200"
+  expect findings(filings, statement) == ["Q1 -3.00: meals of 3.00 wrongly counted in Q1"]
+  expect wording.note(fixtures.year(filings, statement)) is none
+}
+
 test "pay that moves between taxable categories needs no correction" {
   expect findings("quarter,regular,bonus,state 1,100,50,150 4,100,0,100", "regular,state 250,250")
     .is_empty()
