@@ -121,6 +121,18 @@ table Input  | text: Str {
   statements | statements_csv
 }
 
+test "a refusal names the file that has the mistake, and nothing else is printed" with scenarios {
+  input = each(Input.all)
+  with_tool(() => {
+    write_file(input.name, "{input.text}\n\"")
+    line = input.text.count("\n") + 2
+    expect run_command("--format csv {all_files}") == CommandResult {
+      exit_code: 2,
+      stderr: "reconcile: {input.name}:{line}: a quote isn't closed\n",
+    }
+  })
+}
+
 // Changes one byte of a file, or cuts the file off there.
 test "a damaged file gives a whole report or none" (input: Input, position: u16, new_byte: u8?)
     with scenarios {

@@ -14,3 +14,10 @@ test "anything but an exact number of cents is refused" {
 test "an amount reads back as it was written" (cents: Int) {
   expect parse(plain(cents)) == i128(cents)
 }
+
+type Digit = Int where 1 <= it <= 9
+type ZeroCount = Int where 0 <= it <= 50
+
+test "a fraction of a cent is never rounded" (cents: Int, zeros: ZeroCount, digit: Digit) {
+  expect parse("{plain(cents)}{"0".repeat(zeros)}{digit}") is none
+}

@@ -76,3 +76,28 @@ test "a void has to take back pay from an earlier row" {
   expect refusal("{top}acme,ann,2,1,-5,-5")
     == "2: this voids a check from Q1, which has no row for the employee and unit"
 }
+
+fn void_outcome(cells: Str) -> Text {
+  tax_table = taxes.read_table("tax,ceiling,regular,pension\nfuta,70,yes,yes")
+  top = "employer,employee,quarter,unit,voids,regular,pension,futa\nacme,ann,1,east,,20,-5,15\n"
+  var payroll = Payroll.new()
+  payroll.read_filings("{top}acme,ann,2,{cells},0", tax_table) catch e { return e.message }
+  "accepted"
+}
+
+test "a void's pay is negative as a whole, and its own unit paid the check" {
+  expect void_outcome("east,1,-5,1") == "accepted"
+  expect void_outcome("east,1,0,0") == "a voided check's pay has to be negative"
+  expect void_outcome("west,1,-5,1")
+    == "this voids a check from Q1, which has no row for the employee and unit"
+}
+
+test "names that differ in case are different people" {
+  filings = "{filing_headings}acme,ann,1,1,1\nacme,Ann,2,1,1\nAcme,ann,3,1,1"
+  expect read_both(filings, statement_headings).size == 3
+}
+
+test "a name that could disturb a terminal is refused" {
+  names = each("a\u{1b}b,acme,ann", "east,a\u{1b}b,ann", "east,acme,a\u{202e}b")
+  expect refusal("unit,{filing_headings}{names},1,1,1").contains("expected a printable name")
+}

@@ -21,6 +21,7 @@ test "bad headings are refused" {
   expect refusal("tax,ceiling,regular\n") == "1: the table has no taxes"
   expect refusal("tax,ceiling,regular,\n") == "1: a column has no heading"
   expect refusal("tax,ceiling,unit\n") == `1: a pay category can't be called "unit"`
+  expect refusal("tax,ceiling,a\u{1b}b\n") == "1: a pay category can't be called \"a\u{1b}b\""
   expect refusal("tax,ceiling,tips,Tips\n") == "1: two columns have the same name"
 }
 

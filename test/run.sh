@@ -32,5 +32,11 @@ expect_text out 'Q1  9,000.00  ->  7,000.00  -2,000.00'
 expect_exit 2 "$PROGRAM" taxes missing statements
 expect_text err 'no such file or folder'
 
+# A report that was lost mustn't look like one with nothing to correct.
+if [ -c /dev/full ]; then
+  expect_exit 101 sh -c '"$PROGRAM" taxes right statements > /dev/full'
+  expect_text err 'the output is incomplete'
+fi
+
 expect_exit 0 "$PROGRAM" --help
 expect_text out usage
