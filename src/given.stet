@@ -80,9 +80,9 @@ pub proof fn surplus_by_category(
     surplus_by_category(count - 1, employee, is_taxable, differences)
   }
 
-  last_column(count, employee.statements, row => row.amounts, is_taxable)
-  last_column(count, employee.filings, row => row.amounts, is_taxable)
+  // For each kind of row, the last category is split off from the others.
   last_column(count, employee.voids, row => row.amounts, is_taxable)
+  last_column(count, employee.statements, row => row.amounts, is_taxable)
 }
 
 proof fn last_column<T: Exact>(

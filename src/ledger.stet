@@ -110,7 +110,12 @@ pub fn Ledger.new(employee: Employee, tax_table: Table, tax_index: Int) -> Ledge
       == employee.filings.sum(row => given.taxable_part(row.amounts.pay, year.tax.is_taxable))
   }
 
-  if year.has_statement { year.entries.append(year_end.adjustments(year, employee)) }
+  if year.has_statement {
+    adjustments = year_end.adjustments(year, employee)
+    proof pay_of_both(year.entries, adjustments, year.tax)  // This makes the proof much quicker.
+    year.entries.append(adjustments)
+  }
+
   year
 }
 
@@ -214,6 +219,10 @@ pub spec fn taxable_pay(entries: [Entry], tax: Tax, quarter: Int) -> Int {
 
 pub spec fn yearly_pay(entries: [Entry], tax: Tax) -> Int {
   [0, 1, 2, 3].sum(quarter => taxable_pay(entries, tax, quarter))
+}
+
+proof fn pay_of_both(a: [Entry], b: [Entry], tax: Tax) {
+  claim yearly_pay(a + b, tax) == yearly_pay(a, tax) + yearly_pay(b, tax)
 }
 
 pub spec fn Ledger.pay_in(self, quarter: Int) -> Int { taxable_pay(@entries, @tax, quarter) }

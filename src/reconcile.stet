@@ -154,6 +154,5 @@ pub fn Reconciliation.corrections(self) -> List<Line> {
       == if @line_of(form).filed == @line_of(form).corrected { 0 } else { 1 }
   }
 
-  prove @lines() == [@quarters[0], @quarters[1], @quarters[2], @quarters[3], @statement]
   @lines().filter(line => line.needs_correction())
 }

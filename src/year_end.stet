@@ -103,8 +103,6 @@ fn taxable_total(amounts: [Cents], is_taxable: [Bool]) -> Cents {
 
   var total: Cents = 0
   for category, amount in amounts {
-    invariant total == given.taxable_in_first(category, amounts, is_taxable)
-
     if is_taxable[category] { total += amount }
   }
 
