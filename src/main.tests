@@ -101,6 +101,16 @@ test "CSV names every explanation that fits" with scenarios {
   })
 }
 
+test "missing exempt pay doesn't change which quarter loses missing taxable pay" with scenarios {
+  with_tool(() => {
+    write_file("taxes", "tax,ceiling,meals,bonus\nstate,,no,yes")
+    write_file("filings", "employer,employee,quarter,meals,bonus,state\na,b,1,9,50,50\na,b,2,0,7,7")
+    write_file("statements", "employer,employee,meals,bonus,state\na,b,0,7,7")
+    printed = run_command(all_files).stdout
+    expect printed.contains("Q1  50.00  ->  0.00") and printed.contains(" 1 correction,")
+  })
+}
+
 test "bad input is refused with its file and line" with scenarios {
   with_tool(() => {
     expect run_command("taxes filings x")

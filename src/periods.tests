@@ -13,6 +13,7 @@ fn timeline(rows: Str) -> Text {
 expect timeline("1,a 3,a") == "a1 a3"
 expect timeline("3,a 2,a 2,z 1,z") == "z1 z2 >a2 a3"
 expect timeline("1,a 1,z 2,a") == "z1 >a1 a2"
+expect timeline("1,z 2,a 2,z") == "z1 z2 >a2"
 expect timeline("1,a 2,b 4,a") == "a1 >b2 >a4"
 expect timeline("1,a 1,b 2,a 2,b") == "a1 b1 a2 b2"
 
