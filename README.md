@@ -65,13 +65,29 @@ For each figure it tries up to three causes together, on top of those found in e
 50,000 employees with twelve categories and 10,000 unexplained figures take about 8 seconds and 100 MB. Unexplained figures are the slow ones: about 60 ms each for an employee who's paid in 40 categories, and 8 seconds in 150.
 
 ## What's proved, and what's tested
-Amounts are integers of cents throughout, and input with a fraction of a cent is refused.
+Amounts are integers of cents throughout. The proofs start at an employee's rows once they've been read, and stop at the figures before they're printed. They don't rule out a crash.
 
 Proved, for each employee and tax:
-- The explained and unexplained differences add up to the original gap, and only figures with a named cause count as explained.
+- The filed figures are the sums of the employee's rows.
+- At each quarter's end, the corrected wages so far are the taxable pay so far, held between zero and the ceiling. Recomputing with no cause gives the same figures.
+- If the statement has the same taxable pay as the filings less their voids, or there's no statement, a quarter's taxable pay is that of its own rows, less its checks that were voided later.
+- If there's a statement and no void, the year's taxable pay is the statement's.
+- A figure that already equals the corrected one gets no correction and no cause. Every other figure gets exactly one correction.
 - Corrected taxable wages never exceed the yearly ceiling: in a quarter, in the year so far, or on the statement.
 - The corrected quarters add up to the corrected statement.
+- The explained and unexplained differences add up to the original gap, and only figures with a named cause count as explained.
+
+Proved, for the totals:
+- Adding an employee under an employer and a tax adds each of their figures to those totals, and changes no other employer's or tax's.
+- Each employer's explained and unexplained differences add up to its gap, under each tax.
 
 Checked on every run: a cause is named only after recomputing with it has reproduced the filed figure. It's proved that no cause skips that check.
 
-Only tested: reading the files, adding up an employee's pay, what each cause does to the recomputation, that the search finds a cause, that a correct figure is left alone, the employers' totals, and the printing. The tests use examples, generated payrolls, and a separate model of a payroll system with planted faults.
+Only tested:
+- Reading the files, which includes refusing a fraction of a cent.
+- Where the statement's taxable pay differs, which quarter gets the difference. If there are voids too, the amount to adjust in each category is proved, but adding it to the year is only tested.
+- What each cause does to the recomputation, and finding the transfers.
+- That the search finds a cause, stops at three new ones and names the likeliest. It can miss one: if an earlier quarter fits a wrong cause by coincidence, a later figure may stay UNEXPLAINED.
+- That every employee is reconciled once under each tax and added to their own employer's totals, the printing, and the exit codes.
+
+The tests use examples, generated payrolls, and a separate model of a payroll system with planted faults. The model has three taxes, a transfer, a pre-tax deduction, up to three voids, and statements whose pay differs from the filings'. Both output formats are compared with its figures, for up to six employees of two employers.
