@@ -80,9 +80,10 @@ pub proof fn surplus_by_category(
     surplus_by_category(count - 1, employee, is_taxable, differences)
   }
 
-  // For each kind of row, the last category is split off from the others.
-  last_column(count, employee.voids, row => row.amounts, is_taxable)
-  last_column(count, employee.statements, row => row.amounts, is_taxable)
+  // Split the last category off the surplus, for each kind of row.
+  last_column(count, employee.statements, row => row.amounts, is_taxable)  // These add to it,
+  last_column(count, employee.filings, row => row.amounts, is_taxable)     // these take from it,
+  last_column(count, employee.voids, row => row.amounts, is_taxable)       // and so do these.
 }
 
 proof fn last_column<T: Exact>(
