@@ -97,3 +97,25 @@ test "no cause is named for an employee who's in no filing" {
   expect wording.note(fixtures.year("quarter,state", statement))
     == "the employee is in no filing, so Q4 is assumed"
 }
+
+test "a statement that was made up between voids undoes none" {
+  expect findings(
+    "quarter,voids,regular,state 1,,300,200 2,,300,270 3,,300,293 2,1,-100,0 3,2,-30,0 4,3,-7,0",
+    "regular,state 800,800",
+  ) == ["statement -37.00: {second_kept} and Q3 check of 7.00 voided in Q4 but still counted in Q3"]
+}
+
+const void_with_benefit =
+  "quarter,voids,regular,life,state 1,,400,10,205 2,1,-200,-5,0 4,,400,10,410"
+
+test "a benefit that the statement adds isn't mistaken for part of a voided check" {
+  expect findings(void_with_benefit, "regular,life,state 600,20,620")
+    == ["Q4 +5.00: statement's adjustment (life +5.00) left out in Q4"]
+}
+
+test "a voided check's benefit isn't mistaken for one that the statement adds" {
+  expect findings(void_with_benefit, "regular,life,state 800,50,850") == [
+    "Q4 +30.00: statement's adjustment (life +30.00) left out in Q4",
+    "statement -205.00: Q1 check of 205.00 voided in Q2 but still counted in Q1",
+  ]
+}
