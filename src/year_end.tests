@@ -1,4 +1,5 @@
 import ./fixtures { findings }
+import ./payroll { VoidDates }
 import ./wording
 
 test "a benefit that's only on the statement goes in the employee's last quarter" {
@@ -118,4 +119,29 @@ test "a voided check's benefit isn't mistaken for one that the statement adds" {
     "Q4 +30.00: statement's adjustment (life +30.00) left out in Q4",
     "statement -205.00: Q1 check of 205.00 voided in Q2 but still counted in Q1",
   ]
+}
+
+type Benefit = Int where 0 <= it <= 3
+data Check { dates: VoidDates, life: Benefit, is_on_statement: Bool }
+
+// The checks' regular pay is 10, 20, 40 and 80, so no two sets of them add up to the same amount.
+test "whichever voided checks a statement has, only its extra benefit changes the filings" (
+  checks: [Check?; 4],
+  extra_life: Benefit,
+) {
+  var filings = "quarter,voids,regular,life,state 1,,200,20,0 2,,200,20,0 3,,200,20,0 4,,200,20,0"
+  var regular = 800, life = 80 + extra_life, right = [220, 220, 220, 220 + extra_life]
+  for index, slot in checks {
+    check = slot else continue
+    pay = 10 << index
+    filings.add(" {check.dates.voided + 1},{check.dates.paid + 1},{-pay},{-check.life},0")
+    right[check.dates.paid] -= pay + check.life
+    if not check.is_on_statement {
+      regular -= pay
+      life -= check.life
+    }
+  }
+
+  corrected = fixtures.year(filings, "regular,life,state {regular},{life},0").corrected()
+  for quarter, dollars in right { expect corrected[quarter] == dollars * 100 }
 }
