@@ -20,7 +20,7 @@
 - A new cause is rejected if it would change an earlier quarter to a figure that wasn't filed. Between equally small explanations, the one that fits more later quarters wins, and then the one that supposes fewer unrecorded events. If they still tie, later figures build on the first.
 - Voids with the same two quarters are tried together, as one check.
 - A void with no row is taken to be from the last unit that paid in its check's quarter.
-- If a statement's pay in a category is over by exactly one void, or by all of them, the statement is taken to be out of date, and the void stands. But if its taxable pay adds up to the filings', after their voids, the pay has only moved between categories.
+- If a statement's pay is over by exactly some of the voided checks, in the largest category of each, the statement is taken to be out of date, and the voids stand, benefits included. With more than ten voids, only each one alone and all of them are tried. But if its taxable pay adds up to the filings', after their voids, the pay has only moved between categories.
 - Differences in pay that change no taxable wages, such as a move between two taxable categories, aren't reported.
 - An employee who's missing from one file is corrected from the other, with a note, and the missing figure is unexplained.
 - A repeated row, an unknown or missing column, and a void whose unit has no row in the quarter that paid it are refused, with the file and line. Nothing else is printed then.

@@ -85,7 +85,7 @@ Checked on every run: a cause is named only after recomputing with it has reprod
 
 Only tested:
 - Reading the files, which includes refusing a fraction of a cent.
-- Where the statement's taxable pay differs, which quarter gets the difference. If there are voids too, the amount to adjust in each category is proved, but adding it to the year is only tested.
+- Where the statement's taxable pay differs, which quarter gets the difference. If there are voids too, which voided checks the statement still has, and so the year's pay.
 - What each cause does to the recomputation, and finding the transfers.
 - That the search finds a cause, stops at three new ones and names the likeliest. It can miss one: if an earlier quarter fits a wrong cause by coincidence, a later figure may stay UNEXPLAINED.
 - That every employee is reconciled once under each tax and added to their own employer's totals, the printing, and the exit codes.

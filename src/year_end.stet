@@ -4,6 +4,7 @@ import ./given
 import ./ledger { Entry, Ledger }
 import ./money { Cents }
 import ./payroll { Employee }
+import ./stale
 import ./taxes { Category }
 
 // Extra pay goes in the employee's last period, and missing pay comes off the periods that had it.
@@ -67,34 +68,24 @@ fn to_adjust(employee: Employee, is_taxable: [Bool]) -> List<Cents> {
     given.taxable_part(result, is_taxable) == given.surplus(employee, is_taxable)
   }
 
-  // If the taxable pay differs, no void is undone, and every other difference is adjusted in full.
+  // If the taxable pay differs, a category that no void has pay in is adjusted in full.
   claim if given.surplus(employee, is_taxable) != 0 {
     every category, amount in result {
-      amount
-        == if is_out_of_date(employee, category) { 0 } else { given.difference(employee, category) }
+      if stale.is_untouched(category, employee.voids) {
+        amount == given.difference(employee, category)
+      }
     }
   }
 
   whole = List.filled_by(is_taxable.size, category => difference(employee, category))
   proof given.surplus_by_category(is_taxable.size, employee, is_taxable, whole)
-  without_voids = List.filled_by(whole.size, category => {
-    if matches_voids(employee, category, whole[category]) { 0 } else { whole[category] }
-  })
+  without_voids = stale.without_kept_checks(whole, employee.voids)
 
   has_only_moved = taxable_total(whole, is_taxable) == 0
   if has_only_moved and taxable_total(without_voids, is_taxable) != 0 {
     whole
   } else {
     without_voids
-  }
-}
-
-// The statement has this category's pay as it was before any void, or lacks just one void.
-spec fn is_out_of_date(employee: Employee, category: Int) -> Bool {
-  stated = employee.statements.sum(row => row.amounts.pay.get(category) else 0)
-  filed = employee.filings.sum(row => row.amounts.pay.get(category) else 0)
-  stated == filed or any void in employee.voids {
-    given.difference(employee, category) + (void.amounts.pay.get(category) else 0) == 0
   }
 }
 
@@ -116,16 +107,6 @@ fn difference(employee: Employee, category: Int) -> Cents {
   employee.statements.sum(statement => statement.amounts.pay[category])
     - employee.filings.sum(filing => filing.amounts.pay[category])
     - employee.voids.sum(void => void.amounts.pay[category])
-}
-
-// Returns whether this is exactly what one void took back in the category, or what they all did.
-fn matches_voids(employee: Employee, category: Int, extra: Cents) -> Bool {
-  claim if extra == given.difference(employee, category) {
-    result == is_out_of_date(employee, category)
-  }
-
-  employee.voids.any(void => void.amounts.pay[category] == -extra)
-    or employee.voids.sum(void => void.amounts.pay[category]) == -extra
 }
 
 // A period that paid exactly the missing amount comes first, and otherwise the latest does.

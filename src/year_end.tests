@@ -145,3 +145,14 @@ test "whichever voided checks a statement has, only its extra benefit changes th
   corrected = fixtures.year(filings, "regular,life,state {regular},{life},0").corrected()
   for quarter, dollars in right { expect corrected[quarter] == dollars * 100 }
 }
+
+test "with too many voids to combine, a statement can still have one of them, or all" {
+  filings = "quarter,voids,regular,state 1,,900,0{" 2,1,-10,0".repeat(each(10, 11, 60))}"
+  right = fixtures.year(filings, "state").corrected()
+  regular = each("900", money.plain(right[0] + 10_00))
+  expect fixtures.year(filings, "regular,state {regular},0").corrected() == right
+}
+
+test "a statement that has a voided check without its benefit changes no filing" {
+  expect findings(void_with_benefit, "regular,life,state 800,15,815") == ["statement -200.00: "]
+}

@@ -1,0 +1,61 @@
+// A statement that's out of date still has checks that were voided. They aren't extra pay.
+import ./money { Cents }
+import ./payroll { Void }
+
+// Each one doubles the number of sets to try, and the odds that one fits by chance.
+const max_voids_to_combine = 10
+
+// `differences` is how much more the statement has than the filings, by category. Returns what's
+// left of it without the voided checks that the statement still has.
+pub fn without_kept_checks(differences: [Cents], voids: [Void]) -> List<Cents> {
+  claim result.size == differences.size
+
+  // No difference is made up, and none is changed in a category that no void has pay in.
+  claim every category, amount in result {
+    if differences[category] == 0 or is_untouched(category, voids) {
+      amount == differences[category]
+    }
+  }
+
+  // The last part of the key makes a tie independent of the order of the rows.
+  outcomes = sets_to_try(voids)
+    .filter(checks => checks.all(check => is_kept(check, checks, differences)))
+    .map(checks => without(differences, checks))
+  outcomes.min_by(left => (left.count(amount => amount != 0), left[..])) else copy differences
+}
+
+pub spec fn is_untouched(category: Int, voids: [Void]) -> Bool {
+  every void in voids { (void.amounts.pay.get(category) else 0) == 0 }
+}
+
+fn sets_to_try(voids: [Void]) -> List<List<Void>> {
+  claim every checks in result {
+    every check in checks { voids.has(check) }
+  }
+
+  if voids.size > max_voids_to_combine {
+    return voids.map(void => List.filled(1, void)) + [copy voids]
+  }
+
+  var sets = List<List<Void>>()
+  for void in voids { sets.append(sets.map(checks => checks + [void]) + [[void]]) }
+  sets
+}
+
+// A check is known by its largest category, in which the statement has to be over by exactly these
+// checks. Its benefits prove nothing, since they tend to be the same on every check.
+fn is_kept(check: Void, checks: [Void], differences: [Cents]) -> Bool {
+  largest = check.amounts.pay.find_min_by(amount => amount) else panic("a table has a category")
+  differences[largest] + voided_in(largest, checks) == 0
+}
+
+// A category in which the two sides agree stays that way.
+fn without(differences: [Cents], checks: [Void]) -> List<Cents> {
+  List.filled_by(differences.size, category => {
+    if differences[category] == 0 { 0 } else { differences[category] + voided_in(category, checks) }
+  })
+}
+
+fn voided_in(category: Int, checks: [Void]) -> Cents {
+  checks.sum(check => check.amounts.pay[category])
+}
