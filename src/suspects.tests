@@ -128,3 +128,15 @@ test "a quarter that's filed as zero fits several causes, and the next needn't b
       "Q2 +7.00: life of 10.00 left out for the year",
     ]
 }
+
+test "one quarter's shortfall isn't the evidence for two voids" {
+  cause = "Q2 check of 77.00 voided in Q3, with no void on record"
+  expect findings("quarter,regular,state 1,300,377 2,300,377 3,300,223", "regular,state 900,900")
+    == ["Q1 -77.00: ", "Q2 -77.00: {cause}", "Q3 +77.00: {cause}"]
+}
+
+test "nor is one quarter's excess" {
+  cause = "Q1 check of 77.00 voided in Q2, with no void on record"
+  expect findings("quarter,regular,state 1,300,377 2,300,223 3,300,223", "regular,state 900,900")
+    == ["Q1 -77.00: {cause}", "Q2 +77.00: {cause}", "Q3 +77.00: "]
+}
