@@ -1,4 +1,6 @@
 import ./fixtures { findings }
+import ./payroll { VoidDates }
+import ./reconcile
 
 test "the ceiling is ignored" {
   expect findings("quarter,regular,state 1,600,600 2,600,600 3,50,50", "regular,state 1250,1250")
@@ -139,4 +141,37 @@ test "nor is one quarter's excess" {
   cause = "Q1 check of 77.00 voided in Q2, with no void on record"
   expect findings("quarter,regular,state 1,300,377 2,300,223 3,300,223", "regular,state 900,900")
     == ["Q1 -77.00: {cause}", "Q2 +77.00: {cause}", "Q3 +77.00: "]
+}
+
+type Checks = Int where -2 <= it <= 2
+
+// Each quarter is off by a number of checks of 7.00, which nothing in its pay accounts for. But two
+// of them may be off because a recorded void was booked late.
+test "wages that only moved between quarters explain none of the gap" (
+  slips: [Checks; 4],
+  recorded: VoidDates?,
+) {
+  var filings = "quarter,voids,regular,state", off_by = slips, pay = [200; 4]
+  if recorded is some(dates) {
+    filings.add(" {dates.voided + 1},{dates.paid + 1},-7,0")
+    pay[dates.paid] += 7
+    off_by[dates.paid] = 1
+    off_by[dates.voided] = -1
+  }
+
+  for quarter, checks in off_by {
+    filings.add(" {quarter + 1},,{pay[quarter]},{200 + 7 * checks}")
+  }
+
+  reconciled = reconcile.reconcile(fixtures.year(filings, "regular,state 800,800"))
+  expect reconciled.split_gap().explained == 0
+
+  // Of a quarter that's too high and a later one that's as much too low, one at least is explained.
+  for voided, later in reconciled.quarters {
+    for paid, earlier in reconciled.quarters[..voided] {
+      if off_by[paid] > 0 and off_by[paid] == -off_by[voided] {
+        expect earlier.is_explained() or later.is_explained()
+      }
+    }
+  }
 }
