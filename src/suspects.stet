@@ -3,7 +3,7 @@ import ./causes { Cause }
 import ./ledger { Form, Ledger }
 import ./payroll { VoidDates }
 import ./periods
-import ./wages { Ceiling, Quarter }
+import ./wages { Ceiling, Quarter, Quarterly }
 
 pub fn list(year: Ledger, form: Form) -> List<Cause> {
   voids(year)
@@ -31,24 +31,39 @@ fn voids(year: Ledger) -> List<Cause> {
 }
 
 // A void with no row shows as a quarter that's too high, and a later one that's too low by exactly
-// as much. Once the ceiling is reached, any excess would come back like that, so it shows nothing.
+// as much. Each is the other's only evidence, so a quarter is in one such pair at most.
 fn unrecorded_voids(year: Ledger, form: Form) -> List<Cause> {
   :filing(quarter) = form else return []
   corrected = year.corrected()
+  var excess = wages.quarters.map(each => year.filed[each] - corrected[each])
   var suspects = List<Cause>()
-  for voided in wages.quarters {
-    if year.tax.ceiling is some(limit) and corrected[..voided + 1].sum() == limit { break }
-    shortfall = corrected[voided] - year.filed[voided]
-    for paid in wages.quarters[..voided] {
-      excess = year.filed[paid] - corrected[paid]
-      if excess <= 0 or excess != shortfall or (quarter != paid and quarter != voided) { continue }
-      dates = VoidDates { paid, voided }
-      is_recorded = year.entries.any(entry => entry.source == :void(dates))
-      if not is_recorded { suspects.push(:unrecorded_void(dates, excess)) }
+  for dates in dates_to_pair(year, corrected) {
+    amount = excess[dates.paid]
+    if amount <= 0 or excess[dates.voided] != -amount { continue }
+    excess[dates.paid] = 0
+    excess[dates.voided] = 0
+    if not is_recorded(year, dates) and (quarter == dates.paid or quarter == dates.voided) {
+      suspects.push(:unrecorded_void(dates, amount))
     }
   }
 
   suspects
+}
+
+// A recorded void's quarters come first, and then the closest. Once the ceiling is reached, any
+// excess would come back as a shortfall, so it shows nothing.
+fn dates_to_pair(year: Ledger, corrected: Quarterly) -> List<VoidDates> {
+  var all = List<VoidDates>()
+  for voided in wages.quarters {
+    if year.tax.ceiling is some(limit) and corrected[..voided + 1].sum() == limit { break }
+    for paid in wages.quarters[..voided] { all.push(VoidDates { paid, voided }) }
+  }
+
+  all.sorted_by(dates => (not is_recorded(year, dates), dates.voided - dates.paid))
+}
+
+fn is_recorded(year: Ledger, dates: VoidDates) -> Bool {
+  year.entries.any(entry => entry.source == :void(dates))
 }
 
 fn categories(year: Ledger, form: Form) -> List<Cause> {
