@@ -178,3 +178,17 @@ test "the README shows what its example prints" with scenarios {
     expect outcome.exit_code == 1 and readme.contains("```\n{outcome.stdout}```")
   })
 }
+
+test "a check that went entirely to a pre-tax deduction can be voided" with scenarios {
+  with_tool(() => {
+    write_file("taxes", "tax,ceiling,bonus,pension\nstate,,yes,no")
+    write_file(
+      "filings",
+      "employer,employee,quarter,voids,bonus,pension,state\na,b,1,,90,-90,90\na,b,2,1,-90,90,0",
+    )
+    write_file("statements", "employer,employee,bonus,pension,state\na,b,0,0,0")
+    outcome = run_command(all_files)
+    expect outcome.stderr == ""
+    expect outcome.stdout.contains("-90.00  Q1 check of 90.00 voided in Q2 but still counted in Q1")
+  })
+}
