@@ -77,9 +77,9 @@ test "a void has to take back pay from an earlier row" {
     == "2: this voids a check from Q1, which has no row for the employee and unit"
 }
 
-fn void_outcome(cells: Str) -> Text {
+fn void_outcome(cells: Str, paid: Str = "20,-5") -> Text {
   tax_table = taxes.read_table("tax,ceiling,regular,pension\nfuta,70,yes,yes")
-  top = "employer,employee,quarter,unit,voids,regular,pension,futa\nacme,ann,1,east,,20,-5,15\n"
+  top = "employer,employee,quarter,unit,voids,regular,pension,futa\nacme,ann,1,east,,{paid},15\n"
   var payroll = Payroll.new()
   payroll.read_filings("{top}acme,ann,2,{cells},0", tax_table) catch e { return e.message }
   "accepted"
@@ -100,4 +100,16 @@ test "names that differ in case are different people" {
 test "a name that could disturb a terminal is refused" {
   names = each("a\u{1b}b,acme,ann", "east,a\u{1b}b,ann", "east,acme,a\u{202e}b")
   expect refusal("unit,{filing_headings}{names},1,1,1").contains("expected a printable name")
+}
+
+type Dollars = Int where 0 <= it <= 5
+
+test "any check can be voided, but not with its signs left as they were" (
+  deducted: Dollars,
+  take_home: Dollars,
+) {
+  gross = deducted + take_home
+  check = "{gross},{-deducted}"
+  expect (void_outcome("east,1,{-gross},{deducted}", check) == "accepted") == (gross > 0)
+  expect void_outcome("east,1,{check}", check) == "a voided check's pay has to be negative"
 }
