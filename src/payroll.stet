@@ -23,6 +23,8 @@ pub data Employee {
   statements: List<Statement> = [],
 }
 
+const not_negative = "a voided check's pay has to be negative"
+
 pub type Payroll { employees: Map<(Text, Text), Employee> }
 
 pub fn Payroll.new() -> Payroll { Payroll { employees: Map() } }
@@ -41,7 +43,7 @@ pub fn Payroll.read_filings(edit self, text: Str, tax_table: Table) {
     if voids_column is some(column) and not rows.cell(column).is_empty() {
       paid = read_quarter(rows, column)
       if paid >= quarter { fail rows.bad_cell(column, "an earlier quarter") }
-      if amounts.pay.sum() >= 0 { fail rows.mistake("a voided check's pay has to be negative") }
+      if amounts.pay.sum() > 0 { fail rows.mistake(not_negative) }
       dates = VoidDates { paid, voided: quarter }
       employee.voids.push(Void { line: rows.line(), dates, unit, amounts })
     } else if employee.filing(quarter, unit) is some(earlier) {
@@ -57,12 +59,21 @@ pub fn Payroll.read_filings(edit self, text: Str, tax_table: Table) {
 // Rows come in any order, so this waits until they've all been read.
 fn Employee.check_voids(self) {
   for void in @voids {
-    if @filing(void.dates.paid, void.unit) is none {
+    paid = @filing(void.dates.paid, void.unit) else {
       quarter = wages.quarter_name(void.dates.paid)
       message = "this voids a check from {quarter}, which has no row for the employee and unit"
       fail sheet.Mistake { line: void.line, message }
     }
+
+    if void.amounts.pay.sum() == 0 and not void.takes_back(paid) {
+      fail sheet.Mistake { line: void.line, message: not_negative }
+    }
   }
+}
+
+// A check that went entirely to deductions adds up to zero, so its signs are told by the quarter's.
+fn Void.takes_back(self, paid: Filing) -> Bool {
+  any category, amount in @amounts.pay { amount < 0 and paid.amounts.pay[category] > 0 }
 }
 
 pub fn Payroll.read_statements(edit self, text: Str, tax_table: Table) {

@@ -56,8 +56,9 @@ fn describe(cause: Cause, together: [Cause], year: Ledger) -> Text {
   }
 }
 
+// The amount is the check's pay before its deductions.
 fn recorded_void(dates: VoidDates, year: Ledger) -> Text {
-  voided_check(dates, -year.total(entry => entry.source == :void(dates)))
+  voided_check(dates, -year.total(entry => entry.source == :void(dates) and entry.amount < 0))
 }
 
 fn voided_check(dates: VoidDates, amount: Cents) -> Text {
