@@ -53,3 +53,10 @@ test "units that pay side by side each use a ceiling" {
       "Q2 -800.00: ceiling applied separately by each unit",
     ]
 }
+
+test "so do five units in turn" {
+  expect findings(
+    "quarter,unit,regular,state 1,a,1100,1000 2,b,1100,0 3,c,1100,0 3,d,1100,0 4,e,1100,0",
+    "unit,regular,state a,1100,1000 b,1100,1000 c,1100,1000 d,1100,1000 e,1100,1000",
+  ) == ["statement -4,000.00: ceiling applied separately by each unit"]
+}
