@@ -1,4 +1,6 @@
 import ./fixtures { findings }
+import ./reconcile
+import ./wages { Quarter }
 
 // Rows are a quarter and a unit. In the result, > marks a transfer.
 fn timeline(rows: Str) -> Text {
@@ -59,4 +61,26 @@ test "so do five units in turn" {
     "quarter,unit,regular,state 1,a,1100,1000 2,b,1100,0 3,c,1100,0 3,d,1100,0 4,e,1100,0",
     "unit,regular,state a,1100,1000 b,1100,1000 c,1100,1000 d,1100,1000 e,1100,1000",
   ) == ["statement -4,000.00: ceiling applied separately by each unit"]
+}
+
+type Hundreds = Int where 1 <= it <= 12
+data Stint { first: Quarter, pay: Hundreds, pays_again: Bool }
+
+// Each unit pays in one quarter, or in two that are next to each other.
+test "however many units each keep a ceiling, the statement is explained" (
+  first: Stint,
+  others: [Stint?; 6],
+) {
+  var rows = "quarter,unit,regular,state", pay = 0, stated = 0
+  for unit, stint in [first] + others.filter_map(each => each) {
+    last = if stint.pays_again { min(stint.first + 1, 3) } else { stint.first }
+    for quarter in stint.first..=last { rows.add(" {quarter + 1},{unit},{stint.pay * 100},0") }
+    paid = (last - stint.first + 1) * stint.pay * 100
+    pay += paid
+    stated += min(paid, 1000)
+  }
+
+  var year = fixtures.year(rows, "regular,state {pay},{stated}")
+  year.filed = year.corrected()
+  expect reconcile.reconcile(year).corrections().all(line => line.is_explained())
 }
