@@ -45,9 +45,12 @@ fn pays_after(employee: Employee, period: Period) -> Bool {
   employee.filing(period.quarter + 1, period.unit) is not none
 }
 
-// Returns whether a unit pays again after another one has paid.
-pub fn units_alternate(periods: [Period]) -> Bool {
-  var units = periods.map(period => period.unit)
-  units.dedup()
-  Set.of(units).size < units.size
+// Returns the periods whose unit isn't that of the one before.
+pub fn changes_of_unit(periods: [Period]) -> List<Period> {
+  var changes = List<Period>()
+  for index in 1..periods.size {
+    if periods[index].unit != periods[index - 1].unit { changes.push(periods[index]) }
+  }
+
+  changes
 }

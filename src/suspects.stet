@@ -119,8 +119,8 @@ fn restarts(year: Ledger) -> List<Cause> {
     }
   }
 
-  // Unless units alternate, this would be the same as a restart at each transfer.
-  if periods.units_alternate(year.periods) { suspects.push(:ceiling_per_unit) }
+  // With a single transfer, this would be the same as a restart there.
+  if periods.changes_of_unit(year.periods).size > 1 { suspects.push(:ceiling_per_unit) }
   suspects
 }
 
