@@ -84,3 +84,19 @@ test "however many units each keep a ceiling, the statement is explained" (
   year.filed = year.corrected()
   expect reconcile.reconcile(year).corrections().all(line => line.is_explained())
 }
+
+test "a second unit that joins one that goes on paying isn't a transfer" {
+  expect findings(
+    "quarter,unit,regular,state 2,a,600,600 3,a,600,400 3,b,1000,1000 4,a,100,0 4,b,100,0",
+    "regular,state 2400,1000",
+  ) == ["Q3 -1,000.00: ceiling applied separately by each unit"]
+}
+
+test "no transfer is named if only the alphabet says which unit came first" {
+  expect findings("quarter,unit,regular,state 4,z,1100,1000 4,a,300,300", "regular,state 1400,1000")
+    == ["Q4 -300.00: ceiling applied separately by each unit"]
+}
+
+test "a quarter without pay doesn't turn a transfer around" {
+  expect timeline("1,z 3,z 3,a") == "z1 z3 >a3"
+}
