@@ -100,3 +100,33 @@ test "no transfer is named if only the alphabet says which unit came first" {
 test "a quarter without pay doesn't turn a transfer around" {
   expect timeline("1,z 3,z 3,a") == "z1 z3 >a3"
 }
+
+// A second unit starts to pay, and the first stops before that quarter, during it, or never.
+type Leaving = before | during | stays
+
+test "the only transfer that's found is one that happened" (
+  is_paid: [Bool; 4],
+  start: Quarter,
+  leaving: Leaving,
+) {
+  (first, second) = each(("a", "z"), ("z", "a"))
+  paid = wages.quarters.filter(quarter => is_paid[quarter] or quarter == start)
+  with_first = paid.filter(quarter => {
+    quarter < start or leaving is :stays or (quarter == start and leaving is :during)
+  })
+
+  with_second = paid.filter(quarter => quarter >= start)
+  rows = with_first.map(quarter => "{quarter + 1},{first},0")
+    + with_second.map(quarter => "{quarter + 1},{second},0")
+
+  // A year of one quarter has no order, and staying only shows in a later quarter.
+  shows_a_move =
+    paid.size > 1 and with_first.size > 0 and not with_first.any(quarter => quarter > start)
+  expected: List<Text> = if shows_a_move { ["{first} to {second} in {start}"] } else { [] }
+  found = fixtures.year("quarter,unit,state {rows.join(" ")}", "state").periods
+    .filter_map(period => {
+      period.came_from.map(unit => "{unit} to {period.unit} in {period.quarter}")
+    })
+
+  expect found == expected
+}
