@@ -49,7 +49,7 @@ They're UTF-8 CSV with headings, and cover one year. Amounts are dollars and who
 | FILINGS | employee, quarter and unit | `employer`, `employee`, `quarter` (`Q1` or `1`), optionally `unit` and `voids`, one for each category with the pay, and one for each tax with the taxable wages as filed |
 | STATEMENTS | employee, or employee and unit | the same, without `quarter` and `voids` |
 
-- **Transfers.** A `unit` is the part of the employer that paid, such as a division. A change of unit is a transfer. An employee has one ceiling across all of an employer's units.
+- **Transfers.** A `unit` is the part of the employer that paid, such as a division. It's a transfer when one unit stops paying and another starts. An employee has one ceiling across all of an employer's units.
 - **Voided checks.** Give a void its own row, in the quarter when it was voided. Put the quarter that paid the check in `voids`, the pay as negative amounts, and under each tax the change that it made to this filing, if any. The correction takes it off the quarter that paid it.
 - **Pre-tax deductions** are a category with negative amounts, marked `yes` for the taxes that they reduce.
 

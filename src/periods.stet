@@ -29,20 +29,30 @@ pub fn in_order(employee: Employee) -> List<Period> {
   periods
 }
 
-// Two units that pay side by side aren't a transfer.
+// In a transfer, one unit stops paying and another starts. If they both pay in a quarter, one of
+// the quarters beside it has to show which came first.
 fn is_transfer(employee: Employee, previous: Period, next: Period) -> Bool {
-  started_together = previous.quarter == next.quarter and not paid_before(employee, previous)
-  previous.unit != next.unit
-    and not paid_before(employee, next)
-    and not (started_together and pays_after(employee, previous))
+  has_order = previous.quarter != next.quarter
+    or paid_before(employee, previous)
+    or pays_after(employee, next)
+  has_order and not pays_after(employee, previous) and not paid_before(employee, next)
 }
 
+// These two skip the quarters in which the employee has no row.
 fn paid_before(employee: Employee, period: Period) -> Bool {
-  employee.filing(period.quarter - 1, period.unit) is not none
+  before =
+    wages.quarters.last_where(quarter => quarter < period.quarter and has_row(employee, quarter))
+  before is some(quarter) and employee.filing(quarter, period.unit) is not none
 }
 
 fn pays_after(employee: Employee, period: Period) -> Bool {
-  employee.filing(period.quarter + 1, period.unit) is not none
+  after =
+    wages.quarters.first_where(quarter => quarter > period.quarter and has_row(employee, quarter))
+  after is some(quarter) and employee.filing(quarter, period.unit) is not none
+}
+
+fn has_row(employee: Employee, quarter: Quarter) -> Bool {
+  employee.filings.any(filing => filing.quarter == quarter)
 }
 
 // Returns the periods whose unit isn't that of the one before.

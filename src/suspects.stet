@@ -120,7 +120,11 @@ fn restarts(year: Ledger) -> List<Cause> {
   }
 
   // With a single transfer, this would be the same as a restart there.
-  if periods.changes_of_unit(year.periods).size > 1 { suspects.push(:ceiling_per_unit) }
+  changes = periods.changes_of_unit(year.periods)
+  if changes.size > 1 or changes.any(period => period.came_from is none) {
+    suspects.push(:ceiling_per_unit)
+  }
+
   suspects
 }
 
