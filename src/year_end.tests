@@ -156,3 +156,19 @@ test "with too many voids to combine, a statement can still have one of them, or
 test "a statement that has a voided check without its benefit changes no filing" {
   expect findings(void_with_benefit, "regular,life,state 800,15,815") == ["statement -200.00: "]
 }
+
+const two_units = "quarter,unit,regular,state 1,west,200,200 2,west,200,200 3,east,210,210"
+
+test "pay that one unit's statement lacks or adds stays with that unit" {
+  expect findings(two_units, "unit,regular,state west,350,350 east,210,210")
+    == ["Q2 -50.00: statement's adjustment (regular -50.00) left out in Q2"]
+  expect findings(two_units, "unit,regular,state west,450,450 east,210,210")
+    == ["Q2 +50.00: statement's adjustment (regular +50.00) left out in Q2"]
+}
+
+test "one unit's missing statement doesn't erase another unit's filings" {
+  expect findings(two_units, "unit,regular,state east,210,210") == [
+    "Q1 -200.00: statement's adjustment (regular -200.00) left out in Q1",
+    "Q2 -200.00: statement's adjustment (regular -200.00) left out in Q2",
+  ]
+}
