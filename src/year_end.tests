@@ -172,3 +172,39 @@ test "one unit's missing statement doesn't erase another unit's filings" {
     "Q2 -200.00: statement's adjustment (regular -200.00) left out in Q2",
   ]
 }
+
+type Payer = nobody | agreeing | differing | both
+type Change = Int where -100 <= it <= 100
+
+// A unit pays 100 in each of its quarters. One unit's statement is right, or only out of date by a
+// void, and the other's is off by `change` or missing.
+test "a quarter is left alone if its only unit's statement agrees with its filings" (
+  payers: [Payer; 4],
+  change: Change?,
+  is_out_of_date: Bool,
+) {
+  var filings = "quarter,unit,voids,regular,state", agreeing = 0, differing = 0, right = [100; 4]
+  for quarter, payer in payers {
+    if payer is :agreeing | :both {
+      filings.add(" {quarter + 1},east,,100,0")
+      if is_out_of_date and agreeing == 0 and quarter < 3 {
+        filings.add(" 4,east,{quarter + 1},-7,0")
+        right[quarter] -= 7
+      }
+
+      agreeing += 100
+    }
+
+    if payer is :differing | :both {
+      filings.add(" {quarter + 1},west,,100,0")
+      differing += 100
+    }
+  }
+
+  var statements = "unit,regular,state east,{agreeing},0"
+  if change is some(amount) and differing > 0 { statements.add(" west,{differing + amount},0") }
+  corrected = fixtures.year(filings, statements).corrected()
+  for quarter, payer in payers {
+    if payer is :agreeing { expect corrected[quarter] == right[quarter] * 100 }
+  }
+}
