@@ -2,7 +2,7 @@
 
 ## Open questions
 - **Which side is right when the pay itself differs?** The spec has the filings made to agree with the statements, so the statement's pay by category is taken as the year's pay. Its taxable wages are recomputed like any other figure, and may be corrected too.
-- **Which quarter gets pay that differs on the statement?** A statement has no dates, so it's assumed, with a note. Extra pay goes in the employee's last filed quarter, even if an earlier quarter has no row. Missing taxable pay comes off a quarter in which one unit paid exactly that much in the category, or else off the latest that paid any.
+- **Which quarter gets pay that differs on the statement?** A statement has no dates, so it's assumed, with a note. Extra pay goes in the employee's last filed quarter, even if an earlier quarter has no row. Missing taxable pay comes off a quarter in which one unit paid exactly that much in the category, or else off the latest that paid any. A unit whose own statement has the same taxable pay as its filings is passed over for both, unless every unit's has.
 - **Is a statement out of date, or has its pay moved?** It may be over by exactly a void in one category, and short by as much in another. If its taxable pay adds up to the filings', after their voids, the pay is taken to have moved, so figures that agree are left alone.
 - **Does a ceiling follow an employee to another employer?** Here it doesn't: an employee has one ceiling for each tax and employer, and a transfer is a move between units of one employer. Companies that share a ceiling, such as a successor and its predecessor, have to be given as units of one employer.
 

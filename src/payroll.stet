@@ -107,6 +107,17 @@ pub fn Employee.filing(self, quarter: Int, unit: Str) -> read Filing? {
   @filings.first_where(filing => filing.quarter == quarter and filing.unit == unit)
 }
 
+// Returns the employee with only this unit's rows.
+pub fn Employee.in_unit(self, unit: Str) -> Employee {
+  Employee {
+    employer: @employer,
+    id: @id,
+    filings: @filings.filter(row => row.unit == unit),
+    voids: @voids.filter(row => row.unit == unit),
+    statements: @statements.filter(row => row.unit == unit),
+  }
+}
+
 // Where a file has the columns that filings and statements have in common.
 data Columns { employer: Int, employee: Int, unit: Int?, pay: List<Int>, taxable: List<Int> }
 

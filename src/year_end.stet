@@ -4,10 +4,11 @@ import ./given
 import ./ledger { Entry, Ledger }
 import ./money { Cents }
 import ./payroll { Employee }
+import ./periods
 import ./stale
 import ./taxes { Category }
 
-// Extra pay goes in the employee's last period, and missing pay comes off the periods that had it.
+// Extra pay goes in the last open period, and missing pay comes off the open periods that had it.
 // But pay that only moved between two taxable categories mustn't move wages between quarters, so
 // no more than the net shortfall is taken from earlier periods.
 pub fn adjustments(year: Ledger, employee: Employee) -> List<Entry> {
@@ -22,19 +23,21 @@ pub fn adjustments(year: Ledger, employee: Employee) -> List<Entry> {
   }
 
   differences = to_adjust(employee, year.tax.is_taxable)
+  open = open_periods(year, employee)
+  last = open[open.size - 1]
   var shortfall = -taxable_total(differences, year.tax.is_taxable), entries = List<Entry>()
   spec is_even = shortfall == 0
   for category, amount in differences {
     invariant ledger.yearly_pay(entries, year.tax)
       == given.taxable_in_first(category, differences, year.tax.is_taxable)
-    invariant if is_even { shortfall == 0 and is_all_last(entries, year) }
+    invariant if is_even { shortfall == 0 and is_all_in(last, entries, year) }
 
     var unplaced = amount
     if amount < 0 and year.tax.is_taxable[category] {
-      for period in periods_to_take_from(year, category, -amount) {
+      for period in periods_to_take_from(year, open, category, -amount) {
         invariant ledger.yearly_pay(entries, year.tax) + unplaced
           == given.taxable_in_first(category + 1, differences, year.tax.is_taxable)
-        invariant if is_even { shortfall == 0 and is_all_last(entries, year) }
+        invariant if is_even { shortfall == 0 and is_all_in(last, entries, year) }
 
         taken = min(paid_in(year, period, category), min(-unplaced, shortfall))
         if taken <= 0 { continue }
@@ -44,19 +47,33 @@ pub fn adjustments(year: Ledger, employee: Employee) -> List<Entry> {
       }
     }
 
-    if unplaced != 0 {
-      entries.push(adjustment(year, year.periods.size - 1, category, unplaced))
-    }
+    if unplaced != 0 { entries.push(adjustment(year, last, category, unplaced)) }
   }
 
   entries
 }
 
-// No quarter but the employee's last has any taxable pay in these entries.
-spec fn is_all_last(entries: [Entry], year: Ledger) -> Bool {
+// No quarter but this period's has any taxable pay in these entries.
+spec fn is_all_in(period: Size, entries: [Entry], year: Ledger) -> Bool {
   every quarter in 0..4 {
-    year.periods.last()?.quarter == quarter or ledger.taxable_pay(entries, year.tax, quarter) == 0
+    year.periods.get(period)?.quarter == quarter
+      or ledger.taxable_pay(entries, year.tax, quarter) == 0
   }
+}
+
+// Returns the periods that may be adjusted: those of the units that don't agree with a statement of
+// their own, or else all of them.
+fn open_periods(year: Ledger, employee: Employee) -> List<Size> {
+  all = List.filled_by(year.periods.size, period => Size(period))
+  if periods.changes_of_unit(year.periods).is_empty() { return all }
+
+  agreeing = employee.statements.filter(statement => {
+    own = to_adjust(employee.in_unit(statement.unit), year.tax.is_taxable)
+    taxable_total(own, year.tax.is_taxable) == 0
+  })
+
+  open = all.filter(period => not agreeing.any(row => row.unit == year.periods[period].unit))
+  if open.is_empty() { all } else { open }
 }
 
 // Returns the pay to add in each category. A statement that's out of date doesn't undo a void. But
@@ -110,9 +127,13 @@ fn difference(employee: Employee, category: Int) -> Cents {
 }
 
 // A period that paid exactly the missing amount comes first, and otherwise the latest does.
-fn periods_to_take_from(year: Ledger, category: Category, missing: Cents) -> List<Int> {
-  all = List.filled_by(year.periods.size, period => Int(period))
-  all.sorted_by(period => (paid_in(year, period, category) != missing, -period))
+fn periods_to_take_from(
+  year: Ledger,
+  open: [Size],
+  category: Category,
+  missing: Cents,
+) -> List<Size> {
+  open.sorted_by(period => (paid_in(year, period, category) != missing, -period))
 }
 
 fn paid_in(year: Ledger, period: Int, category: Category) -> Cents {
