@@ -208,3 +208,10 @@ test "a quarter is left alone if its only unit's statement agrees with its filin
     if payer is :agreeing { expect corrected[quarter] == right[quarter] * 100 }
   }
 }
+
+test "missing pay comes off the quarter that had it, though other pay has moved" {
+  expect findings(
+    "quarter,regular,life,state 1,100,40,140 4,100,0,100",
+    "regular,bonus,state 140,60,200",
+  ) == ["Q1 -40.00: statement's adjustment (life -40.00) left out in Q1"]
+}
