@@ -1,6 +1,7 @@
 import ./fixtures { findings }
 import ./payroll { VoidDates }
 import ./wording
+import ./wages
 
 test "a benefit that's only on the statement goes in the employee's last quarter" {
   filings = "quarter,regular,state 1,100,100 3,100,100"
@@ -214,4 +215,31 @@ test "missing pay comes off the quarter that had it, though other pay has moved"
     "quarter,regular,life,state 1,100,40,140 4,100,0,100",
     "regular,bonus,state 140,60,200",
   ) == ["Q1 -40.00: statement's adjustment (life -40.00) left out in Q1"]
+}
+
+type Position = Int where 0 <= it <= 2
+type Dollars = Int where 0 <= it <= 30
+
+// Half a dollar is missing too, since if as much moved as is missing, nothing tells them apart.
+test "a move between two taxable categories doesn't change where a third's pay comes off" (
+  pay: [[Dollars; 3]; 4],
+  lacking: Position,
+  missing: Dollars,
+  moved: Dollars,
+) {
+  var filings = "quarter,regular,bonus,life,state"
+  for quarter, row in pay { filings.add(" {quarter + 1},{row[0]},{row[1]},{row[2]},0") }
+
+  var cents = List.filled_by(3, category => pay.sum(row => row[category] * 100))
+  cents[lacking] -= missing * 100 + 50
+  unmoved = corrected_for(filings, cents)
+  (source, target) = each((1, 2), (2, 1))
+  cents[(lacking + source) % 3] -= moved * 100
+  cents[(lacking + target) % 3] += moved * 100
+  expect corrected_for(filings, cents) == unmoved
+}
+
+fn corrected_for(filings: Str, stated_pay: [Int]) -> wages.Quarterly {
+  cells = stated_pay.map(cents => money.plain(cents)).join(",")
+  fixtures.year(filings, "regular,bonus,life,state {cells},0").corrected()
 }
