@@ -22,7 +22,7 @@
 - Voids with the same two quarters are tried together, as one check. Its amount is shown before deductions.
 - A void with no row is taken to be from the last unit that paid in its check's quarter. A quarter is the evidence for one void at most: a recorded one if it fits, or else the one with the closest other quarter.
 - If a statement's pay is over by exactly some of the voided checks, in the largest category of each, the statement is taken to be out of date, and the voids stand, benefits included. With more than ten voids, only each one alone and all of them are tried. But if its taxable pay adds up to the filings', after their voids, the pay has only moved between categories.
-- Differences in pay that change no taxable wages, such as a move between two taxable categories, aren't reported.
+- Differences in pay that change no taxable wages, such as a move between two taxable categories, cause no correction, though they can show in another's cause or note. If pay has both moved and gone missing, it's missing from a category that lost exactly what the year did, or else from those that lost any, in the table's order.
 - An employee who's missing from one file is corrected from the other, with a note, and the missing figure is unexplained.
 - A repeated row, an unknown or missing column, and a void whose unit has no row in the quarter that paid it are refused, with the file and line. Nothing else is printed then.
 - Headings and tax names ignore case. Employers, employees and units have to match exactly, apart from the spaces around them.

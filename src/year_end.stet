@@ -33,7 +33,7 @@ pub fn adjustments(year: Ledger, employee: Employee) -> List<Entry> {
     invariant if is_even { shortfall == 0 and is_all_in(last, entries, year) }
 
     var unplaced = amount
-    if amount < 0 and year.tax.is_taxable[category] {
+    if year.tax.is_taxable[category] and is_missing(amount, differences, year.tax.is_taxable) {
       for period in periods_to_take_from(year, open, category, -amount) {
         invariant ledger.yearly_pay(entries, year.tax) + unplaced
           == given.taxable_in_first(category + 1, differences, year.tax.is_taxable)
@@ -41,13 +41,13 @@ pub fn adjustments(year: Ledger, employee: Employee) -> List<Entry> {
 
         taken = min(paid_in(year, period, category), min(-unplaced, shortfall))
         if taken <= 0 { continue }
-        entries.push(adjustment(year, period, category, -taken))
+        adjust(edit entries, year, period, category, -taken)
         unplaced += taken
         shortfall -= taken
       }
     }
 
-    if unplaced != 0 { entries.push(adjustment(year, last, category, unplaced)) }
+    if unplaced != 0 { adjust(edit entries, year, last, category, unplaced) }
   }
 
   entries
@@ -126,6 +126,14 @@ fn difference(employee: Employee, category: Int) -> Cents {
     - employee.voids.sum(void => void.amounts.pay[category])
 }
 
+// Returns whether a taxable category's difference is pay that's missing. If another lost just what
+// the year did, this one's has only moved.
+fn is_missing(amount: Cents, differences: [Cents], is_taxable: [Bool]) -> Bool {
+  if amount >= 0 { return false }
+  net = taxable_total(differences, is_taxable)
+  amount == net or not any category, other in differences { is_taxable[category] and other == net }
+}
+
 // A period that paid exactly the missing amount comes first, and otherwise the latest does.
 fn periods_to_take_from(
   year: Ledger,
@@ -140,6 +148,18 @@ fn paid_in(year: Ledger, period: Int, category: Category) -> Cents {
   year.total(entry => entry.period == period and entry.category == category and entry.belongs())
 }
 
-fn adjustment(year: Ledger, period: Size, category: Category, amount: Cents) -> Entry {
-  Entry { quarter: year.periods[period].quarter, period, category, amount, source: :year_end }
+fn adjust(
+  edit entries: List<Entry>,
+  year: Ledger,
+  period: Size,
+  category: Category,
+  amount: Cents,
+) {
+  claim ledger.yearly_pay(entries, year.tax)
+    == ledger.yearly_pay(old entries, year.tax)
+      + if year.tax.is_taxable.get(category) == true { amount } else { 0 }
+  claim if is_all_in(period, old entries, year) { is_all_in(period, entries, year) }
+
+  quarter = year.periods[period].quarter
+  entries.push(Entry { quarter, period, category, amount, source: :year_end })
 }
