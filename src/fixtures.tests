@@ -6,7 +6,7 @@ import ./reconcile
 import ./taxes { Table, Tax }
 import ./wording
 
-// The tests are about the first tax. The second only lends its ceiling.
+// The tests are about the first tax, unless the filings have a column for the second.
 pub const tax_table: Table = Table {
   categories: ["regular", "bonus", "life", "meals"],
   taxes: [
@@ -26,17 +26,18 @@ pub const tax_table: Table = Table {
 }
 
 // Both sides are given as CSV with a space between rows. The employee's own columns are added, and
-// so are the pay categories that are left out.
+// so are the pay categories and the tax that are left out.
 pub fn year(filings: Str, statements: Str) -> Ledger {
   var payroll = Payroll.new()
   payroll.read_filings(completed(filings), tax_table)
   payroll.read_statements(completed(statements), tax_table)
-  Ledger.new(payroll.sorted_employees()[0], tax_table, 0)
+  Ledger.new(payroll.sorted_employees()[0], tax_table, if filings.contains("futa") { 1 } else { 0 })
 }
 
 fn completed(short: Str) -> Text {
   rows = short.words().list()
-  missing = tax_table.categories.filter(category => not rows[0].contains(category)) + ["futa"]
+  columns = tax_table.categories + tax_table.taxes.map(tax => tax.name)
+  missing = columns.filter(name => not rows[0].contains(name))
   var text = "employer,employee,{rows[0]}{missing.map(name => ",{name}").join("")}\n"
   for row in rows[1..] { text.add("acme,ann,{row}{",".repeat(missing.size)}\n") }
   text

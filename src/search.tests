@@ -121,3 +121,18 @@ test "a mistake that a later quarter didn't build on isn't carried further" {
       "Q3 -20.00: meals of 50.00 wrongly counted in Q2",
     ]
 }
+
+test "later quarters are predicted with the earlier quarters' mistakes" {
+  // Only the state's ceiling gives 50 in Q4, and only because the benefit was left out in Q1.
+  ceiling = "the state ceiling of 1,000.00 applied"
+  expect findings(
+    "quarter,unit,regular,life,futa 1,a,350,10,350 2,b,500,0,500 3,b,100,0,100 4,b,300,0,50",
+    "regular,life,futa 1250,10,700",
+  )
+    == [
+      "Q1 +10.00: life of 10.00 left out in Q1",
+      "Q2 -160.00: {ceiling}",
+      "Q3 -100.00: {ceiling}",
+      "Q4 -50.00: life of 10.00 left out in Q1 and {ceiling}",
+    ]
+}
