@@ -1,4 +1,5 @@
 import ./fixtures { findings }
+import ./reconcile
 
 test "a benefit is left out of some quarters" {
   expect findings(
@@ -135,4 +136,28 @@ test "later quarters are predicted with the earlier quarters' mistakes" {
       "Q3 -100.00: {ceiling}",
       "Q4 -50.00: life of 10.00 left out in Q1 and {ceiling}",
     ]
+}
+
+type Hundreds = Int where 1 <= it <= 6
+
+// The benefit is 10 and pay is in hundreds, so no other single cause can fit Q1 by chance.
+test "every cause that's named after a first mistake is borne out by the rest of the year" (
+  pay: [Hundreds; 4],
+) {
+  var filings = "quarter,unit,regular,life,futa", so_far = 0
+  for quarter, hundreds in pay {
+    filed = min(hundreds * 100, 1000 - so_far)
+    so_far += filed
+    (unit, life) = if quarter == 0 { ("a", 10) } else { ("b", 0) }
+    filings.add(" {quarter + 1},{unit},{hundreds * 100},{life},{filed}")
+  }
+
+  year = fixtures.year(filings, "futa")
+  first: List<Cause> = [:miscounted(2, :filing(0))]
+  for line in reconcile.reconcile(year).quarters {
+    expect line.is_explained() == line.needs_correction()
+    for named in line.explanations {
+      if named != first { expect causes.recompute(year, first + named) == year.filed }
+    }
+  }
 }
