@@ -17,7 +17,7 @@
 ## Other rules
 - A quarter's taxable wages are what it adds to the year so far, which is held between zero and the ceiling. So negative pay that isn't marked as a void can make a quarter negative.
 - A figure is explained in full or not at all. Unexplained figures can cancel out in the gap, so the last line counts them too.
-- A new cause is rejected if it would change an earlier quarter to a figure that wasn't filed. Between equally small explanations, the one that fits more later quarters wins, and then the one that supposes fewer unrecorded events. If they still tie, later figures build on the first.
+- A new cause is rejected if it would change an earlier quarter to a figure that wasn't filed. Between equally small explanations, the one that fits more later quarters, together with the earlier ones' causes, wins, and then the one that supposes fewer unrecorded events. If they still tie, later figures build on the first.
 - Within a quarter, a unit that paid in the employee's previous filed quarter comes first, and one that pays in the next comes last. If neither tells two units apart, they go by name, and there's no transfer between them, though one of them may be named in a transfer with a third.
 - Voids with the same two quarters are tried together, as one check. Its amount is shown before deductions.
 - A void with no row is taken to be from the last unit that paid in its check's quarter. A quarter is the evidence for one void at most: a recorded one if it fits, or else the one with the closest other quarter.

@@ -45,7 +45,7 @@ fn with_fewest_new_causes(
 
   for count in 0..=max_new_causes {
     found = fits(year, form, history, candidates, count)
-    if not found.is_empty() { return likeliest(year, form, found) }
+    if not found.is_empty() { return likeliest(year, form, history, found) }
   }
 
   []
@@ -100,16 +100,22 @@ fn respects_earlier(year: Ledger, form: Form, history: [Cause], trial: [Cause]) 
 
 // Keeps the explanations that the rest of the year bears out best, and of those, the ones that
 // suppose the least.
-fn likeliest(year: Ledger, form: Form, found: [Explanation]) -> List<Explanation> {
+fn likeliest(
+  year: Ledger,
+  form: Form,
+  history: [Cause],
+  found: [Explanation],
+) -> List<Explanation> {
   claim every explanation in result { found.has(explanation) }
 
-  best = found.map(explanation => support(year, form, explanation)).max()
-  found.filter(explanation => support(year, form, explanation) == best)
+  best = found.map(explanation => support(year, form, history, explanation)).max()
+  found.filter(explanation => support(year, form, history, explanation) == best)
 }
 
-fn support(year: Ledger, form: Form, explanation: [Cause]) -> (Int, Int) {
+fn support(year: Ledger, form: Form, history: [Cause], explanation: [Cause]) -> (Int, Int) {
   suppositions = explanation.count(cause => suspects.is_unrecorded(year, cause))
-  (later_matches(year, form, explanation), -suppositions)
+  carried = carry_forward(year, form, history, explanation)
+  (later_matches(year, form, carried), -suppositions)
 }
 
 fn later_matches(year: Ledger, form: Form, explanation: [Cause]) -> Int {
