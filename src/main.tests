@@ -102,9 +102,13 @@ test "CSV names every explanation that fits" with scenarios {
 }
 
 test "missing exempt pay doesn't change which quarter loses missing taxable pay" with scenarios {
+  meals = each(9, 50)
   with_tool(() => {
     write_file("taxes", "tax,ceiling,meals,bonus\nstate,,no,yes")
-    write_file("filings", "employer,employee,quarter,meals,bonus,state\na,b,1,9,50,50\na,b,2,0,7,7")
+    write_file(
+      "filings",
+      "employer,employee,quarter,meals,bonus,state\na,b,1,{meals},50,50\na,b,2,0,7,7",
+    )
     write_file("statements", "employer,employee,meals,bonus,state\na,b,0,7,7")
     printed = run_command(all_files).stdout
     expect printed.contains("Q1  50.00  ->  0.00") and printed.contains(" 1 correction,")
@@ -190,5 +194,14 @@ test "a check that went entirely to a pre-tax deduction can be voided" with scen
     outcome = run_command(all_files)
     expect outcome.stderr == ""
     expect outcome.stdout.contains("-90.00  Q1 check of 90.00 voided in Q2 but still counted in Q1")
+  })
+}
+
+test "a wrong ceiling that two taxes have is named for both" with scenarios {
+  with_tool(() => {
+    write_file("taxes", "tax,ceiling,regular\nincome,,yes\nfuta,70,no\nstate,70,no")
+    write_file("filings", "employer,employee,quarter,regular,income,futa,state\na,b,1,90,70,0,0")
+    write_file("statements", "employer,employee,regular,income,futa,state\na,b,90,90,0,0")
+    expect run_command(all_files).stdout.contains("the futa or state ceiling of 70.00 applied")
   })
 }

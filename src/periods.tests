@@ -130,3 +130,15 @@ test "the only transfer that's found is one that happened" (
 
   expect found == expected
 }
+
+test "three units that each keep a ceiling are one cause" {
+  expect findings(
+    "quarter,unit,regular,state 1,a,1100,1000 2,b,1100,1000 3,c,1100,1000",
+    "regular,state 3300,1000",
+  )[0] == "Q2 -1,000.00: ceiling applied separately by each unit"
+}
+
+test "a transfer can be from a unit with no name" {
+  expect findings("quarter,unit,regular,state 1,,1100,1000 2,b,300,300", "regular,state 1400,1000")
+    == ["Q2 -300.00: ceiling restarted after the Q2 transfer from an unnamed unit to b"]
+}

@@ -161,3 +161,22 @@ test "every cause that's named after a first mistake is borne out by the rest of
     }
   }
 }
+
+test "a statement keeps the quarters' causes if its own would be no fewer" {
+  expect findings(
+    "quarter,regular,life,meals,state 1,100,10,0,100 2,100,0,3,103",
+    "regular,life,meals,state 200,10,3,203",
+  )[2] == "statement +7.00: life of 10.00 left out in Q1 and meals of 3.00 wrongly counted in Q2"
+}
+
+test "an unexplained quarter doesn't stop an earlier cause from reaching a later one" {
+  expect findings(
+    "quarter,regular,life,state 1,1100,0,1100 2,100,0,100.07 3,100,10,100",
+    "regular,life,state 1300,10,1000",
+  )
+    == [
+      "Q1 -100.00: no ceiling applied",
+      "Q2 -100.07: ",
+      "Q3 -100.00: no ceiling applied and life of 10.00 left out in Q3",
+    ]
+}

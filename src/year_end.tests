@@ -243,3 +243,25 @@ fn corrected_for(filings: Str, stated_pay: [Int]) -> wages.Quarterly {
   cells = stated_pay.map(cents => money.plain(cents)).join(",")
   fixtures.year(filings, "regular,bonus,life,state {cells},0").corrected()
 }
+
+test "exempt pay isn't taken for the taxable pay that's missing" {
+  expect findings(
+    "quarter,regular,bonus,life,meals,state 1,20,30,0,50,50 4,0,0,100,0,100",
+    "life,state 100,100",
+  )
+    == [
+      "Q1 -50.00: meals of 50.00 wrongly counted in Q1"
+        + " OR statement's adjustment (regular -20.00, bonus -30.00) left out in Q1",
+    ]
+}
+
+test "of two voided checks with the same pay, the statement has the one whose benefit fits" {
+  voids = each("2,1,-200,-5,0 3,1,-200,-3,0", "3,1,-200,-3,0 2,1,-200,-5,0")
+  filings = "quarter,voids,regular,life,state 1,,600,20,212 {voids}"
+  expect findings(filings, "regular,life,state 400,15,415")
+    == ["statement -203.00: Q1 check of 203.00 voided in Q3 but still counted in Q1"]
+
+  // If neither fits, the order of the rows doesn't decide.
+  expect findings(filings, "regular,life,state 400,52,452")[0]
+    == "Q1 +35.00: statement's adjustment (life +35.00) left out in Q1"
+}
