@@ -38,7 +38,7 @@ Totals for acme / futa
 
 Each correction reads *filed -> corrected*. The *gap* is the four filings' taxable wages less the statement's. Both sides are recomputed, so a statement can be corrected too, and so can a year with no gap. Check anything that's UNEXPLAINED or has a `note:` before you amend it, since the mistake may be in the pay that you supplied.
 
-Add `--format csv` for a row for each correction. The exit code is 0 if there are no corrections, 1 if there are, 2 if the input is refused, and 101 if output was lost.
+Add `--format csv` for a row for each correction. The exit code is 0 if there are no corrections, 1 if there are, 2 if the input is refused, 101 if output was lost, and 141 if its reader went away, as with `| head`.
 
 ## The three files
 They're UTF-8 CSV with headings, and cover one year. Amounts are dollars and whole cents, such as `1200.50`, and an empty one is zero. See [example/](example).
@@ -50,7 +50,7 @@ They're UTF-8 CSV with headings, and cover one year. Amounts are dollars and who
 | STATEMENTS | employee, or employee and unit | the same, without `quarter` and `voids` |
 
 - **Transfers.** A `unit` is the part of the employer that paid, such as a division. It's a transfer when one unit stops paying and another starts. An employee has one ceiling across all of an employer's units.
-- **Voided checks.** Give a void its own row, in the quarter when it was voided. Put the quarter that paid the check in `voids`, the pay as negative amounts, and under each tax the change that it made to this filing, if any. The correction takes it off the quarter that paid it.
+- **Voided checks.** Give a void its own row, in the quarter when it was voided. Put the quarter that paid the check in `voids`, the pay as negative amounts, and under each tax the change that it made to this filing, if any. Leave the check in the pay of the quarter that paid it, even if that filing was amended, since the correction takes it off there.
 - **Pre-tax deductions** are a category with negative amounts, marked `yes` for the taxes that they reduce.
 
 ## The causes that it tries
@@ -85,9 +85,9 @@ Checked on every run: a cause is named only after recomputing with it has reprod
 
 Only tested:
 - Reading the files, which includes refusing a fraction of a cent.
-- Where the statement's taxable pay differs, which quarter gets the difference. If there are voids too, which voided checks the statement still has, and so the year's pay.
+- Where the statement's taxable pay differs, which unit and quarter get the difference. If there are voids too, which voided checks the statement still has, and so the year's pay.
 - What each cause does to the recomputation, and finding the transfers.
-- That the search finds a cause, stops at three new ones and names the likeliest. It can miss one: if an earlier quarter fits a wrong cause by coincidence, a later figure may stay UNEXPLAINED.
+- That the search finds a cause, stops at three new ones and names the likeliest. It can miss one: if an earlier quarter fits a wrong cause by coincidence, a later figure may stay UNEXPLAINED. A void with no row takes its amount from the figures, so its only evidence is the other quarter, and that no quarter is used twice is only tested.
 - That every employee is reconciled once under each tax and added to their own employer's totals, the printing, and the exit codes.
 
 The tests use examples, generated payrolls, and a separate model of a payroll system with planted faults. The model has three taxes, a transfer, a pre-tax deduction, up to three voids, and statements whose pay differs from the filings'. Both output formats are compared with its figures, for up to six employees of two employers.
