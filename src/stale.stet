@@ -17,10 +17,11 @@ pub fn without_kept_checks(differences: [Cents], voids: [Void]) -> List<Cents> {
     }
   }
 
-  // The last part of the key makes a tie independent of the order of the rows.
   outcomes = sets_to_try(voids)
     .filter(checks => checks.all(check => is_kept(check, checks, differences)))
     .map(checks => without(differences, checks))
+
+  // The set that leaves the fewest differences wins. A tie mustn't depend on the order of the rows.
   outcomes.min_by(left => (left.count(amount => amount != 0), left[..])) else copy differences
 }
 
