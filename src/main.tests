@@ -205,3 +205,122 @@ test "a wrong ceiling that two taxes have is named for both" with scenarios {
     expect run_command(all_files).stdout.contains("the futa or state ceiling of 70.00 applied")
   })
 }
+
+const ss_and_futa = "tax,ceiling,regular,car\nss,184500,yes,yes\nfuta,7000,yes,yes\n"
+
+fn expect_outcome(tax_rows: Str, filings: Str, statements: Str, expected: CommandResult) {
+  with_tool(() => {
+    write_file("taxes", tax_rows)
+    write_file("filings", filings)
+    write_file("statements", statements)
+    expect run_command(all_files) == expected
+  })
+}
+
+test "a benefit that Q1 was taxed on, and only the statement lists, needs no correction"
+    with scenarios {
+  filings = """
+    employer,employee,quarter,regular,car,ss,futa
+    acme,ann,Q1,9000,,9300,7000
+    acme,ann,Q2,9000,,9000,0
+    acme,ann,Q3,9000,,9000,0
+    acme,ann,Q4,9000,,9000,0
+    """
+  statements = """
+    employer,employee,regular,car,ss,futa
+    acme,ann,36000,300,36300,7000
+    """
+  expected = "1 employee checked, 0 corrections, 0 unexplained.\n"
+  expect_outcome(ss_and_futa, filings, statements, CommandResult { stdout: expected })
+}
+
+test "an employee who was left off Q1's filing is corrected in Q1" with scenarios {
+  filings = """
+    employer,employee,quarter,regular,car,ss,futa
+    acme,bo,Q2,9000,,9000,0
+    acme,bo,Q3,9000,,9000,0
+    acme,bo,Q4,9000,,9000,0
+    """
+  statements = """
+    employer,employee,regular,car,ss,futa
+    acme,bo,36000,,36000,7000
+    """
+  expected = """
+    acme / bo / ss
+      filings 27,000.00, statement 36,000.00, gap -9,000.00 (explained -9,000.00, unexplained 0.00)
+      Q1  0.00  ->  9,000.00  +9,000.00  statement's adjustment (regular +9,000.00) left out in Q1
+      note: the statement's pay differs from the filings', so a quarter is assumed: regular +9,000.00 in Q1
+
+    acme / bo / futa
+      filings 0.00, statement 7,000.00, gap -7,000.00 (explained -7,000.00, unexplained 0.00)
+      Q1  0.00  ->  7,000.00  +7,000.00  statement's adjustment (regular +9,000.00) left out in Q1
+      note: the statement's pay differs from the filings', so a quarter is assumed: regular +9,000.00 in Q1
+
+    Totals for acme / ss
+      gap -9,000.00 (explained -9,000.00, unexplained 0.00)
+      Q1  0.00  ->  9,000.00  +9,000.00
+
+    Totals for acme / futa
+      gap -7,000.00 (explained -7,000.00, unexplained 0.00)
+      Q1  0.00  ->  7,000.00  +7,000.00
+
+    1 employee checked, 2 corrections, 0 unexplained.
+
+    """
+  expect_outcome(ss_and_futa, filings, statements, CommandResult { exit_code: 1, stdout: expected })
+}
+
+test "extra pay moves with its deductions, and only to mend an earlier quarter" with scenarios {
+  tax_rows = "tax,ceiling,regular,car,k401\nfit,,yes,yes,yes\nfuta,7000,yes,yes,no\n"
+  filings = """
+    employer,employee,quarter,regular,car,k401,fit,futa
+    acme,cy,Q3,9000,,,9000,7000
+    acme,cy,Q4,9000,,,9000,0
+    acme,di,Q3,9000,50,,9000,7000
+    acme,di,Q4,9000,,,9000,0
+    acme,eve,Q3,9000,,-450,8550,0
+    acme,eve,Q4,9000,,-450,8550,0
+    """
+  statements = """
+    employer,employee,regular,car,k401,fit,futa
+    acme,cy,18000,300,,18300,7000
+    acme,di,18000,350,,18350,7000
+    acme,eve,27000,,-1350,25650,7000
+    """
+  expected = """
+    acme / cy / fit
+      filings 18,000.00, statement 18,300.00, gap -300.00 (explained -300.00, unexplained 0.00)
+      Q4  9,000.00  ->  9,300.00  +300.00  statement's adjustment (car +300.00) left out in Q4
+      note: the statement's pay differs from the filings', so a quarter is assumed: car +300.00 in Q4
+
+    acme / di / fit
+      filings 18,000.00, statement 18,350.00, gap -350.00 (explained -350.00, unexplained 0.00)
+      Q3  9,000.00  ->  9,050.00   +50.00  car of 50.00 left out in Q3
+      Q4  9,000.00  ->  9,300.00  +300.00  statement's adjustment (car +300.00) left out in Q4
+      note: the statement's pay differs from the filings', so a quarter is assumed: car +300.00 in Q4
+
+    acme / eve / fit
+      filings 17,100.00, statement 25,650.00, gap -8,550.00 (explained -8,550.00, unexplained 0.00)
+      Q2  0.00  ->  8,550.00  +8,550.00  statement's adjustment (regular +9,000.00, k401 -450.00) left out in Q2
+      note: the statement's pay differs from the filings', so a quarter is assumed: regular +9,000.00 in Q2, k401 -450.00 in Q2
+
+    acme / eve / futa
+      filings 0.00, statement 7,000.00, gap -7,000.00 (explained -7,000.00, unexplained 0.00)
+      Q2  0.00  ->  7,000.00  +7,000.00  statement's adjustment (regular +9,000.00, k401 -450.00) left out in Q2
+      note: the statement's pay differs from the filings', so a quarter is assumed: regular +9,000.00 in Q2
+
+    Totals for acme / fit
+      gap -9,200.00 (explained -9,200.00, unexplained 0.00)
+      Q2       0.00  ->   8,550.00  +8,550.00
+      Q3  26,550.00  ->  26,600.00     +50.00
+      Q4  26,550.00  ->  27,150.00    +600.00
+
+    Totals for acme / futa
+      gap -7,000.00 (explained -7,000.00, unexplained 0.00)
+      Q2  0.00  ->  7,000.00  +7,000.00
+
+    3 employees checked, 5 corrections, 0 unexplained.
+
+    """
+  expect_outcome(tax_rows, filings, statements, CommandResult { exit_code: 1, stdout: expected })
+}
