@@ -1,0 +1,135 @@
+// Draws years in which the statement has extra pay. The model's amounts are whole dollars.
+import csv
+import ./payroll { Payroll }
+import ./report
+import ./taxes
+import ./wages { Quarter }
+
+const taxes_csv = "tax,ceiling,regular,car,pension\nfit,,yes,yes,yes\nfuta,700,yes,yes,no"
+const amount_headings = "regular,car,pension,fit,futa"
+
+table Tax | ceiling: Int | deducts_pension: Bool {
+  fit     | 1_000_000    | true
+  futa    | 700          | false
+}
+
+// Round amounts make it likely that several quarters fit, and that the ceiling is met exactly.
+type Few = Int where 0 <= it <= 3
+data Pay { hundreds: Few, car_tens: Few, pension_tens: Few }
+
+fn Pay.amounts(self) -> [Int; 3] { [@hundreds * 100, @car_tens * 10, -@pension_tens * 10] }
+
+fn Pay.taxable(self, tax: Tax) -> Int {
+  [regular, car, pension] = @amounts()
+  regular + car + if tax.deducts_pension { pension } else { 0 }
+}
+
+fn pay_cells(all: [Pay]) -> Text {
+  [0, 1, 2].map(category => "{all.sum(pay => pay.amounts()[category])}").join(",")
+}
+
+type Unit = west | east
+data Row { quarter: Quarter, unit: Unit, pay: Pay }
+data World { rows: List<Row>, extra: Pay }
+
+fn World.has_row(self, quarter: Int) -> Bool { @rows.any(row => row.quarter == quarter) }
+
+// Returns a quarter's taxable wages, if the extra pay was in `extra_in` or in no quarter.
+fn World.figure(self, tax: Tax, extra_in: Int?, quarter: Int) -> Int {
+  @to_date(tax, extra_in, quarter) - @to_date(tax, extra_in, quarter - 1)
+}
+
+fn World.to_date(self, tax: Tax, extra_in: Int?, through: Int) -> Int {
+  extra = if extra_in is some(quarter) and quarter <= through { @extra.taxable(tax) } else { 0 }
+  paid = @rows.filter(row => row.quarter <= through).sum(row => row.pay.taxable(tax))
+  (paid + extra).clamp(0, tax.ceiling)
+}
+
+// Returns the corrections to the filings, each as its tax, its quarter and the corrected figure.
+fn World.corrections(self, statements: Str, filed: fn(Tax, Int) -> Int) -> List<Text> {
+  var filings = "employer,employee,quarter,unit,{amount_headings}\n"
+  for index, row in @rows {
+    is_first = not @rows[..index].any(other => other.quarter == row.quarter)
+    figures = Tax.all.map(tax => "{if is_first { filed(tax, row.quarter) } else { 0 }}").join(",")
+    filings.add("acme,ann,{row.quarter + 1},{row.unit},{pay_cells([row.pay])},{figures}\n")
+  }
+
+  tax_table = taxes.read_table(taxes_csv)
+  var payroll = Payroll.new(), output = ""
+  payroll.read_filings(filings, tax_table)
+  payroll.read_statements("employer,employee,unit,{amount_headings}\n{statements}", tax_table)
+  _ = report.write(
+    payroll.sorted_employees(),
+    tax_table,
+    :csv,
+    bytes => output.add(bytes.utf8_lossy()),
+  )
+  csv.rows(output, ',')[1..]
+    .filter(row => row[3] != "statement")
+    .map(row => "{row[2]} {row[3]} {row[5]}")
+}
+
+fn World.one_statement(self) -> Text {
+  "acme,ann,,{pay_cells(@rows.map(row => row.pay) + [@extra])},0,0"
+}
+
+fn World.statements_by_unit(self, with_extra: Unit) -> Text {
+  Unit.all
+    .map(unit => {
+      var pay = @rows.filter(row => row.unit == unit).map(row => row.pay)
+      if unit == with_extra { pay.push(@extra) }
+      "acme,ann,{unit},{pay_cells(pay)},0,0\n"
+    })
+    .join("")
+}
+
+fn rows_of(unit: Unit, pay: [Pay?]) -> List<Row> {
+  wages.quarters.filter_map(quarter => pay[quarter].map(paid => Row { quarter, unit, pay: paid }))
+}
+
+test "no filing is corrected if the extra pay was taxed in any quarter that has a row" (
+  west: [Pay?; 4],
+  east: [Pay?; 4],
+  extra: Pay,
+  stated_by: Unit?,
+) {
+  world = World { rows: rows_of(:west, west) + rows_of(:east, east), extra }
+  statements = stated_by.map(unit => world.statements_by_unit(unit)) else world.one_statement()
+  for taxed_in in wages.quarters.filter(quarter => world.has_row(quarter)) {
+    expect world.corrections(statements, (tax, quarter) => world.figure(tax, taxed_in, quarter))
+      == []
+  }
+}
+
+// The system may have taxed the extra pay in another quarter under each tax, or in none.
+test "extra pay leaves the last quarter only for the latest that makes every row right" (
+  pay: [Pay?; 4],
+  extra: Pay,
+  taxed_in: Quarter?,
+  futa_taxed_in: Quarter?,
+) {
+  world = World { rows: rows_of(:west, pay), extra }
+  last = world.rows.last()?.quarter else 3
+  futa_in = each(taxed_in, futa_taxed_in)
+  filed = Tax.all.map(tax => wages.quarters.map(quarter => {
+    extra_in = if tax is :futa { futa_in } else { taxed_in }
+    if world.has_row(quarter) { world.figure(tax, extra_in, quarter) } else { 0 }
+  }))
+
+  wrong = wages.quarters.map(extra_in => wages.quarters.filter(quarter => {
+    Tax.all.any(tax => world.figure(tax, extra_in, quarter) != filed[Int(tax)][quarter])
+  }))
+
+  fitting = wrong.find_last_where(quarters => not quarters.any(quarter => world.has_row(quarter)))
+  chosen = if wrong[last].any(quarter => quarter < last) { fitting else last } else { last }
+  var expected = List<Text>()
+  for tax in Tax.all {
+    for quarter, figure in filed[Int(tax)] {
+      right = world.figure(tax, chosen, quarter)
+      if right != figure { expected.push("{tax} Q{quarter + 1} {right}.00") }
+    }
+  }
+
+  expect world.corrections(world.one_statement(), (tax, quarter) => filed[Int(tax)][quarter])
+    == expected
+}
