@@ -2,9 +2,7 @@
 
 ## Open questions
 - **Which side is right when the pay itself differs?** The spec has the filings made to agree with the statements, so the statement's pay by category is taken as the year's pay. Its taxable wages are recomputed like any other figure, and may be corrected too.
-- **Which quarter gets pay that differs on the statement?** A statement has no dates, so it's assumed, with a note. Extra pay goes in the employee's last filed quarter, even if an earlier quarter has no row. Missing taxable pay comes off a quarter in which one unit paid exactly that much in the category, or else off the latest that paid any. A unit whose own statement has the same taxable pay as its filings is passed over for both, unless every unit's has.
 - **Is a statement out of date, or has its pay moved?** It may be over by exactly a void in one category, and short by as much in another. If its taxable pay adds up to the filings', after their voids, the pay is taken to have moved, so figures that agree are left alone. This is decided for each tax, so another tax may read the same statement as out of date.
-- **Should a filing that's over by just the statement's extra pay keep it?** Say Q1's taxable wages include a benefit of 10.00 that only the statement lists as pay. The benefit is still assumed for the last quarter, so the 10.00 is moved there, with a note, and blamed on a void with no row. The alternative is to put it in Q1 and correct nothing.
 - **Should a void that's larger than its quarter's pay be refused?** It's accepted, since other negative pay can make a quarter smaller than one of its checks. But if the quarter was mistyped, the rest comes off the following quarters, with no note.
 - **What if only some of an employee's statements are given, or a total beside them?** The rows are added up. So a unit with no statement has its pay taken off its filings, and a total with no unit doubles the pay, each with a note. The alternative is to refuse both.
 - **Should a whole year be explained at once?** Each quarter gets its simplest explanation, and later ones build on it. If two mistakes happen to equal one other, such as last year's ceiling, that one is named, and a later figure may stay UNEXPLAINED. The corrections are the same either way, and searching whole years would be slower.
@@ -17,6 +15,7 @@
 4. Corrected taxable wages never exceed an employee's yearly ceiling.
 5. After the corrections, the four quarters add up to the statement.
 6. A figure that was right is left alone.
+7. If one quarter for the statement's extra pay makes every filed figure right, and the employee has a row in that quarter, no filing is corrected.
 
 ## Other rules
 - A quarter's taxable wages are what it adds to the year so far, which is held between zero and the ceiling. So negative pay that isn't marked as a void can make a quarter negative.
@@ -25,6 +24,9 @@
 - Within a quarter, a unit that paid in the employee's previous filed quarter comes first, and one that pays in the next comes last. If neither tells two units apart, they go by name, and there's no transfer between them, though one of them may be named in a transfer with a third.
 - Voids with the same two quarters are tried together, as one check. Its amount is shown before deductions.
 - A void with no row is taken to be from the last unit that paid in its check's quarter. A quarter is the evidence for one void at most: a recorded one if it fits, or else the one with the closest other quarter.
+- When extra pay leaves the last filed quarter, it moves for all taxes, with its deductions and any pay that only changed category. It goes to the latest quarter that fits, which needs no row. A void's row counts as a row of the quarter that voided it.
+- Missing taxable pay comes off a quarter in which one unit paid exactly that much in the category, or else off the latest that paid any. Only what a tax's pay lacks on the whole is missing, so a further deduction is placed like extra pay.
+- A unit whose own statement has the same taxable pay as its filings is passed over for extra and missing pay, unless every unit's has. So the assumed quarter can be the last that another unit filed. Extra pay still moves to a quarter of the unit that agrees, if that quarter fits.
 - If a statement's pay is over by exactly some of the voided checks, in the largest category of each, the statement is taken to be out of date, and the voids stand, benefits included. With more than ten voids, only each one alone and all of them are tried. But if its taxable pay adds up to the filings', after their voids, the pay has only moved between categories.
 - Differences in pay that change no taxable wages, such as a move between two taxable categories, cause no correction, though they can show in another's cause or note. If pay has both moved and gone missing, it's missing from a category that lost exactly what the year did, or else from those that lost any, in the table's order.
 - An employee who's missing from one file is corrected from the other, with a note, and the missing figure is unexplained.

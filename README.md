@@ -60,6 +60,8 @@ They're UTF-8 CSV with headings, and cover one year. Amounts are dollars and who
 - A voided check stayed in the quarter that paid it, or came off the quarter that voided it. A void with no row is only found if two quarters are off by exactly opposite amounts, below the ceiling.
 - The statement adds or removes pay that the filings never did. Its quarter is assumed, and a note says so.
 
+Extra pay is assumed for the last filed quarter. If that would correct an earlier quarter, and putting all of it in one other quarter makes every quarter that has a row right under every tax, it goes there. Otherwise the quarter is a guess. To settle it, give the filings a row with the pay and no taxable wages, or add the pay to the row that its quarter and unit already have.
+
 For each figure it tries up to three causes together, on top of those found in earlier quarters, and names the fewest that fit to the cent. Explanations that fit equally well are listed with "or". A fit shows that a cause could have produced the figure, not that it did.
 
 50,000 employees with twelve categories and 10,000 unexplained figures take about 8 seconds and 100 MB. Unexplained figures are the slow ones: about 60 ms each for an employee who's paid in 40 categories, and 8 seconds in 150.

@@ -2,6 +2,7 @@
 import ./ledger { Ledger }
 import ./money
 import ./payroll { Payroll }
+import ./placement
 import ./reconcile
 import ./taxes { Table, Tax }
 import ./wording
@@ -31,7 +32,8 @@ pub fn year(filings: Str, statements: Str) -> Ledger {
   var payroll = Payroll.new()
   payroll.read_filings(completed(filings), tax_table)
   payroll.read_statements(completed(statements), tax_table)
-  Ledger.new(payroll.sorted_employees()[0], tax_table, if filings.contains("futa") { 1 } else { 0 })
+  years = placement.ledgers(payroll.sorted_employees()[0], tax_table)
+  years[if filings.contains("futa") { 1 } else { 0 }]
 }
 
 fn completed(short: Str) -> Text {

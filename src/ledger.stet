@@ -39,7 +39,8 @@ fn Source.dates(self) -> (Int, Int) {
   if self is :void(dates) | :late_void(dates) { (dates.paid, dates.voided) } else { (0, 0) }
 }
 
-// Pay in one category. `period` is a position in `Ledger.periods`.
+// Pay in one category. `period` is a position in `Ledger.periods`. If the unit has no row in the
+// quarter, it's that of another quarter.
 pub data Entry { quarter: Quarter, period: Size, category: Category, amount: Cents, source: Source }
 
 // A late void only counts by mistake.
@@ -56,7 +57,13 @@ pub data Ledger {
   has_statement: Bool,
 }
 
-pub fn Ledger.new(employee: Employee, tax_table: Table, tax_index: Int) -> Ledger {
+// `extra_in` is the quarter for the statement's extra pay, in place of the one that's assumed.
+pub fn Ledger.new(
+  employee: Employee,
+  tax_table: Table,
+  tax_index: Int,
+  extra_in: Quarter?,
+) -> Ledger {
   from tax_table
   claim tax_table.taxes.get(tax_index) == result.tax
 
@@ -111,7 +118,7 @@ pub fn Ledger.new(employee: Employee, tax_table: Table, tax_index: Int) -> Ledge
   }
 
   if year.has_statement {
-    adjustments = year_end.adjustments(year, employee)
+    adjustments = year_end.adjustments(year, employee, extra_in)
     proof pay_of_both(year.entries, adjustments, year.tax)  // This makes the proof much quicker.
     year.entries.append(adjustments)
   }

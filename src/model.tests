@@ -3,6 +3,7 @@
 import ./causes { Cause }
 import ./ledger { Form, Ledger }
 import ./payroll { Payroll, VoidDates }
+import ./placement
 import ./reconcile
 import ./taxes { Table }
 import ./wages { Quarter }
@@ -91,18 +92,20 @@ fn World.year_end_pay(self) -> [Int; 5] {
   pay
 }
 
-// Returns that pay by stint. It's all in the last, except for taxable pay that's missing.
-fn World.adjustments(self, tax: Tax) -> [[Int; 5]; 5] {
+// Returns that pay by stint. It's all in the last stint of the quarter `extra_in`, except for
+// taxable pay that's missing.
+fn World.adjustments(self, tax: Tax, extra_in: Quarter) -> [[Int; 5]; 5] {
+  extra_stint = if extra_in < @transfer { extra_in } else { extra_in + 1 }
   var by_stint = [[0; 5]; 5]
-  by_stint[4] = @year_end_pay()
+  by_stint[extra_stint] = @year_end_pay()
   if @drift is :missing(category, amount) and tax.is_taxable[category] {
     var left = @stints().map(stint => stint.pay[category])
     exact = left.find_last_where(paid => paid == amount)
     for _dollar in 0..amount {
-      stint = exact else left.find_last_where(paid => paid > 0) else 4
+      stint = exact else left.find_last_where(paid => paid > 0) else extra_stint
       left[stint] -= 1
       by_stint[stint][category] -= 1
-      by_stint[4][category] += 1
+      by_stint[extra_stint][category] += 1
     }
   }
 
@@ -113,9 +116,9 @@ fn World.adjustments(self, tax: Tax) -> [[Int; 5]; 5] {
 data Booking { stint: Int, quarter: Quarter, category: Size? = 0, amount: Int }
 
 // Returns the pay that's on the books of a system that makes these mistakes.
-fn World.books(self, tax: Tax, mistakes: [Cause]) -> List<Booking> {
+fn World.books(self, tax: Tax, extra_in: Quarter, mistakes: [Cause]) -> List<Booking> {
   var books = List<Booking>()
-  adjustments = @adjustments(tax)
+  adjustments = @adjustments(tax, extra_in)
   for stint, Stint { quarter, pay, .. } in @stints() {
     for category, paid in pay {
       added = if mistakes.has(:year_end_missed(quarter)) { 0 } else { adjustments[stint][category] }
@@ -147,14 +150,14 @@ fn Void.when_voided(self) -> Booking {
 }
 
 // Returns the taxable wages from the start of the year to the end of quarter `through`.
-fn World.to_date(self, tax: Tax, mistakes: [Cause], through: Int) -> Int {
+fn World.to_date(self, tax: Tax, extra_in: Quarter, mistakes: [Cause], through: Int) -> Int {
   var ceiling = tax.ceiling
   for mistake in mistakes {
     :wrong_ceiling(applied) = mistake else continue
     ceiling = applied.map(cents => Int(cents / 100)) else out_of_reach
   }
 
-  counted = @books(tax, mistakes).filter(booking => {
+  counted = @books(tax, extra_in, mistakes).filter(booking => {
     if booking.quarter > through { return false }
     category = booking.category else return true
     is_wrong = mistakes.has(:miscounted(category, :filing(booking.quarter)))
@@ -177,10 +180,11 @@ fn World.to_date(self, tax: Tax, mistakes: [Cause], through: Int) -> Int {
   closed + running.clamp(0, ceiling)
 }
 
-fn World.figure(self, tax: Tax, mistakes: [Cause], form: Form) -> Int {
+fn World.figure(self, tax: Tax, extra_in: Quarter, mistakes: [Cause], form: Form) -> Int {
   match form {
-    :filing(quarter) => @to_date(tax, mistakes, quarter) - @to_date(tax, mistakes, quarter - 1)
-    :statement => @to_date(tax, mistakes, 3)
+    :filing(quarter) =>
+      @to_date(tax, extra_in, mistakes, quarter) - @to_date(tax, extra_in, mistakes, quarter - 1)
+    :statement => @to_date(tax, extra_in, mistakes, 3)
   }
 }
 
@@ -227,17 +231,29 @@ fn Case.mistakes(self, tax: Tax, form: Form) -> List<Cause> {
 
   var all = @planted(tax)
   for index, stint in @world.stints() {
-    if @world.adjustments(tax)[index] != [0; 5] { all.push_unique(:year_end_missed(stint.quarter)) }
+    if @world.adjustments(tax, 3)[index] != [0; 5] {
+      all.push_unique(:year_end_missed(stint.quarter))
+    }
   }
 
   all
 }
 
 pub fn Case.reported(self, tax: Tax, form: Form) -> Int {
-  @world.figure(tax, @mistakes(tax, form), form)
+  extra_in = if form is :statement { @extra_in() } else { 3 }
+  @world.figure(tax, extra_in, @mistakes(tax, form), form)
 }
 
-pub fn Case.right(self, tax: Tax, form: Form) -> Int { @world.figure(tax, [], form) }
+pub fn Case.right(self, tax: Tax, form: Form) -> Int { @world.figure(tax, @extra_in(), [], form) }
+
+// Extra pay is in Q4, unless a fault happens to look just as if an earlier quarter had it. Every
+// quarter has a row, so that one has to make them all right.
+fn Case.extra_in(self) -> Quarter {
+  if @world.year_end_pay() == [0; 5] { return 3 }
+  wages.quarters.last_where(extra_in => Tax.all.all(tax => wages.quarters.all(quarter => {
+    @world.figure(tax, extra_in, [], :filing(quarter)) == @reported(tax, :filing(quarter))
+  }))) else 3
+}
 
 // `who` is the employer's and the employee's cells.
 pub fn Case.filing_rows(self, who: Str) -> List<Text> {
@@ -281,7 +297,7 @@ pub fn Case.ledger(self, tax_table: Table, tax: Tax) -> Ledger {
   var payroll = Payroll.new()
   payroll.read_filings(filing_headings + @filing_rows("acme,ann").join(""), tax_table)
   payroll.read_statements(statement_headings + @statement_row("acme,ann"), tax_table)
-  Ledger.new(payroll.sorted_employees()[0], tax_table, Int(tax))
+  placement.ledgers(payroll.sorted_employees()[0], tax_table)[Int(tax)]
 }
 
 // The search combines at most three causes. It also builds on the simplest explanation of each
@@ -295,7 +311,7 @@ fn Case.is_within_search(self, tax: Tax, form: Form) -> Bool {
   every earlier in 0..quarter {
     right = @right(tax, :filing(earlier))
     @reported(tax, :filing(earlier)) == right
-      and @world.figure(tax, @planted(tax), :filing(earlier)) == right
+      and @world.figure(tax, @extra_in(), @planted(tax), :filing(earlier)) == right
   }
 }
 
@@ -306,7 +322,7 @@ test "a planted fault is corrected and explained, as the model confirms" (case: 
       expect line.filed == case.reported(tax, line.form) * 100
       expect line.corrected == case.right(tax, line.form) * 100
       for explanation in line.explanations {
-        expect case.world.figure(tax, explanation, line.form) * 100 == line.filed
+        expect case.world.figure(tax, case.extra_in(), explanation, line.form) * 100 == line.filed
       }
 
       if case.is_within_search(tax, line.form) {
@@ -350,9 +366,10 @@ test "any mistakes together are recomputed as the model makes them" (
   tax: Tax,
 ) {
   tax_table = taxes.read_table(taxes_csv)
-  year = Case { world, fault: :no_fault, is_on_statement: false }.ledger(tax_table, tax)
+  case = Case { world, fault: :no_fault, is_on_statement: false }
+  year = case.ledger(tax_table, tax)
   made = mistakes.map(mistake => mistake.cause())
   for quarter, figure in causes.recompute(year, made) {
-    expect figure == world.figure(tax, made, :filing(quarter)) * 100
+    expect figure == world.figure(tax, case.extra_in(), made, :filing(quarter)) * 100
   }
 }

@@ -107,6 +107,11 @@ pub fn Employee.filing(self, quarter: Int, unit: Str) -> read Filing? {
   @filings.first_where(filing => filing.quarter == quarter and filing.unit == unit)
 }
 
+// Returns whether the quarter's filing has a row for the employee, if only a void.
+pub fn Employee.has_row(self, quarter: Quarter) -> Bool {
+  @filings.any(row => row.quarter == quarter) or @voids.any(row => row.dates.voided == quarter)
+}
+
 // Returns the employee with only this unit's rows.
 pub fn Employee.in_unit(self, unit: Str) -> Employee {
   Employee {

@@ -1,9 +1,11 @@
 // Draws years in which the statement has extra pay. The model's amounts are whole dollars.
 import csv
+import ./fixtures { findings }
 import ./payroll { Payroll }
 import ./report
 import ./taxes
 import ./wages { Quarter }
+import ./wording
 
 const taxes_csv = "tax,ceiling,regular,car,pension\nfit,,yes,yes,yes\nfuta,700,yes,yes,no"
 const amount_headings = "regular,car,pension,fit,futa"
@@ -132,4 +134,34 @@ test "extra pay leaves the last quarter only for the latest that makes every row
 
   expect world.corrections(world.one_statement(), (tax, quarter) => filed[Int(tax)][quarter])
     == expected
+}
+
+test "the note names the quarter that extra pay was moved to" {
+  year =
+    fixtures.year("quarter,regular,state,futa 1,100,140,140 4,100,100,100", "regular,life 200,40")
+  expect wording.note(year)
+    == "the statement's pay differs from the filings', so a quarter is assumed: life +40.00 in Q1"
+}
+
+test "pay that only changed category doesn't keep extra pay from its quarter" {
+  filings = "quarter,regular,bonus,state,futa 1,100,0,140,140 2,100,7,107,107 4,100,0,100,100"
+  expect findings(filings, "regular,life,futa 307,40,347") == []
+}
+
+test "missing pay isn't moved to a quarter that it would fit" {
+  filings = "quarter,regular,state,futa 1,100,60,60 4,100,100,100"
+  expect fixtures.year(filings, "regular 160").corrected() == [100_00, 0, 0, 60_00]
+}
+
+test "a quarter with only a void has a row, which has to be right too" {
+  filings = "quarter,voids,regular,state,futa 1,,110,100,100 3,,600,500,200 4,,10,0,0"
+  expect fixtures.year("{filings} 3,1,-10,0,0", "regular 1110").corrected()
+    == [100_00, 400_00, 200_00, 0]
+  expect fixtures.year("{filings} 2,1,-10,0,0", "regular 1110").corrected()
+    == [100_00, 0, 600_00, 0]
+}
+
+test "a row with the pay and no taxable wages settles the quarter" {
+  year = fixtures.year("quarter,regular,life,state 1,0,40,0 4,100,0,100", "regular,life 100,40")
+  expect year.corrected() == [40_00, 0, 0, 100_00] and wording.note(year) is none
 }

@@ -4,6 +4,7 @@ import ./layout
 import ./ledger { Ledger }
 import ./money { grouped }
 import ./payroll { Employee }
+import ./placement
 import ./reconcile { Line, Reconciliation }
 import ./taxes { Table }
 import ./totals { Totals }
@@ -22,10 +23,9 @@ pub fn write<E>(
 
   var totals = Totals.new()
   for employee in employees {
-    for tax_index, tax in tax_table.taxes {
-      year = Ledger.new(employee, tax_table, tax_index)
+    for year in placement.ledgers(employee, tax_table) {
       reconciled = reconcile.reconcile(year)
-      totals.add(employee.employer, tax.name, reconciled)
+      totals.add(employee.employer, year.tax.name, reconciled)
       if reconciled.corrections().is_empty() { continue }
       match format {
         :text => add(section(employee, year, reconciled))

@@ -7,11 +7,13 @@ import ./payroll { Employee }
 import ./periods
 import ./stale
 import ./taxes { Category }
+import ./wages { Quarter }
 
-// Extra pay goes in the last open period, and missing pay comes off the open periods that had it.
-// But pay that only moved between two taxable categories mustn't move wages between quarters, so
-// no more than the net shortfall is taken from earlier periods.
-pub fn adjustments(year: Ledger, employee: Employee) -> List<Entry> {
+// Extra pay goes in `extra_in`, or else the last open period. Missing pay comes off the open
+// periods that had it. But pay that only moved between two taxable categories mustn't move wages
+// between quarters, so no more than the net shortfall is taken that way, and the rest goes with the
+// extra.
+pub fn adjustments(year: Ledger, employee: Employee, extra_in: Quarter?) -> List<Entry> {
   // If the two sides agree on the year's taxable pay, no quarter's pay changes.
   claim if given.surplus(employee, year.tax.is_taxable) == 0 {
     every quarter in 0..4 { ledger.taxable_pay(result, year.tax, quarter) == 0 }
@@ -24,40 +26,48 @@ pub fn adjustments(year: Ledger, employee: Employee) -> List<Entry> {
 
   differences = to_adjust(employee, year.tax.is_taxable)
   open = open_periods(year, employee)
-  last = open[open.size - 1]
+  extra_quarter = extra_in else assumed_quarter(year, employee)
+  extra_period =
+    open.last_where(period => year.periods[period].quarter <= extra_quarter) else open[0]
   var shortfall = -taxable_total(differences, year.tax.is_taxable), entries = List<Entry>()
   spec is_even = shortfall == 0
   for category, amount in differences {
     invariant ledger.yearly_pay(entries, year.tax)
       == given.taxable_in_first(category, differences, year.tax.is_taxable)
-    invariant if is_even { shortfall == 0 and is_all_in(last, entries, year) }
+    invariant if is_even { shortfall == 0 and is_all_in(extra_quarter, entries, year) }
 
     var unplaced = amount
     if year.tax.is_taxable[category] and is_missing(amount, differences, year.tax.is_taxable) {
       for period in periods_to_take_from(year, open, category, -amount) {
         invariant ledger.yearly_pay(entries, year.tax) + unplaced
           == given.taxable_in_first(category + 1, differences, year.tax.is_taxable)
-        invariant if is_even { shortfall == 0 and is_all_in(last, entries, year) }
+        invariant if is_even { shortfall == 0 and is_all_in(extra_quarter, entries, year) }
 
         taken = min(paid_in(year, period, category), min(-unplaced, shortfall))
         if taken <= 0 { continue }
-        adjust(edit entries, year, period, category, -taken)
+        adjust(edit entries, year, year.periods[period].quarter, period, category, -taken)
         unplaced += taken
         shortfall -= taken
       }
     }
 
-    if unplaced != 0 { adjust(edit entries, year, last, category, unplaced) }
+    if unplaced != 0 {
+      adjust(edit entries, year, extra_quarter, extra_period, category, unplaced)
+    }
   }
 
   entries
 }
 
-// No quarter but this period's has any taxable pay in these entries.
-spec fn is_all_in(period: Size, entries: [Entry], year: Ledger) -> Bool {
-  every quarter in 0..4 {
-    year.periods.get(period)?.quarter == quarter
-      or ledger.taxable_pay(entries, year.tax, quarter) == 0
+pub fn assumed_quarter(year: Ledger, employee: Employee) -> Quarter {
+  open = open_periods(year, employee)
+  year.periods[open[open.size - 1]].quarter
+}
+
+// No other quarter has any taxable pay in these entries.
+spec fn is_all_in(quarter: Quarter, entries: [Entry], year: Ledger) -> Bool {
+  every each in 0..4 {
+    each == quarter or ledger.taxable_pay(entries, year.tax, each) == 0
   }
 }
 
@@ -151,6 +161,7 @@ fn paid_in(year: Ledger, period: Int, category: Category) -> Cents {
 fn adjust(
   edit entries: List<Entry>,
   year: Ledger,
+  quarter: Quarter,
   period: Size,
   category: Category,
   amount: Cents,
@@ -158,8 +169,7 @@ fn adjust(
   claim ledger.yearly_pay(entries, year.tax)
     == ledger.yearly_pay(old entries, year.tax)
       + if year.tax.is_taxable.get(category) == true { amount } else { 0 }
-  claim if is_all_in(period, old entries, year) { is_all_in(period, entries, year) }
+  claim if is_all_in(quarter, old entries, year) { is_all_in(quarter, entries, year) }
 
-  quarter = year.periods[period].quarter
   entries.push(Entry { quarter, period, category, amount, source: :year_end })
 }

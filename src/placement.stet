@@ -1,0 +1,54 @@
+// Chooses the quarter of a statement's extra pay, which takes the figures of every tax.
+import ./ledger { Ledger }
+import ./payroll { Employee }
+import ./taxes { Table }
+import ./wages { Quarter }
+import ./year_end
+
+// Returns the employee's year under each tax, in the table's order.
+pub fn ledgers(employee: Employee, tax_table: Table) -> List<Ledger> {
+  from tax_table
+
+  assumed = with_extra_pay_in(none, employee, tax_table)
+  is_adjusted = assumed.any(year => year.entries.any(entry => entry.source is :year_end))
+  if is_adjusted { likeliest(assumed, employee, tax_table) } else { assumed }
+}
+
+fn likeliest(take assumed: List<Ledger>, employee: Employee, tax_table: Table) -> List<Ledger> {
+  from assumed, tax_table
+
+  // If any quarter for the extra pay makes every filing right, no filing is corrected.
+  claim every quarter in 0..4 {
+    if is_all_right(with_extra_pay_in(quarter, employee, tax_table)) { is_all_right(result) }
+  }
+
+  if is_all_right(assumed) { return assumed }
+
+  moved = wages.quarters.map(quarter => with_extra_pay_in(quarter, employee, tax_table))
+  if moved.last_where(is_all_right) is some(years) { return years }
+
+  // A quarter with no row can't speak against the pay, so it only gets it to mend an earlier one.
+  if not assumed.any(year => corrects_earlier(year, employee)) { return assumed }
+  moved.last_where(years => are_rows_right(years, employee)) else assumed
+}
+
+fn with_extra_pay_in(quarter: Quarter?, employee: Employee, tax_table: Table) -> List<Ledger> {
+  from tax_table
+
+  List.filled_by(tax_table.taxes.size, index => Ledger.new(employee, tax_table, index, quarter))
+}
+
+fn is_all_right(years: [Ledger]) -> Bool { years.all(year => year.corrected() == year.filed) }
+
+fn are_rows_right(years: [Ledger], employee: Employee) -> Bool {
+  years.all(year => not wrong_quarters(year).any(quarter => employee.has_row(quarter)))
+}
+
+fn corrects_earlier(year: Ledger, employee: Employee) -> Bool {
+  wrong_quarters(year).any(quarter => quarter < year_end.assumed_quarter(year, employee))
+}
+
+fn wrong_quarters(year: Ledger) -> List<Quarter> {
+  corrected = year.corrected()
+  wages.quarters.filter(quarter => corrected[quarter] != year.filed[quarter])
+}
