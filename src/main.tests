@@ -324,3 +324,41 @@ test "extra pay moves with its deductions, and only to mend an earlier quarter" 
     """
   expect_outcome(tax_rows, filings, statements, CommandResult { exit_code: 1, stdout: expected })
 }
+
+test "a unit's lost statement is reported, and its filings stand" with scenarios {
+  filings = """
+    employer,employee,quarter,unit,voids,regular,car,ss,futa
+    acme,ed,Q1,west,,9000,,9000,7000
+    acme,ed,Q2,east,,8000,,8000,0
+    acme,flo,Q1,west,,9000,,9000,7000
+    acme,flo,Q2,east,,8000,,8000,0
+    """
+  statements = """
+    employer,employee,unit,regular,car,ss,futa
+    acme,ed,east,8000,,8000,0
+    acme,flo,east,17000,,17000,7000
+    """
+  expected = """
+    acme / ed / ss
+      filings 17,000.00, statement 8,000.00, gap +9,000.00 (explained 0.00, unexplained +9,000.00)
+      statement  8,000.00  ->  17,000.00  +9,000.00  UNEXPLAINED
+      note: no statement from west
+
+    acme / ed / futa
+      filings 7,000.00, statement 0.00, gap +7,000.00 (explained 0.00, unexplained +7,000.00)
+      statement  0.00  ->  7,000.00  +7,000.00  UNEXPLAINED
+      note: no statement from west
+
+    Totals for acme / ss
+      gap +9,000.00 (explained 0.00, unexplained +9,000.00)
+      statement  25,000.00  ->  34,000.00  +9,000.00
+
+    Totals for acme / futa
+      gap +7,000.00 (explained 0.00, unexplained +7,000.00)
+      statement  7,000.00  ->  14,000.00  +7,000.00
+
+    2 employees checked, 2 corrections, 2 unexplained.
+
+    """
+  expect_outcome(ss_and_futa, filings, statements, CommandResult { exit_code: 1, stdout: expected })
+}
