@@ -1,5 +1,6 @@
 import ./fixtures { findings }
 import ./payroll { VoidDates }
+import ./reconcile
 import ./wording
 import ./wages
 
@@ -264,4 +265,52 @@ test "of two voided checks with the same pay, the statement has the one whose be
   // If neither fits, the order of the rows doesn't decide.
   expect findings(filings, "regular,life,state 400,52,452")[0]
     == "Q1 +35.00: statement's adjustment (life +35.00) left out in Q1"
+}
+
+type Unit = unnamed | east | west
+data Stint { regular: Dollars, life: Benefit, is_voided: Bool, is_filed: Bool }
+data UnitYear { stints: [Stint?; 4], has_statement: Bool }
+
+// Each statement that's given has just its own unit's pay. The filed figures may be right or wrong.
+test "whichever units' statements are lost, the filings get the same corrections" (
+  units: [UnitYear; 3],
+) {
+  var filings = "quarter,unit,voids,regular,life,state", lost = List<Text>(), lost_pay = 0
+  var all = "unit,regular,life,state", kept = copy all
+  for unit in Unit.all {
+    name = if unit is :unnamed { "" } else { unit.name }
+    UnitYear { stints, has_statement } = units[Int(unit)]
+    var regular = 0, life = 0
+    for quarter, slot in stints {
+      stint = slot else continue
+      filed = if stint.is_filed { stint.regular + stint.life } else { 0 }
+      filings.add(" {quarter + 1},{name},,{stint.regular},{stint.life},{filed}")
+      life += stint.life
+      if stint.is_voided and stint.regular > 0 and quarter < 3 {
+        filings.add(" 4,{name},{quarter + 1},{-stint.regular},0,0")
+      } else {
+        regular += stint.regular
+      }
+    }
+
+    if stints.all(slot => slot is none) { continue }
+    all.add(" {name},{regular},{life},0")
+    if has_statement {
+      kept.add(" {name},{regular},{life},0")
+    } else {
+      lost.push(if unit is :unnamed { "an unnamed unit" } else { name })
+      lost_pay += regular + life
+    }
+  }
+
+  if not filings.contains(" ") { return }
+  year = fixtures.year(filings, kept)
+  reconciled = reconcile.reconcile(year)
+  expect reconciled.quarters == reconcile.reconcile(fixtures.year(filings, all)).quarters
+  if year.has_statement and lost_pay > 0 {
+    expect wording.note(year) == "no statement from {lost.join(", ")}"
+    expect not reconciled.statement.is_explained()
+  } else if year.has_statement {
+    expect wording.note(year) is none
+  }
 }
