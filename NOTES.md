@@ -16,6 +16,7 @@
 5. After the corrections, the four quarters add up to the statement.
 6. A figure that was right is left alone.
 7. If one quarter for the statement's extra pay makes every filed figure right, and the employee has a row in that quarter, no filing is corrected.
+8. A statement that's merely missing never changes a filing.
 
 ## Other rules
 - A quarter's taxable wages are what it adds to the year so far, which is held between zero and the ceiling. So negative pay that isn't marked as a void can make a quarter negative.
@@ -29,6 +30,7 @@
 - A unit whose own statement has the same taxable pay as its filings is passed over for extra and missing pay, unless every unit's has. So the assumed quarter can be the last that another unit filed. Extra pay still moves to a quarter of the unit that agrees, if that quarter fits.
 - If a statement's pay is over by exactly some of the voided checks, in the largest category of each, the statement is taken to be out of date, and the voids stand, benefits included. With more than ten voids, only each one alone and all of them are tried. But if its taxable pay adds up to the filings', after their voids, the pay has only moved between categories.
 - Differences in pay that change no taxable wages, such as a move between two taxable categories, cause no correction, though they can show in another's cause or note. If pay has both moved and gone missing, it's missing from a category that lost exactly what the year did, or else from those that lost any, in the table's order.
+- If the statements are by unit, and fall short in every category by exactly what the units without one paid, after voids, those units' statements are lost. The filings' pay stands, a correction to the statement is UNEXPLAINED, and the note is `no statement from east, west`, in order of name. Filings with no unit count as a unit, "an unnamed unit", and a statement with no unit is then theirs. Nothing is lost if the statements cover all the pay.
 - An employee who's missing from one file is corrected from the other, with a note, and the missing figure is unexplained.
 - A repeated row, an unknown or missing column, and a void whose unit has no row in the quarter that paid it are refused, with the file and line. Nothing else is printed then.
 - Headings and tax names ignore case. Employers, employees and units have to match exactly, apart from the spaces around them.

@@ -50,6 +50,7 @@ They're UTF-8 CSV with headings, and cover one year. Amounts are dollars and who
 | STATEMENTS | employee, or employee and unit | the same, without `quarter` and `voids` |
 
 - **Transfers.** A `unit` is the part of the employer that paid, such as a division. It's a transfer when one unit stops paying and another starts. An employee has one ceiling across all of an employer's units.
+- **Statements by unit** are added up. If they lack exactly the pay of the units that have none, those are reported as missing, and the filings' pay stands.
 - **Voided checks.** Give a void its own row, in the quarter when it was voided. Put the quarter that paid the check in `voids`, the pay as negative amounts, and under each tax the change that it made to this filing, if any. Leave the check in the pay of the quarter that paid it, even if that filing was amended, since the correction takes it off there.
 - **Pre-tax deductions** are a category with negative amounts, marked `yes` for the taxes that they reduce.
 
@@ -72,8 +73,8 @@ Amounts are integers of cents throughout. The proofs start at an employee's rows
 Proved, for each employee and tax:
 - The filed figures are the sums of the employee's rows.
 - At each quarter's end, the corrected wages so far are the taxable pay so far, held between zero and the ceiling. Recomputing with no cause gives the same figures.
-- If the statement has the same taxable pay as the filings less their voids, or there's no statement, a quarter's taxable pay is that of its own rows, less its checks that were voided later.
-- If there's a statement and no void, the year's taxable pay is the statement's.
+- If the statement has the same taxable pay as the filings less their voids, or there's no statement, or a unit's is found to be lost, a quarter's taxable pay is that of its own rows, less its checks that were voided later.
+- If there's a statement and no void, the year's taxable pay is the statement's, unless a unit's statement is found to be lost. None is if there's a statement for the whole year, or one for each unit.
 - A figure that already equals the corrected one gets no correction and no cause. Every other figure gets exactly one correction.
 - Corrected taxable wages never exceed the yearly ceiling: in a quarter, in the year so far, or on the statement.
 - The corrected quarters add up to the corrected statement.
@@ -87,6 +88,7 @@ Checked on every run: a cause is named only after recomputing with it has reprod
 
 Only tested:
 - Reading the files, which includes refusing a fraction of a cent.
+- Finding that a unit's statement is lost.
 - Where the statement's taxable pay differs, which unit and quarter get the difference. If there are voids too, which voided checks the statement still has, and so the year's pay.
 - What each cause does to the recomputation, and finding the transfers.
 - That the search finds a cause, stops at three new ones and names the likeliest. It can miss one: if an earlier quarter fits a wrong cause by coincidence, a later figure may stay UNEXPLAINED. A void with no row takes its amount from the figures, so its only evidence is the other quarter, and that no quarter is used twice is only tested.

@@ -55,6 +55,8 @@ pub data Ledger {
   stated: Cents,     // The taxable wages on the statements.
   has_filing: Bool,
   has_statement: Bool,
+  // The units that lack one, if others have theirs.
+  lost_statements: List<Text>,
 }
 
 // `extra_in` is the quarter for the statement's extra pay, in place of the one that's assumed.
@@ -76,15 +78,22 @@ pub fn Ledger.new(
 
   claim result.stated == employee.statements.sum(row => row.amounts.taxable.get(tax_index) else 0)
 
-  // Unless a statement has other taxable pay, each quarter's is that of its filings less its voids.
-  claim if employee.statements.is_empty() or given.surplus(employee, result.tax.is_taxable) == 0 {
-    every quarter in 0..4 {
-      result.pay_in(quarter) == given.pay_in(employee, result.tax.is_taxable, quarter)
-    }
+  // A statement that has the same taxable pay, or is missing, changes no quarter's pay.
+  claim if given.surplus(employee, result.tax.is_taxable) == 0 { result.has_pay_of(employee) }
+  claim if employee.statements.is_empty() or not result.lost_statements.is_empty() {
+    result.has_pay_of(employee)
   }
 
-  // Without voids, the year's taxable pay is the statement's.
-  claim if employee.voids.is_empty() and not employee.statements.is_empty() {
+  // Nothing is taken for lost if there's a statement for the whole year, or for each unit.
+  claim if not employee.has_statements_by_unit()
+      or every row in employee.filings { employee.has_statement_from(row.unit) } {
+    result.lost_statements.is_empty()
+  }
+
+  // Without voids or a lost statement, the year's taxable pay is the statement's.
+  claim if employee.voids.is_empty()
+      and not employee.statements.is_empty()
+      and result.lost_statements.is_empty() {
     yearly_pay(result.entries, result.tax)
       == employee.statements.sum(row => given.taxable_part(row.amounts.pay, result.tax.is_taxable))
   }
@@ -100,6 +109,7 @@ pub fn Ledger.new(
     stated: employee.statements.sum(statement => statement.amounts.taxable[tax_index]),
     has_filing,
     has_statement: not employee.statements.is_empty(),
+    lost_statements: year_end.lost_statements(employee, tax_table.categories.size),
   }
 
   year.post_filings(employee.filings, tax_index)
@@ -107,9 +117,7 @@ pub fn Ledger.new(
 
   // Ties between causes go by the order of the entries, which mustn't depend on that of the rows.
   year.entries.sort_by(entry => (entry.quarter, entry.category, entry.source.dates()))
-  prove every quarter in 0..4 {
-    year.pay_in(quarter) == given.pay_in(employee, year.tax.is_taxable, quarter)
-  }
+  prove year.has_pay_of(employee)
 
   proof given.quarters_add_up(employee.filings, year.tax.is_taxable)
   prove if employee.voids.is_empty() {
@@ -117,7 +125,7 @@ pub fn Ledger.new(
       == employee.filings.sum(row => given.taxable_part(row.amounts.pay, year.tax.is_taxable))
   }
 
-  if year.has_statement {
+  if year.is_listed(:statement) {
     adjustments = year_end.adjustments(year, employee, extra_in)
     proof pay_of_both(year.entries, adjustments, year.tax)  // This makes the proof much quicker.
     year.entries.append(adjustments)
@@ -197,9 +205,9 @@ pub fn Ledger.latest_period(self, unit: Str, quarter: Quarter) -> Size {
     else panic("every filing has a period, and every void has a filing")
 }
 
-// Returns whether the employee is in the file that this form comes from.
+// Returns whether the employee is in the file that this form comes from, with no statement lost.
 pub fn Ledger.is_listed(self, form: Form) -> Bool {
-  if form is :statement { @has_statement } else { @has_filing }
+  if form is :statement { @has_statement and @lost_statements.is_empty() } else { @has_filing }
 }
 
 pub fn Ledger.reported(self, form: Form) -> Cents {
@@ -233,6 +241,13 @@ proof fn pay_of_both(a: [Entry], b: [Entry], tax: Tax) {
 }
 
 pub spec fn Ledger.pay_in(self, quarter: Int) -> Int { taxable_pay(@entries, @tax, quarter) }
+
+// Each quarter's taxable pay is that of the employee's filings, less their voids.
+spec fn Ledger.has_pay_of(self, employee: Employee) -> Bool {
+  every quarter in 0..4 {
+    @pay_in(quarter) == given.pay_in(employee, @tax.is_taxable, quarter)
+  }
+}
 
 // The taxable wages of the year's first `count` quarters.
 pub spec fn Ledger.wages_in_first(self, count: Int) -> Int {

@@ -112,14 +112,25 @@ pub fn Employee.has_row(self, quarter: Quarter) -> Bool {
   @filings.any(row => row.quarter == quarter) or @voids.any(row => row.dates.voided == quarter)
 }
 
-// Returns the employee with only this unit's rows.
-pub fn Employee.in_unit(self, unit: Str) -> Employee {
+pub fn Employee.has_filing_from(self, unit: Str) -> Bool { @filings.any(row => row.unit == unit) }
+
+pub fn Employee.has_statement_from(self, unit: Str) -> Bool {
+  @statements.any(row => row.unit == unit)
+}
+
+// A statement with no unit is for the whole year, unless some filing has no unit either.
+pub fn Employee.has_statements_by_unit(self) -> Bool {
+  @statements.any(row => row.unit != "" or @has_filing_from(""))
+}
+
+// Returns the employee with only these units' rows.
+pub fn Employee.in_units(self, is_wanted: fn(Str) -> Bool) -> Employee {
   Employee {
     employer: @employer,
     id: @id,
-    filings: @filings.filter(row => row.unit == unit),
-    voids: @voids.filter(row => row.unit == unit),
-    statements: @statements.filter(row => row.unit == unit),
+    filings: @filings.filter(row => is_wanted(row.unit)),
+    voids: @voids.filter(row => is_wanted(row.unit)),
+    statements: @statements.filter(row => is_wanted(row.unit)),
   }
 }
 

@@ -16,6 +16,9 @@ pub fn explanation(causes: [Cause], year: Ledger) -> Text {
 pub fn note(year: Ledger) -> Text? {
   if not year.has_statement { return "the employee has no statement" }
   if not year.has_filing { return "the employee is in no filing, so Q4 is assumed" }
+  if not year.lost_statements.is_empty() {
+    return "no statement from {year.lost_statements.map(unit => unit_name(unit)).join(", ")}"
+  }
 
   assumed =
     year.entries.filter(entry => entry.source is :year_end and year.tax.is_taxable[entry.category])

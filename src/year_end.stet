@@ -64,6 +64,22 @@ pub fn assumed_quarter(year: Ledger, employee: Employee) -> Quarter {
   year.periods[open[open.size - 1]].quarter
 }
 
+// Returns the units whose statements were lost, in order of name. They're the ones that have none,
+// if the statements fall short by exactly what those paid.
+pub fn lost_statements(employee: Employee, category_count: Size) -> List<Text> {
+  if not employee.has_statements_by_unit() { return [] }
+  lacking = employee.filings.filter(row => not employee.has_statement_from(row.unit))
+  if lacking.is_empty() or has_same_pay(employee, category_count) { return [] }
+
+  others = employee.in_units(unit => employee.has_statement_from(unit))
+  if not has_same_pay(others, category_count) { return [] }
+  Set.of(lacking.map(row => row.unit)).keys().sorted()
+}
+
+fn has_same_pay(employee: Employee, category_count: Size) -> Bool {
+  every category in 0..category_count { difference(employee, category) == 0 }
+}
+
 // No other quarter has any taxable pay in these entries.
 spec fn is_all_in(quarter: Quarter, entries: [Entry], year: Ledger) -> Bool {
   every each in 0..4 {
@@ -78,7 +94,7 @@ fn open_periods(year: Ledger, employee: Employee) -> List<Size> {
   if periods.changes_of_unit(year.periods).is_empty() { return all }
 
   agreeing = employee.statements.filter(statement => {
-    own = to_adjust(employee.in_unit(statement.unit), year.tax.is_taxable)
+    own = to_adjust(employee.in_units(unit => unit == statement.unit), year.tax.is_taxable)
     taxable_total(own, year.tax.is_taxable) == 0
   })
 

@@ -168,11 +168,17 @@ test "pay that one unit's statement lacks or adds stays with that unit" {
     == ["Q2 +50.00: statement's adjustment (regular +50.00) left out in Q2"]
 }
 
-test "one unit's missing statement doesn't erase another unit's filings" {
-  expect findings(two_units, "unit,regular,state east,210,210") == [
-    "Q1 -200.00: statement's adjustment (regular -200.00) left out in Q1",
-    "Q2 -200.00: statement's adjustment (regular -200.00) left out in Q2",
-  ]
+test "one unit's missing statement erases no filing" {
+  expect findings(two_units, "unit,regular,state east,210,210") == ["statement +400.00: "]
+}
+
+test "a statement isn't lost if the others are off by a cent, or in an exempt category" {
+  statements = each("east,209.99,0", "east,210.01,0", "east,210,1")
+  expect fixtures.year(two_units, "unit,regular,meals {statements}").lost_statements == []
+}
+
+test "nor if the only one is for the whole year" {
+  expect fixtures.year(two_units, "regular 0").corrected() == [0; 4]
 }
 
 type Payer = nobody | agreeing | differing | both
