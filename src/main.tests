@@ -362,3 +362,22 @@ test "a unit's lost statement is reported, and its filings stand" with scenarios
     """
   expect_outcome(ss_and_futa, filings, statements, CommandResult { exit_code: 1, stdout: expected })
 }
+
+test "a total beside the units' statements is refused" with scenarios {
+  filings = """
+    employer,employee,quarter,unit,voids,regular,car,ss,futa
+    acme,ed,Q1,west,,9000,,9000,7000
+    acme,ed,Q2,east,,8000,,8000,0
+    """
+  statements = """
+    employer,employee,unit,regular,car,ss,futa
+    acme,ed,,17000,,17000,7000
+    acme,ed,west,9000,,9000,7000
+    acme,ed,east,8000,,8000,0
+    """
+  message = "statements:2: this statement has no unit, but line 3 has one for the same employee"
+  expect_outcome(ss_and_futa, filings, statements, CommandResult {
+    exit_code: 2,
+    stderr: "reconcile: {message}\n",
+  })
+}
