@@ -113,3 +113,28 @@ test "any check can be voided, but not with its signs left as they were" (
   expect (void_outcome("east,1,{-gross},{deducted}", check) == "accepted") == (gross > 0)
   expect void_outcome("east,1,{check}", check) == "a voided check's pay has to be negative"
 }
+
+type Unit = unnamed | east | west
+
+fn Unit.cell(self) -> Str {
+  if self is :unnamed { "" } else { @name }
+}
+
+// Bo's filings mix the two, which says nothing about Ann's.
+test "a statement with no unit goes beside a unit's only if the filings mix the two as well" (
+  filed: Set<Unit>,
+  stated: Set<Unit>,
+) {
+  var filings = "unit,{filing_headings},acme,bo,1,1,1\neast,acme,bo,1,1,1\n"
+  var statements = "unit,{statement_headings}"
+  for unit in filed { filings.add("{unit.cell()},acme,ann,1,1,1\n") }
+  for unit in stated { statements.add("{unit.cell()},acme,ann,1,1\n") }
+
+  outcome = refusal(filings, "{statements},acme,bo,1,1\nwest,acme,bo,1,1")
+  is_mixed = filed.has(:unnamed) and filed.size > 1
+  if stated.keys().find(:unnamed) is some(row) and stated.size > 1 and not is_mixed {
+    expect outcome.starts_with("{row + 2}: this statement has no unit")
+  } else {
+    expect outcome == "accepted"
+  }
+}
