@@ -4,7 +4,6 @@
 - **Which side is right when the pay itself differs?** The spec has the filings made to agree with the statements, so the statement's pay by category is taken as the year's pay. Its taxable wages are recomputed like any other figure, and may be corrected too.
 - **Is a statement out of date, or has its pay moved?** It may be over by exactly a void in one category, and short by as much in another. If its taxable pay adds up to the filings', after their voids, the pay is taken to have moved, so figures that agree are left alone. This is decided for each tax, so another tax may read the same statement as out of date.
 - **Should a void that's larger than its quarter's pay be refused?** It's accepted, since other negative pay can make a quarter smaller than one of its checks. But if the quarter was mistyped, the rest comes off the following quarters, with no note.
-- **What if only some of an employee's statements are given, or a total beside them?** The rows are added up. So a unit with no statement has its pay taken off its filings, and a total with no unit doubles the pay, each with a note. The alternative is to refuse both.
 - **Should a whole year be explained at once?** Each quarter gets its simplest explanation, and later ones build on it. If two mistakes happen to equal one other, such as last year's ceiling, that one is named, and a later figure may stay UNEXPLAINED. The corrections are the same either way, and searching whole years would be slower.
 - **Does a ceiling follow an employee to another employer?** Here it doesn't: an employee has one ceiling for each tax and employer, and a transfer is a move between units of one employer. Companies that share a ceiling, such as a successor and its predecessor, have to be given as units of one employer.
 

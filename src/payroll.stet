@@ -76,6 +76,7 @@ fn Void.takes_back(self, paid: Filing) -> Bool {
   any category, amount in @amounts.pay { amount < 0 and paid.amounts.pay[category] > 0 }
 }
 
+// The filings have to be read first.
 pub fn Payroll.read_statements(edit self, text: Str, tax_table: Table) {
   var rows = Sheet.new(text)
   columns = Columns.find(rows, tax_table, [])
@@ -90,6 +91,18 @@ pub fn Payroll.read_statements(edit self, text: Str, tax_table: Table) {
 
     employee.statements.push(Statement { line: rows.line(), unit, amounts })
   }
+
+  for _, employee in @employees { employee.check_statements() }
+}
+
+// A total beside the units' statements would double the pay. But if the filings mix the two, a
+// statement with no unit is for the filings that have none.
+fn Employee.check_statements(self) {
+  total = @statements.first_where(row => row.unit == "") else return
+  own = @statements.first_where(row => row.unit != "") else return
+  if @has_filing_from("") and @filings.any(row => row.unit != "") { return }
+  message = "this statement has no unit, but line {own.line} has one for the same employee"
+  fail sheet.Mistake { line: total.line, message }
 }
 
 pub fn Payroll.sorted_employees(take self) -> List<Employee> {
