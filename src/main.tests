@@ -381,3 +381,25 @@ test "a total beside the units' statements is refused" with scenarios {
     stderr: "reconcile: {message}\n",
   })
 }
+
+test "a void that's larger than its quarter's pay is refused" with scenarios {
+  filings = """
+    employer,employee,quarter,unit,voids,regular,car,ss,futa
+    acme,al,Q1,,,1000,,0,0
+    acme,al,Q2,,Q1,-1000,,0,0
+    acme,fay,Q1,,,1000,,1000,1000
+    acme,fay,Q2,,,9000,,9000,6000
+    acme,fay,Q3,,,2000,,2000,0
+    acme,fay,Q3,,Q1,-5000,,-5000,0
+    """
+  statements = """
+    employer,employee,unit,regular,car,ss,futa
+    acme,al,,,,,
+    acme,fay,,7000,,7000,7000
+    """
+  message = "filings:7: the voids of Q1 take off 5,000.00 of regular, but line 4 paid 1,000.00"
+  expect_outcome(ss_and_futa, filings, statements, CommandResult {
+    exit_code: 2,
+    stderr: "reconcile: {message}\n",
+  })
+}
