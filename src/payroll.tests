@@ -138,3 +138,39 @@ test "a statement with no unit goes beside a unit's only if the filings mix the 
     expect outcome == "accepted"
   }
 }
+
+type Side = east | west
+type Early = Int where 0 <= it <= 1
+data Stint { quarter: Early, unit: Side }
+data Check { stint: Stint, is_voided_in_q4: Bool, regular: Dollars, bonus: Dollars }
+
+// Every row pays 6 of regular and 4 of bonus, and comes after the voids. Each check also has a
+// deduction of 1, which no row has.
+test "voids are accepted only if their row paid as much, in each one's largest category" (
+  slots: [Check?; 4],
+) {
+  checks = slots.filter_map(slot => slot).filter(check => check.regular + check.bonus > 0)
+  var filings = "employer,employee,quarter,unit,voids,pension,regular,bonus,futa\n"
+  for Check { stint, is_voided_in_q4, regular, bonus } in checks {
+    voided = if is_voided_in_q4 { 4 } else { 3 }
+    filings.add("a,b,{voided},{stint.unit},{stint.quarter + 1},1,{-regular},{-bonus},0\n")
+  }
+
+  for unit in Side.all {
+    filings.add("a,b,1,{unit},,0,6,4,0\na,b,2,{unit},,0,6,4,0\n")
+  }
+
+  too_large = checks.find_where(check => {
+    together = checks.filter(other => other.stint == check.stint)
+    if check.regular >= check.bonus {
+      together.sum(other => other.regular) > 6
+    } else {
+      together.sum(other => other.bonus) > 4
+    }
+  })
+
+  tax_table = taxes.read_table("tax,ceiling,pension,regular,bonus\nfuta,70,yes,yes,yes")
+  var payroll = Payroll.new(), refused: Int? = none
+  payroll.read_filings(filings, tax_table) catch e { refused = e.line }
+  expect refused == too_large.map(index => index + 2)
+}
