@@ -3,7 +3,6 @@
 ## Open questions
 - **Which side is right when the pay itself differs?** The spec has the filings made to agree with the statements, so the statement's pay by category is taken as the year's pay. Its taxable wages are recomputed like any other figure, and may be corrected too.
 - **Is a statement out of date, or has its pay moved?** It may be over by exactly a void in one category, and short by as much in another. If its taxable pay adds up to the filings', after their voids, the pay is taken to have moved, so figures that agree are left alone. This is decided for each tax, so another tax may read the same statement as out of date.
-- **Should a void that's larger than its quarter's pay be refused?** It's accepted, since other negative pay can make a quarter smaller than one of its checks. But if the quarter was mistyped, the rest comes off the following quarters, with no note.
 - **Should a whole year be explained at once?** Each quarter gets its simplest explanation, and later ones build on it. If two mistakes happen to equal one other, such as last year's ceiling, that one is named, and a later figure may stay UNEXPLAINED. The corrections are the same either way, and searching whole years would be slower.
 - **Does a ceiling follow an employee to another employer?** Here it doesn't: an employee has one ceiling for each tax and employer, and a transfer is a move between units of one employer. Companies that share a ceiling, such as a successor and its predecessor, have to be given as units of one employer.
 
@@ -32,6 +31,7 @@
 - If the statements are by unit, and fall short in every category by exactly what the units without one paid, after voids, those units' statements are lost. The filings' pay stands, a correction to the statement is UNEXPLAINED, and the note is `no statement from east, west`, in order of name. Filings with no unit count as a unit, "an unnamed unit", and a statement with no unit is then theirs. Nothing is lost if the statements cover all the pay.
 - An employee who's missing from one file is corrected from the other, with a note, and the missing figure is unexplained.
 - A repeated row, an unknown or missing column, and a void whose unit has no row in the quarter that paid it are refused, with the file and line. Nothing else is printed then.
+- So is a void if, in its largest category, all the voids of its paying quarter and unit take off more than that row paid. Exactly as much is fine. Of equal categories, the table's first is the largest.
 - Headings and tax names ignore case. Employers, employees and units have to match exactly, apart from the spaces around them.
 - Output is sorted by employer and employee as text, and then by the table's order of taxes. Totals show only the figures that change.
 - In CSV output, a name that a spreadsheet would run as a formula gets a leading `'`.

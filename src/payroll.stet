@@ -1,7 +1,7 @@
 // The quarterly filings and the annual statements, gathered by employee.
-import ./money { Cents }
+import ./money { Cents, grouped }
 import ./sheet { Sheet }
-import ./taxes { Table }
+import ./taxes { Category, Table }
 import ./wages { Quarter }
 
 // What one row reports: `pay` is by category, and `taxable` by tax, both in the table's order.
@@ -53,14 +53,14 @@ pub fn Payroll.read_filings(edit self, text: Str, tax_table: Table) {
     }
   }
 
-  for _, employee in @employees { employee.check_voids() }
+  for _, employee in @employees { employee.check_voids(tax_table) }
 }
 
 // Rows come in any order, so this waits until they've all been read.
-fn Employee.check_voids(self) {
+fn Employee.check_voids(self, tax_table: Table) {
   for void in @voids {
+    quarter = wages.quarter_name(void.dates.paid)
     paid = @filing(void.dates.paid, void.unit) else {
-      quarter = wages.quarter_name(void.dates.paid)
       message = "this voids a check from {quarter}, which has no row for the employee and unit"
       fail sheet.Mistake { line: void.line, message }
     }
@@ -68,7 +68,32 @@ fn Employee.check_voids(self) {
     if void.amounts.pay.sum() == 0 and not void.takes_back(paid) {
       fail sheet.Mistake { line: void.line, message: not_negative }
     }
+
+    category = void.largest_category()
+    taken = @voided_from(paid, category)
+    if taken > paid.amounts.pay[category] {
+      message =
+        "the voids of {quarter} take off {grouped(taken)} of {tax_table.categories[category]},"
+          + " but line {paid.line} paid {grouped(paid.amounts.pay[category])}"
+      fail sheet.Mistake { line: void.line, message }
+    }
   }
+}
+
+// Returns how much all the voids of this row's checks take off it.
+fn Employee.voided_from(self, paid: Filing, category: Category) -> Cents {
+  @voids.sum(void => {
+    if void.dates.paid == paid.quarter and void.unit == paid.unit {
+      -void.amounts.pay[category]
+    } else {
+      0
+    }
+  })
+}
+
+// Returns the category in which the check paid the most, or the table's first if several tie.
+pub fn Void.largest_category(self) -> Category {
+  @amounts.pay.find_min_by(amount => amount) else panic("a table has a category")
 }
 
 // A check that went entirely to deductions adds up to zero, so its signs are told by the quarter's.

@@ -61,7 +61,9 @@ fn year_of(rows: [Row], statement: Row?) -> Ledger {
   var filings = "quarter,unit,voids,regular,life,meals,state"
   for row in rows {
     filings.add(" {row.quarter + 1},{row.unit.name},,{row.cells()}")
-    if row.is_voided and row.quarter < 3 {
+
+    // The program refuses a void that's larger than its row's pay.
+    if row.is_voided and row.quarter < 3 and row.pay[0] > 0 {
       filings.add(" 4,{row.unit.name},{row.quarter + 1},-100,0,0,0")
     }
   }

@@ -46,7 +46,7 @@ fn sets_to_try(voids: [Void]) -> List<List<Void>> {
 // A check is known by its largest category, in which the statement has to be over by exactly these
 // checks. Its benefits prove nothing, since they tend to be the same on every check.
 fn is_kept(check: Void, checks: [Void], differences: [Cents]) -> Bool {
-  largest = check.amounts.pay.find_min_by(amount => amount) else panic("a table has a category")
+  largest = check.largest_category()
   differences[largest] + voided_in(largest, checks) == 0
 }
 
