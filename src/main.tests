@@ -403,3 +403,38 @@ test "a void that's larger than its quarter's pay is refused" with scenarios {
     stderr: "reconcile: {message}\n",
   })
 }
+
+test "opposite slips are only called a void from a dollar up" with scenarios {
+  filings = """
+    employer,employee,quarter,regular,car,ss,futa
+    acme,gil,Q1,9000,,9000.01,7000
+    acme,gil,Q2,9000,,8999.99,0
+    acme,hal,Q1,9000,,9001,7000
+    acme,hal,Q2,9000,,8999,0
+    """
+  statements = """
+    employer,employee,regular,car,ss,futa
+    acme,gil,18000,,18000,7000
+    acme,hal,18000,,18000,7000
+    """
+  expected = """
+    acme / gil / ss
+      filings 18,000.00, statement 18,000.00, gap 0.00 (explained 0.00, unexplained 0.00)
+      Q1  9,000.01  ->  9,000.00  -0.01  UNEXPLAINED
+      Q2  8,999.99  ->  9,000.00  +0.01  UNEXPLAINED
+
+    acme / hal / ss
+      filings 18,000.00, statement 18,000.00, gap 0.00 (explained 0.00, unexplained 0.00)
+      Q1  9,001.00  ->  9,000.00  -1.00  Q1 check of 1.00 voided in Q2, with no void on record
+      Q2  8,999.00  ->  9,000.00  +1.00  Q1 check of 1.00 voided in Q2, with no void on record
+
+    Totals for acme / ss
+      gap 0.00 (explained 0.00, unexplained 0.00)
+      Q1  18,001.01  ->  18,000.00  -1.01
+      Q2  17,998.99  ->  18,000.00  +1.01
+
+    2 employees checked, 4 corrections, 2 unexplained.
+
+    """
+  expect_outcome(ss_and_futa, filings, statements, CommandResult { exit_code: 1, stdout: expected })
+}
