@@ -1,4 +1,5 @@
 import ./fixtures { findings }
+import ./money
 import ./payroll { VoidDates }
 import ./reconcile
 
@@ -174,4 +175,20 @@ test "wages that only moved between quarters explain none of the gap" (
       }
     }
   }
+}
+
+type Slip = Int where 1 <= it <= 200  // In cents.
+
+test "opposite slips in any two quarters are explained only from a dollar up" (
+  dates: VoidDates,
+  slip: Slip,
+) {
+  cents = each(slip, 99, 100)
+  var filings = "quarter,regular,state", filed = [200_00; 4]
+  filed[dates.paid] += cents
+  filed[dates.voided] -= cents
+  for quarter, figure in filed { filings.add(" {quarter + 1},200,{money.plain(figure)}") }
+
+  lines = reconcile.reconcile(fixtures.year(filings, "regular,state 800,800")).corrections()
+  expect lines.map(line => line.is_explained()) == [cents >= 100, cents >= 100]
 }
