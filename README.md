@@ -58,7 +58,7 @@ They're UTF-8 CSV with headings, and cover one year. Amounts are dollars and who
 - A taxable category was left out, or an exempt one was counted, in a quarter or for the year.
 - The ceiling restarted after a transfer or at a quarter's start, or each unit kept its own.
 - No ceiling was applied, or last year's was, or another tax's.
-- A voided check stayed in the quarter that paid it, or came off the quarter that voided it. A void with no row is only found if two quarters are off by exactly opposite amounts, below the ceiling.
+- A voided check stayed in the quarter that paid it, or came off the quarter that voided it. A void with no row is only found if two quarters are off by exactly opposite amounts of at least 1.00, below the ceiling.
 - The statement adds or removes pay that the filings never did. Its quarter is assumed, and a note says so.
 
 Extra pay is assumed for the last filed quarter. If that would correct an earlier quarter, and putting all of it in one other quarter makes every quarter that has a row right under every tax, it goes there. Otherwise the quarter is a guess. To settle it, give the filings a row with the pay and no taxable wages, or add the pay to the row that its quarter and unit already have.

@@ -5,6 +5,9 @@ import ./payroll { VoidDates }
 import ./periods
 import ./wages { Ceiling, Quarter, Quarterly }
 
+// Smaller opposite slips are likelier to be rounding than a check.
+const min_unrecorded_check = 1_00
+
 pub fn list(year: Ledger, form: Form) -> List<Cause> {
   voids(year)
     + unrecorded_voids(year, form)
@@ -39,7 +42,7 @@ fn unrecorded_voids(year: Ledger, form: Form) -> List<Cause> {
   var suspects = List<Cause>()
   for dates in dates_to_pair(year, corrected) {
     amount = excess[dates.paid]
-    if amount <= 0 or excess[dates.voided] != -amount { continue }
+    if amount < min_unrecorded_check or excess[dates.voided] != -amount { continue }
     excess[dates.paid] = 0
     excess[dates.voided] = 0
     if not is_recorded(year, dates) and (quarter == dates.paid or quarter == dates.voided) {
