@@ -438,3 +438,35 @@ test "opposite slips are only called a void from a dollar up" with scenarios {
     """
   expect_outcome(ss_and_futa, filings, statements, CommandResult { exit_code: 1, stdout: expected })
 }
+
+test "an excess that mileage accounts for isn't blamed on a void as well" with scenarios {
+  tax_rows = "tax,ceiling,regular,mileage\nfuta,7000,yes,no\n"
+  filings = """
+    employer,employee,quarter,regular,mileage,futa
+    acme,ivy,Q1,2000,100,2100
+    acme,ivy,Q2,2000,,1900
+    acme,ivy,Q3,2000,,2000
+    acme,ivy,Q4,2000,,900
+    """
+  statements = """
+    employer,employee,regular,mileage,futa
+    acme,ivy,8000,100,7000
+    """
+  expected = """
+    acme / ivy / futa
+      filings 6,900.00, statement 7,000.00, gap -100.00 (explained 0.00, unexplained -100.00)
+      Q1  2,100.00  ->  2,000.00  -100.00  mileage of 100.00 wrongly counted in Q1
+      Q2  1,900.00  ->  2,000.00  +100.00  UNEXPLAINED
+      Q4    900.00  ->  1,000.00  +100.00  mileage of 100.00 wrongly counted in Q1
+
+    Totals for acme / futa
+      gap -100.00 (explained 0.00, unexplained -100.00)
+      Q1  2,100.00  ->  2,000.00  -100.00
+      Q2  1,900.00  ->  2,000.00  +100.00
+      Q4    900.00  ->  1,000.00  +100.00
+
+    1 employee checked, 3 corrections, 1 unexplained.
+
+    """
+  expect_outcome(tax_rows, filings, statements, CommandResult { exit_code: 1, stdout: expected })
+}
