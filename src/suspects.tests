@@ -192,3 +192,28 @@ test "opposite slips in any two quarters are explained only from a dollar up" (
   lines = reconcile.reconcile(fixtures.year(filings, "regular,state 800,800")).corrections()
   expect lines.map(line => line.is_explained()) == [cents >= 100, cents >= 100]
 }
+
+// Two quarters are off as a void of 7.00 would leave them. The others may be off too, exempt pay
+// may account for any of it, and Q4 reaches the ceiling.
+test "a void with no row is only named if it's named for the quarter that paid its check" (
+  dates: VoidDates,
+  slips: [Checks; 4],
+  has_meals: [Bool; 4],
+) {
+  var filings = "quarter,regular,meals,state", off_by = slips
+  off_by[dates.paid] = 1
+  off_by[dates.voided] = -1
+  off_by[3] = each(slips[3], -1)
+  for quarter, right in [300, 300, 300, 100] {
+    meals = if has_meals[quarter] { 7 } else { 0 }
+    filings.add(" {quarter + 1},300,{meals},{right + 7 * off_by[quarter]}")
+  }
+
+  reconciled = reconcile.reconcile(fixtures.year(filings, "state"))
+  for line in reconciled.lines() {
+    for cause in line.explanations.flat_map(named => named) {
+      :unrecorded_void(its, _) = cause else continue
+      expect reconciled.quarters[its.paid].explanations.any(named => named.has(cause))
+    }
+  }
+}
