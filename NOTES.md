@@ -22,7 +22,7 @@
 - A new cause is rejected if it would change an earlier quarter to a figure that wasn't filed. Between equally small explanations, the one that fits more later quarters, together with the earlier ones' causes, wins, and then the one that supposes fewer unrecorded events. If they still tie, later figures build on the first.
 - Within a quarter, a unit that paid in the employee's previous filed quarter comes first, and one that pays in the next comes last. If neither tells two units apart, they go by name, and there's no transfer between them, though one of them may be named in a transfer with a third.
 - Voids with the same two quarters are tried together, as one check. Its amount is shown before deductions.
-- A void with no row is taken to be from the last unit that paid in its check's quarter. A quarter is the evidence for one void at most: a recorded one if it fits, or else the one with the closest other quarter.
+- A void with no row is taken to be from the last unit that paid in its check's quarter. A quarter is the evidence for one void at most: a recorded one if it fits, or else the one with the closest other quarter. It's named for its later quarter only if it's named for its earlier one, if only after an "or".
 - When extra pay leaves the last filed quarter, it moves for all taxes, with its deductions and any pay that only changed category. It goes to the latest quarter that fits, which needs no row. A void's row counts as a row of the quarter that voided it.
 - Missing taxable pay comes off a quarter in which one unit paid exactly that much in the category, or else off the latest that paid any. Only what a tax's pay lacks on the whole is missing, so a further deduction is placed like extra pay.
 - A unit whose own statement has the same taxable pay as its filings is passed over for extra and missing pay, unless every unit's has. So the assumed quarter can be the last that another unit filed. Extra pay still moves to a quarter of the unit that agrees, if that quarter fits.

@@ -64,15 +64,15 @@ pub fn reconcile(year: Ledger) -> Reconciliation {
   claim blames_fairly(result.statement)
 
   corrected = year.corrected()
-  var history = List<Cause>()
-  first = filing_line(year, 0, corrected, edit history)
-  second = filing_line(year, 1, corrected, edit history)
-  third = filing_line(year, 2, corrected, edit history)
-  fourth = filing_line(year, 3, corrected, edit history)
+  var earlier = Findings {}
+  first = filing_line(year, 0, corrected, edit earlier)
+  second = filing_line(year, 1, corrected, edit earlier)
+  third = filing_line(year, 2, corrected, edit earlier)
+  fourth = filing_line(year, 3, corrected, edit earlier)
 
   Reconciliation {
     quarters: [first, second, third, fourth],
-    statement: line_for(year, :statement, corrected, history),
+    statement: line_for(year, :statement, corrected, earlier),
   }
 }
 
@@ -85,21 +85,25 @@ spec fn corrected_quarters(reconciled: Reconciliation) -> Quarterly {
   [lines[0].corrected, lines[1].corrected, lines[2].corrected, lines[3].corrected]
 }
 
+// The causes of the quarters so far: those that later figures build on, and all that were named.
+data Findings { history: List<Cause> = [], named: List<Cause> = [] }
+
 fn filing_line(
   year: Ledger,
   quarter: Quarter,
   corrected: Quarterly,
-  edit history: List<Cause>,
+  edit earlier: Findings,
 ) -> Line {
-  line = line_for(year, :filing(quarter), corrected, history)
+  line = line_for(year, :filing(quarter), corrected, earlier)
   if line.explanations.first() is some(explanation) {
-    history = search.carry_forward(year, line.form, history, explanation)
+    earlier.history = search.carry_forward(year, line.form, earlier.history, explanation)
   }
 
+  for explanation in line.explanations { earlier.named.extend(explanation) }
   line
 }
 
-fn line_for(year: Ledger, form: Form, corrected: Quarterly, history: [Cause]) -> Line {
+fn line_for(year: Ledger, form: Form, corrected: Quarterly, earlier: Findings) -> Line {
   claim result.form == form and result.filed == year.reported(form)
   claim result.corrected == form.figure(corrected)
   claim every named in result.explanations { reproduces(year, named, form) }
@@ -107,7 +111,7 @@ fn line_for(year: Ledger, form: Form, corrected: Quarterly, history: [Cause]) ->
 
   var line = Line { form, filed: year.reported(form), corrected: form.figure(corrected) }
   if line.needs_correction() and year.is_listed(form) {
-    line.explanations = search.explain(year, form, history)
+    line.explanations = search.explain(year, form, earlier.history, earlier.named)
   }
 
   line

@@ -8,17 +8,18 @@ import ./wages
 const max_new_causes = 3
 
 // Returns the likeliest explanations that need the fewest new causes. `history` has those that were
-// found in earlier quarters, since those move the point where the ceiling is reached.
-pub fn explain(year: Ledger, form: Form, history: [Cause]) -> List<Explanation> {
+// found in earlier quarters, since those move the point where the ceiling is reached. `named` has
+// all that were named for them, even as an alternative.
+pub fn explain(year: Ledger, form: Form, history: [Cause], named: [Cause]) -> List<Explanation> {
   claim every explanation in result { reproduces(year, explanation, form) }
 
-  candidates = suspects.list(year, form)
+  candidates = suspects.list(year, form, named)
   found = with_fewest_new_causes(year, form, history, candidates)
 
   // An earlier quarter's mistake can be hidden, which keeps it out of the history. So the last
   // resort is to try the mistakes that last all year, which are the statement's suspects.
   if found.is_empty() and form is :filing(quarter) and suspects.could_be_hidden(year, quarter) {
-    return with_fewest_new_causes(year, form, [], suspects.list(year, :statement))
+    return with_fewest_new_causes(year, form, [], suspects.list(year, :statement, named))
   }
 
   // A statement may have inherited only some of the quarters' mistakes.

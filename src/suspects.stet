@@ -8,9 +8,10 @@ import ./wages { Ceiling, Quarter, Quarterly }
 // Smaller opposite slips are likelier to be rounding than a check.
 const min_unrecorded_check = 1_00
 
-pub fn list(year: Ledger, form: Form) -> List<Cause> {
+// `named` has every cause that was named for an earlier quarter.
+pub fn list(year: Ledger, form: Form, named: [Cause]) -> List<Cause> {
   voids(year)
-    + unrecorded_voids(year, form)
+    + unrecorded_voids(year, form, named)
     + categories(year, form)
     + restarts(year)
     + ceilings(year)
@@ -34,8 +35,9 @@ fn voids(year: Ledger) -> List<Cause> {
 }
 
 // A void with no row shows as a quarter that's too high, and a later one that's too low by exactly
-// as much. Each is the other's only evidence, so a quarter is in one such pair at most.
-fn unrecorded_voids(year: Ledger, form: Form) -> List<Cause> {
+// as much. Each is the other's only evidence, so a quarter is in one such pair at most, and the
+// later one has no evidence unless the void was named for the earlier.
+fn unrecorded_voids(year: Ledger, form: Form, named: [Cause]) -> List<Cause> {
   :filing(quarter) = form else return []
   corrected = year.corrected()
   var excess = wages.quarters.map(each => year.filed[each] - corrected[each])
@@ -45,8 +47,10 @@ fn unrecorded_voids(year: Ledger, form: Form) -> List<Cause> {
     if amount < min_unrecorded_check or excess[dates.voided] != -amount { continue }
     excess[dates.paid] = 0
     excess[dates.voided] = 0
-    if not is_recorded(year, dates) and (quarter == dates.paid or quarter == dates.voided) {
-      suspects.push(:unrecorded_void(dates, amount))
+    if is_recorded(year, dates) { continue }
+    void = Cause.unrecorded_void(dates, amount)
+    if quarter == dates.paid or (quarter == dates.voided and named.has(void)) {
+      suspects.push(void)
     }
   }
 
