@@ -180,3 +180,11 @@ test "an unexplained quarter doesn't stop an earlier cause from reaching a later
       "Q3 -100.00: no ceiling applied and life of 10.00 left out in Q3",
     ]
 }
+
+// Q1 is over by its meals. They fit Q3 and Q4 as well, and a void would fit Q2 and Q3.
+test "a cause on record beats a void with no row that fits as many later quarters" {
+  expect findings(
+    "quarter,regular,meals,state 1,300,7,307 2,300,0,293 3,300,0,300 4,300,0,93",
+    "regular,meals,state 1200,7,1000",
+  )[0] == "Q1 -7.00: meals of 7.00 wrongly counted in Q1"
+}
