@@ -74,11 +74,14 @@ Proved, for each employee and tax:
 - The filed figures are the sums of the employee's rows.
 - At each quarter's end, the corrected wages so far are the taxable pay so far, held between zero and the ceiling. Recomputing with no cause gives the same figures.
 - If the statement has the same taxable pay as the filings less their voids, or there's no statement, or a unit's is found to be lost, a quarter's taxable pay is that of its own rows, less its checks that were voided later.
+- The same holds if the statement's pay is over, in every category, by exactly one whole voided check, or by all of them.
 - If there's a statement and no void, the year's taxable pay is the statement's, unless a unit's statement is found to be lost. None is if there's a statement for the whole year, or one for each unit.
 - A figure that already equals the corrected one gets no correction and no cause. Every other figure gets exactly one correction.
 - Corrected taxable wages never exceed the yearly ceiling: in a quarter, in the year so far, or on the statement.
 - The corrected quarters add up to the corrected statement.
 - The explained and unexplained differences add up to the original gap, and only figures with a named cause count as explained.
+
+Proved, for an employee whose statement adjusts the pay: if recomputing with the extra pay in any one quarter makes every filing right under every tax, no filing is corrected.
 
 Proved, for the totals:
 - Adding an employee under an employer and a tax adds each of their figures to those totals, and changes no other employer's or tax's.
@@ -87,11 +90,11 @@ Proved, for the totals:
 Checked on every run: a cause is named only after recomputing with it has reproduced the filed figure. It's proved that no cause skips that check.
 
 Only tested:
-- Reading the files, which includes refusing a fraction of a cent.
-- Finding that a unit's statement is lost.
-- Where the statement's taxable pay differs, which unit and quarter get the difference. If there are voids too, which voided checks the statement still has, and so the year's pay.
+- Reading the files, which includes refusing a fraction of a cent, a void that's too large and a total beside the units' statements.
+- Finding that a unit's statement is lost, and so that losing one changes no filing.
+- Where the statement's taxable pay differs, noticing that, which part is extra pay, putting it in the quarter that's tried, and the rest of choosing a unit and a quarter. If there are voids too, which voided checks the statement still has when it's over by anything but one whole check or all, and so the year's pay.
 - What each cause does to the recomputation, and finding the transfers.
-- That the search finds a cause, stops at three new ones and names the likeliest. It can miss one: if an earlier quarter fits a wrong cause by coincidence, a later figure may stay UNEXPLAINED. A void with no row takes its amount from the figures, so its only evidence is the other quarter, and that no quarter is used twice is only tested.
+- That the search finds a cause, stops at three new ones and names the likeliest. It can miss one: if an earlier quarter fits a wrong cause by coincidence, a later figure may stay UNEXPLAINED. A void with no row takes its amount from the figures, so its only evidence is the other quarter, and that it's at least 1.00 and no quarter is used twice is only tested.
 - That every employee is reconciled once under each tax and added to their own employer's totals, the printing, and the exit codes.
 
-The tests use examples, generated payrolls, and a separate model of a payroll system with planted faults. The model has three taxes, a transfer, a pre-tax deduction, up to three voids, and statements whose pay differs from the filings'. Both output formats are compared with its figures, for up to six employees of two employers.
+The tests use examples, generated payrolls, and a separate model of a payroll system with planted faults. The model has three taxes, a transfer, a pre-tax deduction, up to three voids, and statements whose pay differs from the filings'. Both output formats are compared with its figures, for up to six employees of two employers. A second model has extra pay in any quarter, and quarters with no row.

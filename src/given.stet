@@ -61,6 +61,20 @@ pub spec fn difference(employee: Employee, category: Int) -> Int {
     - employee.voids.sum(row => row.amounts.pay.get(category) else 0)
 }
 
+// In the first `count` categories, the statement is over by exactly one voided check, or by all.
+pub spec fn is_out_of_date(count: Int, employee: Employee) -> Bool {
+  is_over_by(employee.voids, count, employee)
+    or any void in employee.voids { is_over_by([void], count, employee) }
+}
+
+spec fn is_over_by(checks: [Void], count: Int, employee: Employee) -> Bool {
+  every category in 0..count { difference(employee, category) == -pay_of(checks, category) }
+}
+
+pub spec fn pay_of(checks: [Void], category: Int) -> Int {
+  checks.sum(check => check.amounts.pay.get(category) else 0)
+}
+
 // Adding up by category gives the same surplus as adding up by row.
 pub proof fn surplus_by_category(
   count: Int,

@@ -84,6 +84,11 @@ pub fn Ledger.new(
     result.has_pay_of(employee)
   }
 
+  // Nor does one that's over by exactly one whole voided check, or by all of them.
+  claim if given.is_out_of_date(result.tax.is_taxable.size, employee) {
+    result.has_pay_of(employee)
+  }
+
   // Nothing is taken for lost if there's a statement for the whole year, or for each unit.
   claim if not employee.has_statements_by_unit()
       or every row in employee.filings { employee.has_statement_from(row.unit) } {

@@ -19,6 +19,8 @@ pub fn adjustments(year: Ledger, employee: Employee, extra_in: Quarter?) -> List
     every quarter in 0..4 { ledger.taxable_pay(result, year.tax, quarter) == 0 }
   }
 
+  claim if given.is_out_of_date(year.tax.is_taxable.size, employee) { result.is_empty() }
+
   // Without voids, the adjustments add up to the whole difference.
   claim if employee.voids.is_empty() {
     ledger.yearly_pay(result, year.tax) == given.surplus(employee, year.tax.is_taxable)
@@ -110,6 +112,8 @@ fn to_adjust(employee: Employee, is_taxable: [Bool]) -> List<Cents> {
   claim if employee.voids.is_empty() or given.surplus(employee, is_taxable) == 0 {
     given.taxable_part(result, is_taxable) == given.surplus(employee, is_taxable)
   }
+
+  claim if given.is_out_of_date(is_taxable.size, employee) { stale.is_nothing(result) }
 
   // If the taxable pay differs, a category that no void has pay in is adjusted in full.
   claim if given.surplus(employee, is_taxable) != 0 {
