@@ -1,10 +1,7 @@
 # Notes
 
 ## Open questions
-- **Which side is right when the pay itself differs?** The spec has the filings made to agree with the statements, so the statement's pay by category is taken as the year's pay. Its taxable wages are recomputed like any other figure, and may be corrected too.
-- **Is a statement out of date, or has its pay moved?** It may be over by exactly a void in one category, and short by as much in another. If its taxable pay adds up to the filings', after their voids, the pay is taken to have moved, so figures that agree are left alone. This is decided for each tax, so another tax may read the same statement as out of date.
-- **Should a whole year be explained at once?** Each quarter gets its simplest explanation, and later ones build on it. If two mistakes happen to equal one other, such as last year's ceiling, that one is named, and a later figure may stay UNEXPLAINED. The corrections are the same either way, and searching whole years would be slower.
-- **Does a ceiling follow an employee to another employer?** Here it doesn't: an employee has one ceiling for each tax and employer, and a transfer is a move between units of one employer. Companies that share a ceiling, such as a successor and its predecessor, have to be given as units of one employer.
+- **What if one unit's statement is lost, and another's differs too?** A statement only counts as lost if the shortfall is exact. If another unit's is off by a cent, or still has a voided check, the lost unit's pay comes off the filings as missing pay, with a note. The alternative is to let the pay of any unit without a statement stand, unless the others cover it.
 
 ## Rules that must always hold
 1. Every amount is a whole number of cents. Nothing is ever rounded.
@@ -17,20 +14,23 @@
 8. A statement that's merely missing never changes a filing.
 
 ## Other rules
+- Where the pay itself differs, the statement's pay by category is the year's pay. Its taxable wages are recomputed like any other figure, and may be corrected too.
+- An employee has one ceiling for each tax and employer, and it doesn't follow them to another employer. Companies that share a ceiling, such as a successor and its predecessor, have to be given as units of one employer.
 - A quarter's taxable wages are what it adds to the year so far, which is held between zero and the ceiling. So negative pay that isn't marked as a void can make a quarter negative.
 - A figure is explained in full or not at all. Unexplained figures can cancel out in the gap, so the last line counts them too.
+- Quarters are explained one at a time. Each gets its simplest explanation, and later ones build on it. If two mistakes happen to equal one other, that one is named, and a later figure may stay UNEXPLAINED.
 - A new cause is rejected if it would change an earlier quarter to a figure that wasn't filed. Between equally small explanations, the one that fits more later quarters, together with the earlier ones' causes, wins, and then the one that supposes fewer unrecorded events. If they still tie, later figures build on the first.
 - Within a quarter, a unit that paid in the employee's previous filed quarter comes first, and one that pays in the next comes last. If neither tells two units apart, they go by name, and there's no transfer between them, though one of them may be named in a transfer with a third.
-- Voids with the same two quarters are tried together, as one check. Its amount is shown before deductions.
-- A void with no row is taken to be from the last unit that paid in its check's quarter. A quarter is the evidence for one void at most: a recorded one if it fits, or else the one with the closest other quarter. It's named for its later quarter only if it's named for its earlier one, if only after an "or".
+- Identical void rows are separate checks, and each comes off the pay. As a cause, voids with the same two quarters are tried and named together, with their total before deductions.
+- A void with no row is taken to be from the last unit that paid in its check's quarter. A quarter is the evidence for one void at most: a recorded one if it fits, or else the one with the closest other quarter. It's named for its later quarter only if it's named for its earlier one, even as an alternative.
 - When extra pay leaves the last filed quarter, it moves for all taxes, with its deductions and any pay that only changed category. It goes to the latest quarter that fits, which needs no row. A void's row counts as a row of the quarter that voided it.
 - Missing taxable pay comes off a quarter in which one unit paid exactly that much in the category, or else off the latest that paid any. Only what a tax's pay lacks on the whole is missing, so a further deduction is placed like extra pay.
 - A unit whose own statement has the same taxable pay as its filings is passed over for extra and missing pay, unless every unit's has. So the assumed quarter can be the last that another unit filed. Extra pay still moves to a quarter of the unit that agrees, if that quarter fits.
-- If a statement's pay is over by exactly some of the voided checks, in the largest category of each, the statement is taken to be out of date, and the voids stand, benefits included. With more than ten voids, only each one alone and all of them are tried. But if its taxable pay adds up to the filings', after their voids, the pay has only moved between categories.
+- If a statement's pay is over by exactly some of the voided checks, in the largest category of each, the statement is taken to be out of date, and the voids stand, benefits included. With more than ten voids, only each one alone and all of them are tried. But if its taxable pay adds up to the filings', after their voids, the pay has only moved between categories. This is decided for each tax, so another tax may read the same statement as out of date.
 - Differences in pay that change no taxable wages, such as a move between two taxable categories, cause no correction, though they can show in another's cause or note. If pay has both moved and gone missing, it's missing from a category that lost exactly what the year did, or else from those that lost any, in the table's order.
 - If the statements are by unit, and fall short in every category by exactly what the units without one paid, after voids, those units' statements are lost. The filings' pay stands, a correction to the statement is UNEXPLAINED, and the note is `no statement from east, west`, in order of name. Filings with no unit count as a unit, "an unnamed unit", and a statement with no unit is then theirs. Nothing is lost if the statements cover all the pay.
 - An employee who's missing from one file is corrected from the other, with a note, and the missing figure is unexplained.
-- A repeated row, an unknown or missing column, and a void whose unit has no row in the quarter that paid it are refused, with the file and line. Nothing else is printed then.
+- A repeated row that isn't a void, an unknown or missing column, and a void whose unit has no row in the quarter that paid it are refused, with the file and line. Nothing else is printed then.
 - So is a void if, in its largest category, all the voids of its paying quarter and unit take off more than that row paid. Exactly as much is fine. Of equal categories, the table's first is the largest.
 - Headings and tax names ignore case. Employers, employees and units have to match exactly, apart from the spaces around them.
 - Output is sorted by employer and employee as text, and then by the table's order of taxes. Totals show only the figures that change.

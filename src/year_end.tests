@@ -320,3 +320,9 @@ test "whichever units' statements are lost, the filings get the same corrections
     expect wording.note(year) is none
   }
 }
+
+test "identical void rows are separate checks" {
+  filings = "quarter,voids,regular,state 1,,500,300 2,1,-100,0 2,1,-100,0"
+  expect findings(filings, "regular,state 300,300") == []
+  expect findings(filings, "regular,state 400,300") == []
+}
