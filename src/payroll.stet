@@ -58,6 +58,7 @@ pub fn Payroll.read_filings(edit self, text: Str, tax_table: Table) {
 
 // Rows come in any order, so this waits until they've all been read.
 fn Employee.check_voids(self, tax_table: Table) {
+  voided = @voided_pay()
   for void in @voids {
     quarter = wages.quarter_name(void.dates.paid)
     paid = @filing(void.dates.paid, void.unit) else {
@@ -70,7 +71,7 @@ fn Employee.check_voids(self, tax_table: Table) {
     }
 
     category = void.largest_category()
-    taken = @voided_from(paid, category)
+    taken = voided[(paid.quarter, paid.unit, category)]
     if taken > paid.amounts.pay[category] {
       message =
         "the voids of {quarter} take off {grouped(taken)} of {tax_table.categories[category]},"
@@ -80,15 +81,16 @@ fn Employee.check_voids(self, tax_table: Table) {
   }
 }
 
-// Returns how much all the voids of this row's checks take off it.
-fn Employee.voided_from(self, paid: Filing, category: Category) -> Cents {
-  @voids.sum(void => {
-    if void.dates.paid == paid.quarter and void.unit == paid.unit {
-      -void.amounts.pay[category]
-    } else {
-      0
+// Returns how much the voids take off, by paying quarter, unit and category.
+fn Employee.voided_pay(self) -> Map<(Quarter, Text, Category), Cents> {
+  var totals = Map<(Quarter, Text, Category), Cents>()
+  for void in @voids {
+    for category, amount in void.amounts.pay {
+      totals.get_or_insert((void.dates.paid, void.unit, category), 0) -= amount
     }
-  })
+  }
+
+  totals
 }
 
 // Returns the category in which the check paid the most, or the table's first if several tie.
