@@ -75,7 +75,7 @@ Proved, for each employee and tax:
 - At each quarter's end, the corrected wages so far are the taxable pay so far, held between zero and the ceiling. Recomputing with no cause gives the same figures.
 - If the statement has the same taxable pay as the filings less their voids, or there's no statement, or a unit's is found to be lost, a quarter's taxable pay is that of its own rows, less its checks that were voided later.
 - The same holds if the statement's pay is over, in every category, by exactly one whole voided check, or by all of them.
-- If there's a statement and no void, the year's taxable pay is the statement's, unless a unit's statement is found to be lost. None is if there's a statement for the whole year, or one for each unit.
+- If there's a statement and no void, the year's taxable pay is the statement's, unless a unit's statement is found to be lost. None is if each unit has one, or if the filings all name units and the statement doesn't.
 - A figure that already equals the corrected one gets no correction and no cause. Every other figure gets exactly one correction.
 - Corrected taxable wages never exceed the yearly ceiling: in a quarter, in the year so far, or on the statement.
 - The corrected quarters add up to the corrected statement.

@@ -61,6 +61,13 @@ pub spec fn difference(employee: Employee, category: Int) -> Int {
     - employee.voids.sum(row => row.amounts.pay.get(category) else 0)
 }
 
+// Each unit that paid has a statement, or the filings all name units and no statement does.
+pub spec fn covers_every_unit(employee: Employee) -> Bool {
+  employee.filings.all(filing => employee.statements.any(row => row.unit == filing.unit))
+    or (employee.filings.all(row => row.unit != "")
+      and employee.statements.all(row => row.unit == ""))
+}
+
 // In the first `count` categories, the statement is over by exactly one voided check, or by all.
 pub spec fn is_out_of_date(count: Int, employee: Employee) -> Bool {
   is_over_by(employee.voids, count, employee)

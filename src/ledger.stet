@@ -89,11 +89,7 @@ pub fn Ledger.new(
     result.has_pay_of(employee)
   }
 
-  // Nothing is taken for lost if there's a statement for the whole year, or for each unit.
-  claim if not employee.has_statements_by_unit()
-      or every row in employee.filings { employee.has_statement_from(row.unit) } {
-    result.lost_statements.is_empty()
-  }
+  claim if given.covers_every_unit(employee) { result.lost_statements.is_empty() }
 
   // Without voids or a lost statement, the year's taxable pay is the statement's.
   claim if employee.voids.is_empty()
