@@ -1,10 +1,10 @@
 # Notes
 
 ## Open questions
-- **What if one unit's statement is lost, and another's differs too?** A statement only counts as lost if the shortfall is exact. If another unit's is off by a cent, or still has a voided check, the lost unit's pay comes off the filings as missing pay, with a note. The alternative is to let the pay of any unit without a statement stand, unless the others cover it.
+None.
 
 ## Rules that must always hold
-1. Every amount is a whole number of cents. Nothing is ever rounded.
+1. Every amount is a whole number of cents. Wages are never rounded. Tax is, to the cent, with halves away from zero.
 2. The explained and unexplained differences add up to the original gap.
 3. A cause is named only if recomputing with it reproduces the filed figure.
 4. Corrected taxable wages never exceed an employee's yearly ceiling.
@@ -12,6 +12,9 @@
 6. A figure that was right is left alone.
 7. If one quarter for the statement's extra pay makes every filed figure right, and the employee has a row in that quarter, no filing is corrected.
 8. A statement that's merely missing never changes a filing.
+9. Under each tax, the year's returns add up to the tax on the employer's whole change in wages, rounded once, and so do each employee's shares on theirs. Moving wages between quarters never costs anyone a cent.
+10. The employer's and employees' shares add up exactly to each return's tax.
+11. Every correction in the ordinary report appears exactly once in the returns, with the same figures and causes.
 
 ## Other rules
 - Where the pay itself differs, the statement's pay by category is the year's pay. Its taxable wages are recomputed like any other figure, and may be corrected too.
@@ -35,3 +38,8 @@
 - Headings and tax names ignore case. Employers, employees and units have to match exactly, apart from the spaces around them.
 - Output is sorted by employer and employee as text, and then by the table's order of taxes. Totals show only the figures that change.
 - In CSV output, a name that a spreadsheet would run as a formula gets a leading `'`.
+- In RATES, an empty rate, a bad one, an unknown tax or column and a repeated row are refused, with the file and line, even in a row for an employer that isn't in the payroll. A rate is written like an amount, so zeros after its fourth decimal are fine, and `%` or an exponent isn't.
+- An employer that lacks a rate is refused, even with nothing to correct. Only the first such employer and tax are named.
+- Returns are sorted by employer, then Q1 to Q4 and statement, then the table's order of taxes, then employee. A return whose corrections cancel is still listed.
+- A note is about an employee's year under one tax, so in the returns it's repeated on each of those rows, and each counts as one to check.
+- An employer whose only corrections are to statements still has totals, of zero.

@@ -50,7 +50,7 @@ They're UTF-8 CSV with headings, and cover one year. Amounts are dollars and who
 | STATEMENTS | employee, or employee and unit | the same, without `quarter` and `voids` |
 
 - **Transfers.** A `unit` is the part of the employer that paid, such as a division. It's a transfer when one unit stops paying and another starts. An employee has one ceiling across all of an employer's units.
-- **Statements by unit** are added up. If they lack exactly the pay of the units that have none, those are reported as missing, and the filings' pay stands. A statement with no unit is refused beside one that has a unit, unless the employee's filings mix the two as well.
+- **Statements by unit** are added up. If they lack exactly the pay of the units that have none, those are reported as missing, and the filings' pay stands. The shortfall has to be exact: if another unit's statement is off by a cent, or still has a voided check, the lost unit's pay comes off the filings as missing pay, with a note. A statement with no unit is refused beside one that has a unit, unless the employee's filings mix the two as well.
 - **Voided checks.** Give a void its own row, in the quarter when it was voided. Put the quarter that paid the check in `voids`, the pay as negative amounts, and under each tax the change that it made to this filing, if any. Leave the check in the pay of the quarter that paid it, even if that filing was amended, since the correction takes it off there. Voids that take off more than that row paid are refused.
 - **Pre-tax deductions** are a category with negative amounts, marked `yes` for the taxes that they reduce.
 
