@@ -5,12 +5,15 @@ pub type Cents = i128
 
 type Dollars = Decimal(2)
 
-// Reads an amount such as 1200, 1200.5 or -1200.50. A fraction of a cent is refused. So is an
-// exponent, since a spreadsheet that writes 1.23E+11 has already dropped digits.
+// Reads an amount such as 1200, 1200.5 or -1200.50. A fraction of a cent is refused.
 pub fn parse(text: Str) -> Cents? {
-  if text.has('e') or text.has('E') { return none }
-  dollars = try Dollars.read(text)
+  dollars = try parse_decimal<Dollars>(text)
   i128(dollars.units)
+}
+
+// An exponent is refused, since a spreadsheet that writes 1.23E+11 has already dropped digits.
+pub fn parse_decimal<D: Decimal>(text: Str) -> D? {
+  if text.has('e') or text.has('E') { none } else { D.read(text) }
 }
 
 // Writes an amount as -1200.50.

@@ -37,7 +37,7 @@ pub fn Payroll.read_filings(edit self, text: Str, tax_table: Table) {
 
   while rows.next() {
     quarter = read_quarter(rows, quarter_column)
-    unit = columns.read_unit(rows)
+    unit = rows.optional_name(columns.unit)
     amounts = columns.read_amounts(rows)
     edit employee = @employee(rows.name(columns.employer), rows.name(columns.employee))
     if voids_column is some(column) and not rows.cell(column).is_empty() {
@@ -109,7 +109,7 @@ pub fn Payroll.read_statements(edit self, text: Str, tax_table: Table) {
   columns = Columns.find(rows, tax_table, [])
 
   while rows.next() {
-    unit = columns.read_unit(rows)
+    unit = rows.optional_name(columns.unit)
     amounts = columns.read_amounts(rows)
     edit employee = @employee(rows.name(columns.employer), rows.name(columns.employee))
     if employee.statements.first_where(statement => statement.unit == unit) is some(earlier) {
@@ -203,10 +203,6 @@ fn Columns.read_amounts(self, rows: Sheet) -> Amounts {
     pay: @pay.map(column => rows.amount(column)),
     taxable: @taxable.map(column => rows.amount(column)),
   }
-}
-
-fn Columns.read_unit(self, rows: Sheet) -> Text {
-  if @unit is some(column) and not rows.cell(column).is_empty() { rows.name(column) } else { "" }
 }
 
 fn read_quarter(rows: Sheet, column: Int) -> Quarter {

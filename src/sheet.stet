@@ -61,6 +61,11 @@ pub fn Sheet.name(self, column: Int) -> Str {
   name
 }
 
+// The name is empty if the cell is, or if there's no such column.
+pub fn Sheet.optional_name(self, column: Int?) -> Text {
+  if column is some(found) and not @cell(found).is_empty() { @name(found) } else { "" }
+}
+
 // An empty cell is zero.
 pub fn Sheet.amount(self, column: Int) -> Cents {
   cell = @cell(column)
