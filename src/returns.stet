@@ -1,0 +1,143 @@
+// Sorts an employer's corrections into amended returns, and works out the tax on each.
+import arrays
+import ./ledger { Form, Ledger }
+import ./levy { is_rounded_to_date, rounded_tax }
+import ./money { Cents }
+import ./rates { Rates }
+import ./reconcile { Line, Reconciliation }
+import ./wages { Quarter, Quarterly }
+import ./wording
+
+// One correction, with the employee's share of its tax. `reasons` are the line's explanations.
+pub data Row { employee: Text, line: Line, share: Cents, reasons: List<Text>, note: Text? }
+
+pub fn Row.needs_checking(self) -> Bool { not @line.is_explained() or @note is not none }
+
+// One form under one tax. The wages are those of all the employees, with a correction or not.
+pub type Section {
+  pub readonly filed: Cents = 0,
+  pub readonly corrected: Cents = 0,
+  pub readonly rows: List<Row> = [],
+}
+  claim @corrected - @filed == @rows.sum(row => row.line.corrected - row.line.filed)
+
+pub fn Section.change(self) -> Cents { @corrected - @filed }
+
+// The wages have grown by the line's. It has one new row if it's a correction, and none otherwise.
+spec fn is_added(before: Section, employee: Str, line: Line, after: Section) -> Bool {
+  after.filed == before.filed + line.filed
+    and after.corrected == before.corrected + line.corrected
+    and after.rows.size == before.rows.size + (if line.filed == line.corrected { 0 } else { 1 })
+    and after.rows[..before.rows.size] == before.rows[..]
+    and every row in after.rows[before.rows.size..] {
+      row.employee == employee and row.line == line
+    }
+}
+
+spec fn Section.shares(self) -> Int { @rows.sum(row => row.share) }
+
+fn Section.add(edit self, employee: Str, year: Ledger, line: Line, share: Cents) {
+  claim is_added(old self, employee, line, self)
+  claim @shares() == (old self).shares() + if line.filed == line.corrected { 0 } else { share }
+
+  @filed += line.filed
+  @corrected += line.corrected
+  if not line.needs_correction() { return }
+  reasons = line.explanations.map(causes => wording.explanation(causes, year))
+  @rows.push(Row { employee, line, share, reasons, note: wording.note(year) })
+}
+
+// One employer's year under one tax.
+pub type Amendment {
+  tax: Text,
+  rates: Rates,
+  quarters: [Section; 4] = [Section {}, Section {}, Section {}, Section {}],
+  statement: Section = Section {},
+}
+
+pub fn Amendment.new(tax: Str, rates: Rates) -> Amendment { Amendment { tax, rates } }
+
+pub fn Amendment.add(edit self, employee: Str, year: Ledger, reconciled: Reconciliation) {
+  // Each correction gets exactly one row, on its own form, with the same figures and causes.
+  claim every quarter in 0..4 {
+    is_added((old @quarters)[quarter], employee, reconciled.quarters[quarter], @quarters[quarter])
+  }
+
+  claim is_added(old @statement, employee, reconciled.statement, @statement)
+
+  // The employee's shares so far, to any quarter's end, are the rounded tax on their changes so
+  // far.
+  claim every quarter in 0..4 {
+    @quarters[..quarter + 1].sum(section => section.shares())
+      == (old @quarters)[..quarter + 1].sum(section => section.shares()) + rounded_tax(
+        reconciled.quarters[..quarter + 1].sum(line => line.corrected - line.filed),
+        @rates.employee,
+      )
+  }
+
+  claim @rates == old @rates and @tax == old @tax
+
+  changes = arrays.map(reconciled.quarters, line => line.change())
+  shares = levy.by_quarter(changes, @rates.employee)
+  for quarter, line in reconciled.quarters {
+    @quarters[quarter].add(employee, year, line, shares[quarter])
+  }
+
+  @statement.add(employee, year, reconciled.statement, 0)
+}
+
+// The change in a return's tax, and who bears it.
+pub data Charge { total: Cents, employer: Cents, employees: Cents }
+
+fn Amendment.charges(self) -> [Charge; 4] {
+  // The tax so far, to any quarter's end, is the rounded tax on the employer's changes so far.
+  claim every quarter in 0..4 {
+    result[..quarter + 1].sum(charge => charge.total) == rounded_tax(
+      @quarters[..quarter + 1].sum(section => section.corrected - section.filed),
+      @rates.employer + @rates.employee,
+    )
+  }
+
+  // A quarter with no correction has no return, so it mustn't have any of that tax.
+  claim every quarter in 0..4 {
+    if @quarters[quarter].rows.is_empty() { result[quarter].total == 0 }
+  }
+
+  // The employer's share and those on the rows add up to the tax.
+  claim every quarter, charge in result {
+    charge.employees == @quarters[quarter].shares()
+      and charge.employer + charge.employees == charge.total
+  }
+
+  changes = arrays.map(@quarters, section => section.change())
+  totals = levy.by_quarter(changes, @rates.employer + @rates.employee)
+  arrays.map(wages.quarters, quarter => {
+    employees = @quarters[quarter].rows.sum(row => row.share)
+    Charge { total: totals[quarter], employer: totals[quarter] - employees, employees }
+  })
+}
+
+// Corrected statements are listed like a return, but have no charge.
+pub data Return { form: Form, tax: Str, rates: Rates, section: read Section, charge: Charge? }
+
+fn Amendment.returns(self) -> List<Return> {
+  from self
+
+  var all = List<Return>()
+  for quarter, charge in @charges() {
+    section = @quarters[quarter]
+    all.push(Return { form: :filing(quarter), tax: @tax, rates: @rates, section, charge })
+  }
+
+  all.push(Return { form: :statement, tax: @tax, rates: @rates, section: @statement, charge: none })
+  all.filter(found => not found.section.rows.is_empty())
+}
+
+// Returns those that have a correction, by form and then in the order of `amendments`.
+pub fn in_order(amendments: [Amendment]) -> List<Return> {
+  from amendments
+
+  var all = amendments.flat_map(amendment => amendment.returns())
+  all.sort_by(found => if found.form is :filing(quarter) { Int(quarter) } else { 4 })
+  all
+}
