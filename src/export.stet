@@ -21,7 +21,7 @@ pub fn rows(employee: Employee, year: Ledger, reconciled: Reconciliation) -> Tex
   note = wording.note(year) else ""
   var out = new_writer()
   for line in reconciled.corrections() {
-    reasons = line.explanations.map(causes => wording.explanation(causes, year))
+    reasons = wording.reasons(line, year)
     out.write_row([
       employee.employer,
       employee.id,

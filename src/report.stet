@@ -49,11 +49,6 @@ fn section(employee: Employee, year: Ledger, reconciled: Reconciliation) -> Text
 }
 
 fn rows(line: Line, year: Ledger) -> List<List<Text>> {
-  figures = layout.row(line.form, line.filed, line.corrected)
-  reasons = line.explanations.map(causes => wording.explanation(causes, year))
-  if reasons.is_empty() { return [figures + [wording.unexplained]] }
-
-  var all: List<List<Text>> = [figures + [reasons[0]]]
-  for reason in reasons[1..] { all.push(layout.continuation("or {reason}")) }
-  all
+  figures = layout.row(line.form.title(), line.filed, line.corrected)
+  layout.with_remarks(figures, wording.alternatives(wording.reasons(line, year)))
 }

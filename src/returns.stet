@@ -43,7 +43,7 @@ fn Section.add(edit self, employee: Str, year: Ledger, line: Line, share: Cents)
   @filed += line.filed
   @corrected += line.corrected
   if not line.needs_correction() { return }
-  reasons = line.explanations.map(causes => wording.explanation(causes, year))
+  reasons = wording.reasons(line, year)
   @rows.push(Row { employee, line, share, reasons, note: wording.note(year) })
 }
 

@@ -95,7 +95,9 @@ pub fn Totals.sections(self) -> Text {
   for (employer, tax), account in @accounts {
     var rows = List<List<Text>>()
     for form, sums in account.forms {
-      if sums.filed != sums.corrected { rows.push(layout.row(form, sums.filed, sums.corrected)) }
+      if sums.filed != sums.corrected {
+        rows.push(layout.row(form.title(), sums.filed, sums.corrected))
+      }
     }
 
     if rows.is_empty() { continue }

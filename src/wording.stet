@@ -4,12 +4,23 @@ import ./ledger { Entry, Form, Ledger }
 import ./money { Cents, grouped, signed }
 import ./payroll { VoidDates }
 import ./periods { Period }
+import ./reconcile { Line }
 import ./wages { Ceiling, quarter_name }
 
 pub const unexplained = "UNEXPLAINED"
 
 pub fn explanation(causes: [Cause], year: Ledger) -> Text {
   causes.map(cause => describe(cause, causes, year)).join(" and ")
+}
+
+pub fn reasons(line: Line, year: Ledger) -> List<Text> {
+  line.explanations.map(causes => explanation(causes, year))
+}
+
+// Returns a line for each of a correction's reasons, or one to say that it has none.
+pub fn alternatives(tied: [Text]) -> List<Text> {
+  if tied.is_empty() { return [unexplained] }
+  tied[..1] + tied[1..].map(reason => "or {reason}")
 }
 
 // Returns what has to be checked before this year's corrections can be trusted.
