@@ -1,11 +1,13 @@
-// The command: reads the three files, and prints the corrections.
+// The command: reads the files, and prints the corrections.
 import cli
 import io
 import system
-import ./payroll { Payroll }
+import ./amended
+import ./payroll { Employee, Payroll }
+import ./rates { RateTable }
 import ./report
 import ./sheet
-import ./taxes
+import ./taxes { Table }
 
 // Reconciles a year's quarterly wage filings with the annual employee statements, and prints
 // corrections by employee and quarter. It exits with 0 if there are none, and with 1 if there are.
@@ -14,10 +16,15 @@ data Options {
   filings: cli.File,              // CSV of pay and taxable wages, by employee and quarter
   statements: cli.File,           // CSV of pay and taxable wages for the year, by employee
   format: report.Format = :text,  // a report to read, or a row for each correction
+  returns: cli.File?,             // print amended returns, with their tax at the rates in this CSV
 }
 
 Options is cli.Cli {
-  taxes as "TAXES", filings as "FILINGS", statements as "STATEMENTS", format as "--format"
+  taxes as "TAXES",
+  filings as "FILINGS",
+  statements as "STATEMENTS",
+  format as "--format",
+  returns as "--returns RATES"
 }
 
 type Failure = bad_input(Text) | lost_output(Text)
@@ -28,6 +35,18 @@ fn read(file: cli.File) -> Text {
 
 fn mistake_in(file: cli.File, mistake: sheet.Mistake) -> Failure {
   :bad_input("{file.text()}:{mistake.line}: {mistake.message}")
+}
+
+fn read_rates(file: cli.File, tax_table: Table, employees: [Employee]) -> RateTable {
+  rate_table = rates.read_table(read(file), tax_table) catch sheet.Mistake(mistake) {
+    fail mistake_in(file, mistake)
+  }
+
+  rate_table.check_covers(employees, tax_table) catch missing {
+    fail Failure.bad_input("{file.text()}: {missing.employer} has no rate for {missing.tax}")
+  }
+
+  rate_table
 }
 
 // Returns whether anything needs correcting. Nothing is printed until all the input is accepted.
@@ -46,10 +65,14 @@ fn run(options: Options) -> Bool {
   }
 
   employees = payroll.sorted_employees()
+  rate_table = options.returns.map(file => read_rates(file, tax_table, employees))
   var needs_correction = false
-  io.with_stdout(
-    add => needs_correction = report.write(employees, tax_table, options.format, add)
-  ) catch e {
+  io.with_stdout(add => {
+    needs_correction = match rate_table {
+      some(given) => amended.write(employees, tax_table, given, add)
+      none => report.write(employees, tax_table, options.format, add)
+    }
+  }) catch e {
     fail Failure.lost_output("the output is incomplete: {e.text()}")
   }
 

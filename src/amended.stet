@@ -1,0 +1,99 @@
+// Reconciles an employer at a time, and writes out its corrections as amended returns.
+import unicode
+import ./layout
+import ./money { grouped, signed }
+import ./payroll { Employee }
+import ./placement
+import ./rates { Rate, RateTable }
+import ./reconcile
+import ./returns { Amendment, Return, Row }
+import ./settlement
+import ./taxes { Table }
+import ./totals { Totals }
+import ./wording
+
+// Returns whether anything needs correcting. The employees are sorted, and the rates cover them.
+pub fn write<E>(
+  employees: [Employee],
+  tax_table: Table,
+  rate_table: RateTable,
+  add: fn([u8]) fails E,
+) -> Bool {
+  var totals = Totals.new()
+  for staff in employees.chunks_by(employee => employee.employer[..]) {
+    employer = staff[0].employer
+    amendments = amend(staff, tax_table, rate_table, edit totals)
+    amended = returns.in_order(amendments)
+    for found in amended { add(section(employer, found)) }
+    if not amended.is_empty() { add(employer_totals(employer, amended)) }
+  }
+
+  add(totals.summary(employees.size))
+  totals.correction_count > 0
+}
+
+// Returns one employer's year under each tax, in the table's order.
+fn amend(
+  staff: [Employee],
+  tax_table: Table,
+  rate_table: RateTable,
+  edit totals: Totals,
+) -> List<Amendment> {
+  employer = staff[0].employer
+  var amendments = tax_table.taxes.map(tax => {
+    Amendment.new(
+      tax.name,
+      rate_table.find(employer, tax.name) else panic("the rates were checked"),
+    )
+  })
+
+  for employee in staff {
+    for tax_index, year in placement.ledgers(employee, tax_table) {
+      reconciled = reconcile.reconcile(year)
+      totals.add(employer, year.tax.name, reconciled)
+      amendments[tax_index].add(employee.id, year, reconciled)
+    }
+  }
+
+  amendments
+}
+
+fn section(employer: Str, found: Return) -> Text {
+  var text = "{employer} / {found.form.title()} / {found.tax}"
+  var figures = "wages {grouped(found.section.filed)} -> {grouped(found.section.corrected)}"
+  var alignments: List<unicode.Align> = [:left, :right, :left, :right, :right]
+  if found.charge is some(charge) {
+    text.add(" at {percent(found.rates.employer)} + {percent(found.rates.employee)}")
+    figures.add(", tax {signed(charge.total)}")
+    figures.add(" (employer {signed(charge.employer)}, employees {signed(charge.employees)})")
+    alignments.push(:right)
+  }
+
+  to_check = found.section.rows.count(row => row.needs_checking())
+  text.add("\n  {figures}, {to_check.with_commas()} to check\n")
+  cells = found.section.rows.flat_map(row => lines(row, has_tax: found.charge is not none))
+  text + unicode.format_table(cells, alignments) + "\n"
+}
+
+fn percent(rate: Rate) -> Text { "{rate.text().without_trailing_zeros()}%" }
+
+// Tied causes and then the note go beneath the first cause.
+fn lines(row: Row, has_tax: Bool) -> List<List<Text>> {
+  var figures = layout.row(row.employee, row.line.filed, row.line.corrected)
+  if has_tax { figures.push(signed(row.share)) }
+
+  var remarks = wording.alternatives(row.reasons)
+  if row.note is some(note) { remarks.push("note: {note}") }
+  layout.with_remarks(figures, remarks)
+}
+
+fn employer_totals(employer: Str, amended: [Return]) -> Text {
+  due = settlement.with_agencies(amended)
+  var text = "Totals for {employer}\n  owed {grouped(due.owed)}, overpaid {grouped(due.overpaid)}\n"
+  for (employee, amount) in settlement.with_employees(amended) {
+    action = if amount > 0 { "collect from" } else { "repay" }
+    text.add("  {action} {employee} {grouped(amount.abs())}\n")
+  }
+
+  text + "\n"
+}
