@@ -1,11 +1,13 @@
 // Reconciles an employer at a time, and writes out its corrections as amended returns.
 import unicode
+import ./export
 import ./layout
 import ./money { grouped, signed }
 import ./payroll { Employee }
 import ./placement
 import ./rates { Rate, RateTable }
 import ./reconcile
+import ./report { Format }
 import ./returns { Amendment, Return, Row }
 import ./settlement
 import ./taxes { Table }
@@ -17,18 +19,27 @@ pub fn write<E>(
   employees: [Employee],
   tax_table: Table,
   rate_table: RateTable,
+  format: Format,
   add: fn([u8]) fails E,
 ) -> Bool {
+  if format is :csv { add(export.return_headings()) }
+
   var totals = Totals.new()
   for staff in employees.chunks_by(employee => employee.employer[..]) {
     employer = staff[0].employer
     amendments = amend(staff, tax_table, rate_table, edit totals)
     amended = returns.in_order(amendments)
-    for found in amended { add(section(employer, found)) }
-    if not amended.is_empty() { add(employer_totals(employer, amended)) }
+    for found in amended {
+      match format {
+        :text => add(section(employer, found))
+        :csv => add(export.return_rows(employer, found))
+      }
+    }
+
+    if format is :text and not amended.is_empty() { add(employer_totals(employer, amended)) }
   }
 
-  add(totals.summary(employees.size))
+  if format is :text { add(totals.summary(employees.size)) }
   totals.correction_count > 0
 }
 

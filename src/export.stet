@@ -4,6 +4,7 @@ import ./ledger { Ledger }
 import ./money
 import ./payroll { Employee }
 import ./reconcile { Reconciliation }
+import ./returns { Return }
 import ./wording
 
 // The file is likely to be opened in a spreadsheet, which mustn't run a name as a formula.
@@ -21,7 +22,6 @@ pub fn rows(employee: Employee, year: Ledger, reconciled: Reconciliation) -> Tex
   note = wording.note(year) else ""
   var out = new_writer()
   for line in reconciled.corrections() {
-    reasons = wording.reasons(line, year)
     out.write_row([
       employee.employer,
       employee.id,
@@ -30,8 +30,55 @@ pub fn rows(employee: Employee, year: Ledger, reconciled: Reconciliation) -> Tex
       money.plain(line.filed),
       money.plain(line.corrected),
       money.plain(line.change()),
-      if line.is_explained() { reasons.join("; or ") } else { wording.unexplained },
+      cause(wording.reasons(line, year)),
       note,
+    ])
+  }
+
+  out.take_text()
+}
+
+fn cause(reasons: [Text]) -> Text { wording.alternatives(reasons).join("; ") }
+
+pub fn return_headings() -> Text {
+  var out = new_writer()
+  out.write_row([
+    "employer", "form", "tax", "employee", "filed", "corrected", "change", "tax_change",
+    "employee_share", "cause", "note",
+  ])
+  out.take_text()
+}
+
+// The return's totals come first, and then its corrections.
+pub fn return_rows(employer: Str, found: Return) -> Text {
+  var out = new_writer()
+  out.write_row([
+    employer,
+    found.form.title(),
+    found.tax,
+    "",
+    money.plain(found.section.filed),
+    money.plain(found.section.corrected),
+    money.plain(found.section.change()),
+    found.charge.map(charge => money.plain(charge.total)) else "",
+    found.charge.map(charge => money.plain(charge.employees)) else "",
+    "",
+    "",
+  ])
+
+  for row in found.section.rows {
+    out.write_row([
+      employer,
+      found.form.title(),
+      found.tax,
+      row.employee,
+      money.plain(row.line.filed),
+      money.plain(row.line.corrected),
+      money.plain(row.line.change()),
+      "",
+      if found.charge is none { "" } else { money.plain(row.share) },
+      cause(row.reasons),
+      row.note else "",
     ])
   }
 

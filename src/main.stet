@@ -69,7 +69,7 @@ fn run(options: Options) -> Bool {
   var needs_correction = false
   io.with_stdout(add => {
     needs_correction = match rate_table {
-      some(given) => amended.write(employees, tax_table, given, add)
+      some(given) => amended.write(employees, tax_table, given, options.format, add)
       none => report.write(employees, tax_table, options.format, add)
     }
   }) catch e {

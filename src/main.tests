@@ -762,3 +762,38 @@ test "an empty rate is refused with its file and line" with scenarios {
       == CommandResult { exit_code: 2, stderr }
   })
 }
+
+test "in CSV, each return has a row of totals and then its corrections" with scenarios {
+  expected = """
+    employer,form,tax,employee,filed,corrected,change,tax_change,employee_share,cause,note
+    acme,Q1,ss,,5800.00,5925.00,125.00,15.50,7.75,,
+    acme,Q1,ss,ann,5000.00,5125.00,125.00,,7.75,car of 125.00 left out in Q1,
+    acme,Q1,futa,,5800.00,5925.00,125.00,0.75,0.00,,
+    acme,Q1,futa,ann,5000.00,5125.00,125.00,,0.00,car of 125.00 left out in Q1,
+    acme,statement,ss,,5800.00,5925.00,125.00,,,,
+    acme,statement,ss,ann,5000.00,5125.00,125.00,,,car of 125.00 left out in Q1,
+
+    """
+  files = [ss_and_futa, ann_and_bo_filings, ann_and_bo_statements, ss_and_futa_rates]
+  expect_returns(files, expected, "--format csv")
+}
+
+test "the returns' CSV has ties and notes, and no formulas" with scenarios {
+  filings = "employer,employee,quarter,regular,life,income,state\nacme,=cy,1,10,10,10,10"
+  statements = "employer,employee,regular,life,income,state"
+  rate_rows = "tax,employer_rate,employee_rate\nincome,0,0\nstate,100,10"
+  note = `"the employee has no statement"`
+  expected = [
+    "employer,form,tax,employee,filed,corrected,change,tax_change,employee_share,cause,note",
+    "acme,Q1,state,,10.00,20.00,10.00,11.00,1.00,,",
+    `"acme","Q1","state","'=cy","10.00","20.00","10.00","","1.00",`
+      + `"regular of 10.00 left out in Q1; or life of 10.00 left out in Q1",`
+      + note,
+    "acme,statement,income,,0.00,10.00,10.00,,,,",
+    `"acme","statement","income","'=cy","0.00","10.00","10.00","","","UNEXPLAINED",` + note,
+    "acme,statement,state,,0.00,20.00,20.00,,,,",
+    `"acme","statement","state","'=cy","0.00","20.00","20.00","","","UNEXPLAINED",` + note,
+    "",
+  ].join("\n")
+  expect_returns([taxes_csv, filings, statements, rate_rows], expected, "--format csv")
+}

@@ -7,7 +7,7 @@ import ./periods { Period }
 import ./reconcile { Line }
 import ./wages { Ceiling, quarter_name }
 
-pub const unexplained = "UNEXPLAINED"
+const unexplained = "UNEXPLAINED"
 
 pub fn explanation(causes: [Cause], year: Ledger) -> Text {
   causes.map(cause => describe(cause, causes, year)).join(" and ")
