@@ -753,6 +753,25 @@ const ann_and_bo_statements = """
   acme,bo,800,,800,800
   """
 
+// Changes one byte of the rates, or cuts them off there.
+test "damaged rates give whole returns or none" (position: u8, new_byte: u8?) with scenarios {
+  var bytes = copy ss_and_futa_rates.bytes
+  index = Int(position) % bytes.size
+  if new_byte is some(byte) { bytes[index] = byte } else { bytes.truncate(index) }
+  with_tool(() => {
+    write_file("taxes", ss_and_futa)
+    write_file("filings", ann_and_bo_filings)
+    write_file("statements", ann_and_bo_statements)
+    write_file("rates", bytes)
+    outcome = run_command("{all_files} --returns rates")
+    if outcome.exit_code == 2 {
+      expect outcome.stdout == "" and outcome.stderr.starts_with("reconcile: rates:")
+    } else {
+      expect outcome.exit_code == 1 and outcome.stdout.ends_with("3 corrections, 0 unexplained.\n")
+    }
+  })
+}
+
 test "an empty rate is refused with its file and line" with scenarios {
   rate_rows = "tax,employer_rate,employee_rate\nss,6.2,6.2\nfuta,0.6,\n"
   stderr = "reconcile: rates.csv:3: employee_rate: expected a percentage from 0 to 100"

@@ -1,8 +1,11 @@
 // Runs whole payrolls from the model, and compares all that's printed with the model's figures.
 import csv
+import ./amended
 import ./ledger { Form }
 import ./model { Case, Tax }
+import ./money { plain, signed }
 import ./payroll { Payroll }
+import ./rates
 
 // Two employers can use the same id.
 type Employer = acme | zinc
@@ -50,8 +53,9 @@ fn years_of(staff: Staff) -> List<Year> {
 
 fn Year.wrong(self) -> List<Figure> { @figures.filter(figure => figure.filed != figure.right) }
 
-// Returns what the program prints, and whether it says that anything needs correcting.
-fn run(staff: Staff, format: Format) -> (Text, Bool) {
+// Returns what the program prints, and whether it says that anything needs correcting. With rates,
+// it prints amended returns.
+fn run(staff: Staff, format: Format, prices: Prices? = none) -> (Text, Bool) {
   var filings = List<Text>(), statements = "unit,{model.statement_headings}"
   for id in reverse Id.all {
     for employer in reverse Employer.all {
@@ -68,8 +72,14 @@ fn run(staff: Staff, format: Format) -> (Text, Bool) {
   var read = Payroll.new(), output = ""
   read.read_filings(model.filing_headings + filings.join(""), tax_table)
   read.read_statements(statements, tax_table)
-  needs_correction =
-    write(read.sorted_employees(), tax_table, format, bytes => output.add(bytes.utf8_lossy()))
+  employees = read.sorted_employees()
+  needs_correction = if prices is some(given) {
+    rate_table = rates.read_table(given.csv(), tax_table)
+    amended.write(employees, tax_table, rate_table, format, bytes => output.add(bytes.utf8_lossy()))
+  } else {
+    write(employees, tax_table, format, bytes => output.add(bytes.utf8_lossy()))
+  }
+
   (output, needs_correction)
 }
 
@@ -109,16 +119,20 @@ test "the report has the same, with each employer's totals" (staff: Staff) {
     }
   }
 
-  wrong = years.flat_map(year => year.wrong())
-  employees = (years.size / 3).with_noun("employee", "employees")
-  corrections = wrong.size.with_noun("correction", "corrections")
-  unexplained = wrong.count(figure => figure.reasons.is_empty())
-  expected.push("{employees} checked, {corrections}, {unexplained} unexplained.")
+  expected.push(last_line(years))
 
   // The examples in main.tests check how the columns line up.
   (output, needs_correction) = run(staff, :text)
   expect output.lines().map(line => line.words().list().join(" ")) == expected
-  expect needs_correction == not wrong.is_empty()
+  expect needs_correction == years.any(year => not year.wrong().is_empty())
+}
+
+fn last_line(years: [Year]) -> Text {
+  wrong = years.flat_map(year => year.wrong())
+  employees = (years.size / 3).with_noun("employee", "employees")
+  corrections = wrong.size.with_noun("correction", "corrections")
+  unexplained = wrong.count(figure => figure.reasons.is_empty())
+  "{employees} checked, {corrections}, {unexplained} unexplained."
 }
 
 fn employee_lines(year: Year) -> List<Text> {
@@ -168,4 +182,165 @@ fn gap_of(figures: [Figure]) -> Text {
 
   parts = "explained {money.signed(explained)}, unexplained {money.signed(gap - explained)}"
   "gap {money.signed(gap)} ({parts})"
+}
+
+// The rest is a plain model of the amended returns. Its rates are in millionths.
+type Millionths = Int where 0 <= it <= 1_000_000
+data Price { employer: Millionths, employee: Millionths }
+
+// By tax. Only zinc may have rates of its own.
+data Prices { shared: [Price; 3], zinc: [Price?; 3] }
+
+fn Prices.of_year(self, year: Year) -> Price {
+  own = if year.employer is :zinc { @zinc[Int(year.tax)] } else { none }
+  own else @shared[Int(year.tax)]
+}
+
+fn Prices.csv(self) -> Text {
+  var text = "employer,tax,employer_rate,employee_rate\n"
+  for tax in Tax.all {
+    if @zinc[Int(tax)] is some(own) { text.add("zinc,{tax},{own.cells(",")}\n") }
+    text.add(",{tax},{@shared[Int(tax)].cells(",")}\n")
+  }
+
+  text
+}
+
+fn Price.cells(self, separator: Str) -> Text {
+  [@employer, @employee]
+    .map(rate => (F64(rate) / 10_000).to_fixed(4).without_trailing_zeros())
+    .join(separator)
+}
+
+// The rounded tax on these years' changes through a quarter, less that on the changes before it.
+fn tax_in(quarter: Int, years: [Year], rate: Int) -> Int {
+  through = [quarter, quarter + 1].map(count => {
+    change = years.sum(year => year.figures[..count].sum(figure => figure.right - figure.filed))
+    change.mul_div(rate, 1_000_000, :half_up) else panic("the model's amounts are small")
+  })
+
+  through[1] - through[0]
+}
+
+// `years` are those of all of one employer's employees under one tax. `form` is 4 for statements.
+data Section { form: Int, years: List<Year>, price: Price }
+
+fn sections_of(years: [Year], employer: Employer, prices: Prices) -> List<Section> {
+  var sections = List<Section>()
+  for form in 0..5 {
+    for tax in Tax.all {
+      own = years.filter(year => year.employer == employer and year.tax == tax)
+      first = own.first() else continue
+      sections.push(Section { form, years: own, price: prices.of_year(first) })
+    }
+  }
+
+  sections.filter(section => not section.corrected().is_empty())
+}
+
+fn Section.corrected(self) -> List<Year> {
+  @years.filter(year => year.figures[@form].filed != year.figures[@form].right)
+}
+
+fn Section.filed(self) -> Int { @years.sum(year => year.figures[@form].filed) }
+
+fn Section.right(self) -> Int { @years.sum(year => year.figures[@form].right) }
+
+fn Section.tax(self) -> Int { tax_in(@form, @years, @price.employer + @price.employee) }
+
+fn Section.share(self, year: Year) -> Int { tax_in(@form, [year], @price.employee) }
+
+fn Section.shares(self) -> Int { @years.sum(year => @share(year)) }
+
+fn Section.csv_rows(self) -> List<List<Text>> {
+  key: List<Text> = [@years[0].employer.name, titles[@form], @years[0].tax.name]
+  var totals =
+    key + ["", plain(@filed()), plain(@right()), plain(@right() - @filed()), "", "", "", ""]
+  if @form < 4 {
+    totals[7] = plain(@tax())
+    totals[8] = plain(@shares())
+  }
+
+  var rows: List<List<Text>> = [totals]
+  for year in @corrected() {
+    ordinary = csv_row(year, year.figures[@form])
+    share = if @form < 4 { plain(@share(year)) } else { "" }
+    rows.push(key + ordinary[1..2] + ordinary[4..7] + ["", share] + ordinary[7..])
+  }
+
+  rows
+}
+
+test "the returns' CSV has each correction once, with the model's tax" (
+  staff: Staff,
+  prices: Prices,
+) {
+  years = years_of(staff)
+  sections = Employer.all.flat_map(employer => sections_of(years, employer, prices))
+  (output, needs_correction) = run(staff, :csv, prices)
+  expect csv.rows(output, ',')[1..] == sections.flat_map(section => section.csv_rows())
+  expect needs_correction == not sections.is_empty()
+}
+
+fn Section.lines(self) -> List<Text> {
+  var heading = "{@years[0].employer} / {titles[@form]} / {@years[0].tax}"
+  var figures = "wages {grouped(@filed())} -> {grouped(@right())}"
+  if @form < 4 {
+    heading.add(" at {@price.cells("% + ")}%")
+    figures.add(", tax {signed(@tax())} (employer {signed(@tax() - @shares())},")
+    figures.add(" employees {signed(@shares())})")
+  }
+
+  doubtful =
+    @corrected().count(year => year.figures[@form].reasons.is_empty() or year.note is not none)
+  var lines: List<Text> = [heading, "{figures}, {doubtful} to check"]
+  for year in @corrected() {
+    figure = year.figures[@form]
+    share = if @form < 4 { " {signed(@share(year))}" } else { "" }
+    rows = "{correction(year.id.name, figure.filed, figure.right)}{share} {figure.cause("\nor ")}"
+    for row in rows.lines() { lines.push(row) }
+    if year.note is some(note) { lines.push("note: {note}") }
+  }
+
+  lines + [""]
+}
+
+// What an employee comes to is worked out from the whole year, with no regard to its quarters.
+fn settlement_lines(years: [Year], sections: [Section], prices: Prices) -> List<Text> {
+  changes = sections.filter(section => section.form < 4).map(section => section.tax())
+  owed = changes.filter(change => change > 0).sum()
+  var lines: List<Text> = [
+    "Totals for {years[0].employer}",
+    "owed {grouped(owed)}, overpaid {grouped(owed - changes.sum())}",
+  ]
+  for id in Id.all {
+    net = years.filter(year => year.id == id).sum(year => {
+      change = year.figures[4].right - year.figures[..4].sum(figure => figure.filed)
+      change.mul_div(prices.of_year(year).employee, 1_000_000, :half_up) else panic("it's small")
+    })
+
+    if net > 0 { lines.push("collect from {id} {grouped(net)}") }
+    if net < 0 { lines.push("repay {id} {grouped(-net)}") }
+  }
+
+  lines + [""]
+}
+
+test "the returns' report has the same, with what each employer settles" (
+  staff: Staff,
+  prices: Prices,
+) {
+  years = years_of(staff)
+  var expected = List<Text>()
+  for employer in Employer.all {
+    sections = sections_of(years, employer, prices)
+    if sections.is_empty() { continue }
+    expected.append(sections.flat_map(section => section.lines()))
+    own = years.filter(year => year.employer == employer)
+    expected.append(settlement_lines(own, sections, prices))
+  }
+
+  expected.push(last_line(years))
+  (output, _) = run(staff, :text, prices)
+  expect output.lines().map(line => line.words().list().join(" ")) == expected
 }
