@@ -1,11 +1,11 @@
 // Sorts an employer's corrections into amended returns, and works out the tax on each.
 import arrays
 import ./ledger { Form, Ledger }
-import ./levy { is_rounded_to_date, rounded_tax }
+import ./levy { rounded_tax }
 import ./money { Cents }
 import ./rates { Rates }
 import ./reconcile { Line, Reconciliation }
-import ./wages { Quarter, Quarterly }
+import ./wages
 import ./wording
 
 // One correction, with the employee's share of its tax. `reasons` are the line's explanations.
@@ -17,9 +17,11 @@ pub fn Row.needs_checking(self) -> Bool { not @line.is_explained() or @note is n
 pub type Section {
   pub readonly filed: Cents = 0,
   pub readonly corrected: Cents = 0,
+  shares: Cents = 0,
   pub readonly rows: List<Row> = [],
 }
   claim @corrected - @filed == @rows.sum(row => row.line.corrected - row.line.filed)
+  claim @shares == @rows.sum(row => row.share)
 
 pub fn Section.change(self) -> Cents { @corrected - @filed }
 
@@ -34,15 +36,14 @@ spec fn is_added(before: Section, employee: Str, line: Line, after: Section) -> 
     }
 }
 
-spec fn Section.shares(self) -> Int { @rows.sum(row => row.share) }
-
 fn Section.add(edit self, employee: Str, year: Ledger, line: Line, share: Cents) {
   claim is_added(old self, employee, line, self)
-  claim @shares() == (old self).shares() + if line.filed == line.corrected { 0 } else { share }
+  claim @shares == (old self).shares + if line.filed == line.corrected { 0 } else { share }
 
   @filed += line.filed
   @corrected += line.corrected
   if not line.needs_correction() { return }
+  @shares += share
   reasons = wording.reasons(line, year)
   @rows.push(Row { employee, line, share, reasons, note: wording.note(year) })
 }
@@ -68,8 +69,8 @@ pub fn Amendment.add(edit self, employee: Str, year: Ledger, reconciled: Reconci
   // The employee's shares so far, to any quarter's end, are the rounded tax on their changes so
   // far.
   claim every quarter in 0..4 {
-    @quarters[..quarter + 1].sum(section => section.shares())
-      == (old @quarters)[..quarter + 1].sum(section => section.shares()) + rounded_tax(
+    @quarters[..quarter + 1].sum(section => section.shares)
+      == (old @quarters)[..quarter + 1].sum(section => section.shares) + rounded_tax(
         reconciled.quarters[..quarter + 1].sum(line => line.corrected - line.filed),
         @rates.employee,
       )
@@ -105,14 +106,14 @@ fn Amendment.charges(self) -> [Charge; 4] {
 
   // The employer's share and those on the rows add up to the tax.
   claim every quarter, charge in result {
-    charge.employees == @quarters[quarter].shares()
+    charge.employees == @quarters[quarter].rows.sum(row => row.share)
       and charge.employer + charge.employees == charge.total
   }
 
   changes = arrays.map(@quarters, section => section.change())
   totals = levy.by_quarter(changes, @rates.employer + @rates.employee)
   arrays.map(wages.quarters, quarter => {
-    employees = @quarters[quarter].rows.sum(row => row.share)
+    employees = @quarters[quarter].shares
     Charge { total: totals[quarter], employer: totals[quarter] - employees, employees }
   })
 }
@@ -120,17 +121,51 @@ fn Amendment.charges(self) -> [Charge; 4] {
 // Corrected statements are listed like a return, but have no charge.
 pub data Return { form: Form, tax: Str, rates: Rates, section: read Section, charge: Charge? }
 
+pub spec fn Return.tax_change(self) -> Int { @charge?.total else 0 }
+
+fn Amendment.section(self, form: Form) -> read Section {
+  if form is :filing(quarter) { @quarters[quarter] } else { @statement }
+}
+
 fn Amendment.returns(self) -> List<Return> {
   from self
 
-  var all = List<Return>()
-  for quarter, charge in @charges() {
-    section = @quarters[quarter]
-    all.push(Return { form: :filing(quarter), tax: @tax, rates: @rates, section, charge })
+  // A form is listed once if it has a correction, and otherwise not at all.
+  claim every found in result { found.section == @section(found.form) }
+  claim every form: Form {
+    result.count(found => found.form == form) == if @section(form).rows.is_empty() { 0 } else { 1 }
   }
 
-  all.push(Return { form: :statement, tax: @tax, rates: @rates, section: @statement, charge: none })
+  // Each return has its own quarter's tax, and the statements have none.
+  claim every found in result {
+    if found.form is :filing(quarter) {
+      found.charge == @charges()[quarter]
+    } else {
+      found.charge is none
+    }
+  }
+
+  // Those that are listed add up to the tax on the year's whole change in wages, rounded once.
+  claim result.sum(found => found.tax_change()) == rounded_tax(
+    @quarters.sum(section => section.corrected - section.filed),
+    @rates.employer + @rates.employee,
+  )
+
+  charges = @charges()
+  all = [
+    @on_form(:filing(0), charges[0]),
+    @on_form(:filing(1), charges[1]),
+    @on_form(:filing(2), charges[2]),
+    @on_form(:filing(3), charges[3]),
+    @on_form(:statement, none),
+  ]
   all.filter(found => not found.section.rows.is_empty())
+}
+
+fn Amendment.on_form(self, form: Form, charge: Charge?) -> Return {
+  from self
+
+  Return { form, tax: @tax, rates: @rates, section: @section(form), charge }
 }
 
 // Returns those that have a correction, by form and then in the order of `amendments`.

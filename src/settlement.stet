@@ -5,11 +5,9 @@ import ./returns { Charge, Return }
 // Rises and falls are never netted, since they go to different agencies.
 pub data Settlement { owed: Cents, overpaid: Cents }
 
-spec fn tax_change(found: Return) -> Int { found.charge?.total else 0 }
-
 pub fn with_agencies(amended: [Return]) -> Settlement {
-  claim result.owed == amended.sum(found => max(tax_change(found), 0))
-  claim result.overpaid == amended.sum(found => max(-tax_change(found), 0))
+  claim result.owed == amended.sum(found => max(found.tax_change(), 0))
+  claim result.overpaid == amended.sum(found => max(-found.tax_change(), 0))
 
   var settlement = Settlement { owed: 0, overpaid: 0 }
   for found in amended {
