@@ -28,3 +28,15 @@ code=0
 test "$code" = 1
 test "$(grep -c 'benefit7 of 7.00 left out in Q1$' out)" = 10000
 tail -n 1 out | grep -qxF '50,000 employees checked, 20,000 corrections, 10,000 unexplained.'
+
+# With one employer, all the corrections are held until its returns are printed.
+for file in filings statements; do sed 's/^firm[0-9]*/firm/' $file > one_$file; done
+printf 'tax,employer_rate,employee_rate\nincome,1.45,1.45\nstate,2.7,0.07\n' > rates
+code=0
+"$PROGRAM" taxes one_filings one_statements --returns rates > out || code=$?
+test "$code" = 1
+test "$(grep -c 'benefit7 of 7.00 left out in Q1$' out)" = 10000
+test "$(grep -c '^  collect from person[0-9]* 0.10$' out)" = 5000
+grep -qF 'tax -34.62 (employer -34.62, employees 0.00), 5,000 to check' out
+grep -qxF '  owed 1,984.50, overpaid 70.87' out
+tail -n 1 out | grep -qxF '50,000 employees checked, 20,000 corrections, 10,000 unexplained.'
