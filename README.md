@@ -54,6 +54,48 @@ They're UTF-8 CSV with headings, and cover one year. Amounts are dollars and who
 - **Voided checks.** Give a void its own row, in the quarter when it was voided. Put the quarter that paid the check in `voids`, the pay as negative amounts, and under each tax the change that it made to this filing, if any. Leave the check in the pay of the quarter that paid it, even if that filing was amended, since the correction takes it off there. Voids that take off more than that row paid are refused.
 - **Pre-tax deductions** are a category with negative amounts, marked `yes` for the taxes that they reduce.
 
+## Amended returns
+`--returns RATES` prints the same corrections as amended returns, with the tax that's owed or overpaid. The exit codes are the same.
+
+    tmp/reconcile example/taxes.csv example/filings.csv example/statements.csv --returns example/rates.csv
+
+```
+acme / Q1 / social_security at 6.2% + 6.2%
+  wages 24,000.00 -> 24,150.00, tax +18.60 (employer +9.30, employees +9.30), 0 to check
+  ann  15,000.00  ->  15,150.00  +150.00  +9.30  group_life of 150.00 left out in Q1
+
+acme / Q2 / futa at 0.6% + 0%
+  wages 7,000.00 -> 0.00, tax -42.00 (employer -42.00, employees 0.00), 0 to check
+  bo  7,000.00  ->  0.00  -7,000.00  0.00  ceiling restarted after the Q2 transfer from ohio to texas
+
+acme / Q3 / social_security at 6.2% + 6.2%
+  wages 14,000.00 -> 12,000.00, tax -248.00 (employer -124.00, employees -124.00), 0 to check
+  cy  14,000.00  ->  12,000.00  -2,000.00  -124.00  Q3 check of 2,000.00 voided in Q4 but still counted in Q3
+
+acme / Q4 / social_security at 6.2% + 6.2%
+  wages 15,012.34 -> 17,000.00, tax +246.47 (employer +123.24, employees +123.23), 1 to check
+  cy   10,000.00  ->  12,000.00  +2,000.00  +124.00  Q3 check of 2,000.00 voided in Q4 and taken off Q4
+  dee   5,012.34  ->   5,000.00     -12.34    -0.77  UNEXPLAINED
+
+Totals for acme
+  owed 265.07, overpaid 290.00
+  collect from ann 9.30
+  repay dee 0.77
+
+4 employees checked, 5 corrections, 1 unexplained.
+```
+
+RATES is CSV like the other files, with `tax`, `employer_rate`, `employee_rate` and optionally `employer`. Rates are percentages from 0 to 100 with up to four decimals, and can't be empty. An employer's own row beats the one that names none. Every employer in the filings or statements needs a rate for every tax.
+
+- **A return** is one employer, quarter and tax with a correction. Its heading has the employer's rate first, and its wages cover all the employer's employees. A row's last amount is the employee's share. Corrected statements are listed too, but carry no tax.
+- **Every correction counts,** explained or not. "To check" counts the rows that are UNEXPLAINED or have a note.
+- **Tax is rounded to the cent,** with halves away from zero, on the year so far: a quarter's amount is the rounded tax on the changes through that quarter, less the rounded tax on those before it. A return's tax uses the employer's total changes and both rates, and an employee's share uses their own changes and the employee rate. The employer's share is the rest, so it bears the odd cents.
+- **Owed and overpaid** add up the returns whose tax rises and falls, and are never netted. An employee's shares are netted over all quarters and taxes.
+
+With `--format csv`, the columns are `employer,form,tax,employee,filed,corrected,change,tax_change,employee_share,cause,note`. Each return has a row of totals with no employee, and then its corrections, so filter on `employee` before you add up a column.
+
+An employer's corrections are held until its returns are printed. 350,000 of them for one employer take about 270 MB.
+
 ## The causes that it tries
 - A taxable category was left out, or an exempt one was counted, in a quarter or for the year.
 - The ceiling restarted after a transfer or at a quarter's start, or each unit kept its own.
@@ -87,6 +129,14 @@ Proved, for the totals:
 - Adding an employee under an employer and a tax adds each of their figures to those totals, and changes no other employer's or tax's.
 - Each employer's explained and unexplained differences add up to its gap, under each tax.
 
+Proved, for an employer's amended returns under one tax:
+- Adding an employee adds their wages to each form's. Each of their corrections gets exactly one row, on its own form, with the same figures and causes, and no other row changes.
+- At each quarter's end, the returns so far add up to the tax on the employer's changes so far, rounded once, and so do each employee's shares on theirs. So the year's tax and shares don't depend on which quarters the changes are in.
+- The employer's share and those on the rows add up exactly to each return's tax.
+- A form is listed once if it has a correction, and otherwise not at all. Those that are listed carry all of the year's tax, and the statements none.
+
+Proved, for the returns that an employer's totals are given: owed is the sum of those whose tax rises, and overpaid of those whose tax falls.
+
 Checked on every run: a cause is named only after recomputing with it has reproduced the filed figure. It's proved that no cause skips that check.
 
 Only tested:
@@ -95,6 +145,8 @@ Only tested:
 - Where the statement's taxable pay differs, noticing that, which part is extra pay, putting it in the quarter that's tried, and the rest of choosing a unit and a quarter. If there are voids too, which voided checks the statement still has when it's over by anything but one whole check or all, and so the year's pay.
 - What each cause does to the recomputation, and finding the transfers.
 - That the search finds a cause, stops at three new ones and names the likeliest. It can miss one: if an earlier quarter fits a wrong cause by coincidence, a later figure may stay UNEXPLAINED. A void with no row takes its amount from the figures, so its only evidence is the other quarter, and that it's at least 1.00 and no quarter is used twice is only tested.
-- That every employee is reconciled once under each tax and added to their own employer's totals, the printing, and the exit codes.
+- Reading the rates, choosing an employer's, and refusing a missing one.
+- Gathering and sorting the returns of all taxes, the words for their causes and notes, the count to check, and whom to collect from or repay.
+- That every employee is reconciled once under each tax and added to their own employer's totals and returns, the printing, and the exit codes.
 
-The tests use examples, generated payrolls, and a separate model of a payroll system with planted faults. The model has three taxes, a transfer, a pre-tax deduction, up to three voids, and statements whose pay differs from the filings'. Both output formats are compared with its figures, for up to six employees of two employers. A second model has extra pay in any quarter, and quarters with no row.
+The tests use examples, generated payrolls, and a separate model of a payroll system with planted faults. The model has three taxes, a transfer, a pre-tax deduction, up to three voids, and statements whose pay differs from the filings'. Both output formats are compared with its figures, for up to six employees of two employers, and so are the amended returns, at any rates. A second model has extra pay in any quarter, and quarters with no row.

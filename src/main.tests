@@ -176,9 +176,10 @@ const readme: [u8] = embed "../README.md"
 const example_files = embed "../example/"
 
 test "the README shows what its example prints" with scenarios {
+  options = each("", "--returns rates.csv")
   with_tool(() => {
     for (name, contents) in example_files { write_file(name, contents) }
-    outcome = run_command("taxes.csv filings.csv statements.csv")
+    outcome = run_command("taxes.csv filings.csv statements.csv {options}")
     expect outcome.exit_code == 1 and readme.contains("```\n{outcome.stdout}```")
   })
 }
