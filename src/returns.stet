@@ -1,11 +1,10 @@
 // Sorts an employer's corrections into amended returns, and works out the tax on each.
-import arrays
 import ./ledger { Form, Ledger }
 import ./levy { rounded_tax }
 import ./money { Cents }
 import ./rates { Rates }
 import ./reconcile { Line, Reconciliation }
-import ./wages
+import ./wages { Quarterly }
 import ./wording
 
 // One correction, with the employee's share of its tax. `reasons` are the line's explanations.
@@ -78,7 +77,8 @@ pub fn Amendment.add(edit self, employee: Str, year: Ledger, reconciled: Reconci
 
   claim @rates == old @rates and @tax == old @tax
 
-  changes = arrays.map(reconciled.quarters, line => line.change())
+  var changes: Quarterly = [0; 4]
+  for quarter, line in reconciled.quarters { changes[quarter] = line.change() }
   shares = levy.by_quarter(changes, @rates.employee)
   for quarter, line in reconciled.quarters {
     @quarters[quarter].add(employee, year, line, shares[quarter])
@@ -110,12 +110,20 @@ fn Amendment.charges(self) -> [Charge; 4] {
       and charge.employer + charge.employees == charge.total
   }
 
-  changes = arrays.map(@quarters, section => section.change())
+  var changes: Quarterly = [0; 4]
+  for quarter, section in @quarters { changes[quarter] = section.change() }
   totals = levy.by_quarter(changes, @rates.employer + @rates.employee)
-  arrays.map(wages.quarters, quarter => {
-    employees = @quarters[quarter].shares
-    Charge { total: totals[quarter], employer: totals[quarter] - employees, employees }
-  })
+  [
+    @quarters[0].split(totals[0]),
+    @quarters[1].split(totals[1]),
+    @quarters[2].split(totals[2]),
+    @quarters[3].split(totals[3]),
+  ]
+}
+
+// The employer bears the odd cents.
+fn Section.split(self, total: Cents) -> Charge {
+  Charge { total, employer: total - @shares, employees: @shares }
 }
 
 // Corrected statements are listed like a return, but have no charge.
