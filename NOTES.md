@@ -1,7 +1,7 @@
 # Notes
 
 ## Open questions
-None.
+- May a slip stand if it's over the ceiling? By the words of `--tolerance`, a year filed and stated as 7,000.02 under a ceiling of 7,000 could. But its wages would then count as corrected, against rule 4. So for now a year doesn't stand if a quarter, the year so far or the statement was filed over the ceiling, and it's corrected as usual.
 
 ## Rules that must always hold
 1. Every amount is a whole number of cents. Wages are never rounded. Tax is, to the cent, with halves away from zero.
@@ -15,6 +15,8 @@ None.
 9. Under each tax, the year's returns add up to the tax on the employer's whole change in wages, rounded once, and so do each employee's shares on theirs. Moving wages between quarters never costs anyone a cent.
 10. The employer's and employees' shares add up exactly to each return's tax.
 11. Every correction in the ordinary report appears exactly once in the returns, with the same figures and causes.
+12. A correction that's larger than the tolerance, or has a cause or a note, is never left out.
+13. The same years stand in the ordinary report and in the returns.
 
 ## Other rules
 - Where the pay itself differs, the statement's pay by category is the year's pay. Its taxable wages are recomputed like any other figure, and may be corrected too.
@@ -43,3 +45,6 @@ None.
 - Returns are sorted by employer, then Q1 to Q4 and statement, then the table's order of taxes, then employee. A return whose corrections cancel is still listed.
 - A note is about an employee's year under one tax, so in the returns it's repeated on each of those rows, and each counts as one to check.
 - An employer whose only corrections are to statements still has totals, of zero.
+- With `--tolerance`, an employee's year under one tax stands as filed if its gap is zero, it has no note, each of its corrections is UNEXPLAINED and no larger than the tolerance, and it isn't over the ceiling. It stands whole or not at all, and then has no corrections and no tax.
+- The count "within tolerance" is of years, so an employee can count once for each tax. A year that was right anyway isn't counted.
+- A tolerance is read like an amount in a file, except that it can't be empty or negative. Zero is accepted, and lets nothing stand.
