@@ -14,7 +14,13 @@ pub fn Line.is_explained(self) -> Bool { not @explanations.is_empty() }
 
 pub fn Line.change(self) -> Cents { @corrected - @filed }
 
-pub type Reconciliation { pub readonly quarters: [Line; 4], pub readonly statement: Line }
+fn Line.as_filed(self) -> Line { Line { form: @form, filed: @filed, corrected: @filed } }
+
+pub type Reconciliation {
+  pub readonly quarters: [Line; 4],
+  pub readonly statement: Line,
+  pub readonly stands: Bool = false,  // It had slips, which were left as filed.
+}
   // After the corrections, the quarters add up to the statement.
   claim @quarters.sum(line => line.corrected) == @statement.corrected
   claim every quarter in 0..4 { @quarters[quarter].form == :filing(quarter) }
@@ -115,6 +121,18 @@ fn line_for(year: Ledger, form: Form, corrected: Quarterly, earlier: Findings) -
   }
 
   line
+}
+
+// Returns the year with no corrections, and its filed figures on both sides.
+pub fn Reconciliation.as_filed(self) -> Reconciliation {
+  require @gap() == 0
+
+  [first, second, third, fourth] = @quarters
+  Reconciliation {
+    quarters: [first.as_filed(), second.as_filed(), third.as_filed(), fourth.as_filed()],
+    statement: @statement.as_filed(),
+    stands: true,
+  }
 }
 
 // The original gap: how much more the four filings reported than the statement did.

@@ -31,6 +31,12 @@ pub spec fn stays_within(taxable: Quarterly, ceiling: Ceiling?) -> Bool {
   }
 }
 
+// Returns whether a quarter is over the ceiling, or the year so far is at a quarter's end.
+pub fn exceeds(taxable: Quarterly, ceiling: Ceiling?) -> Bool {
+  limit = ceiling else return false
+  quarters.any(quarter => taxable[quarter] > limit or taxable[..quarter + 1].sum() > limit)
+}
+
 // A quarter's taxable wages are what it adds to the year's. They're negative if it takes back pay
 // that an earlier quarter was taxed on.
 pub fn taxable_by_quarter(pay: Quarterly, ceiling: Ceiling?) -> Quarterly {
