@@ -11,6 +11,7 @@ import ./report { Format }
 import ./returns { Amendment, Return, Row }
 import ./settlement
 import ./taxes { Table }
+import ./tolerance { Tolerance }
 import ./totals { Totals }
 import ./wording
 
@@ -19,6 +20,7 @@ pub fn write<E>(
   employees: [Employee],
   tax_table: Table,
   rate_table: RateTable,
+  limit: Tolerance?,
   format: Format,
   add: fn([u8]) fails E,
 ) -> Bool {
@@ -27,7 +29,7 @@ pub fn write<E>(
   var totals = Totals.new()
   for staff in employees.chunks_by(employee => employee.employer[..]) {
     employer = staff[0].employer
-    amendments = amend(staff, tax_table, rate_table, edit totals)
+    amendments = amend(staff, tax_table, rate_table, limit, edit totals)
     amended = returns.in_order(amendments)
     for found in amended {
       match format {
@@ -39,7 +41,10 @@ pub fn write<E>(
     if format is :text and not amended.is_empty() { add(employer_totals(employer, amended)) }
   }
 
-  if format is :text { add(totals.summary(employees.size)) }
+  if format is :text {
+    add(totals.summary(employees.size, has_tolerance: limit is not none))
+  }
+
   totals.correction_count > 0
 }
 
@@ -48,6 +53,7 @@ fn amend(
   staff: [Employee],
   tax_table: Table,
   rate_table: RateTable,
+  limit: Tolerance?,
   edit totals: Totals,
 ) -> List<Amendment> {
   employer = staff[0].employer
@@ -60,7 +66,7 @@ fn amend(
 
   for employee in staff {
     for tax_index, year in placement.ledgers(employee, tax_table) {
-      reconciled = reconcile.reconcile(year)
+      reconciled = tolerance.apply(limit, year, reconcile.reconcile(year))
       totals.add(employer, year.tax.name, reconciled)
       amendments[tax_index].add(employee.id, year, reconciled)
     }

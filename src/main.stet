@@ -8,6 +8,7 @@ import ./rates { RateTable }
 import ./report
 import ./sheet
 import ./taxes { Table }
+import ./tolerance { Tolerance }
 
 // Reconciles a year's quarterly wage filings with the annual employee statements, and prints
 // corrections by employee and quarter. It exits with 0 if there are none, and with 1 if there are.
@@ -17,6 +18,7 @@ data Options {
   statements: cli.File,           // CSV of pay and taxable wages for the year, by employee
   format: report.Format = :text,  // a report to read, or a row for each correction
   returns: cli.File?,             // print amended returns, with their tax at the rates in this CSV
+  tolerance: Text?,               // let unexplained slips of up to this much stand, as in 0.05
 }
 
 Options is cli.Cli {
@@ -24,7 +26,8 @@ Options is cli.Cli {
   filings as "FILINGS",
   statements as "STATEMENTS",
   format as "--format",
-  returns as "--returns RATES"
+  returns as "--returns RATES",
+  tolerance as "--tolerance AMOUNT"
 }
 
 type Failure = bad_input(Text) | lost_output(Text)
@@ -49,8 +52,15 @@ fn read_rates(file: cli.File, tax_table: Table, employees: [Employee]) -> RateTa
   rate_table
 }
 
+fn read_tolerance(text: Str) -> Tolerance {
+  expected = "dollars and whole cents from zero up, such as 0.05"
+  tolerance.parse(text)
+    else fail Failure.bad_input("--tolerance: expected {expected}, but found \"{text}\"")
+}
+
 // Returns whether anything needs correcting. Nothing is printed until all the input is accepted.
 fn run(options: Options) -> Bool {
+  limit = options.tolerance.map(text => read_tolerance(text))
   tax_table = taxes.read_table(read(options.taxes)) catch sheet.Mistake(mistake) {
     fail mistake_in(options.taxes, mistake)
   }
@@ -69,8 +79,8 @@ fn run(options: Options) -> Bool {
   var needs_correction = false
   io.with_stdout(add => {
     needs_correction = match rate_table {
-      some(given) => amended.write(employees, tax_table, given, options.format, add)
-      none => report.write(employees, tax_table, options.format, add)
+      some(given) => amended.write(employees, tax_table, given, limit, options.format, add)
+      none => report.write(employees, tax_table, limit, options.format, add)
     }
   }) catch e {
     fail Failure.lost_output("the output is incomplete: {e.text()}")

@@ -63,6 +63,7 @@ fn World.corrections(self, statements: Str, filed: fn(Tax, Int) -> Int) -> List<
   _ = report.write(
     payroll.sorted_employees(),
     tax_table,
+    none,
     :csv,
     bytes => output.add(bytes.utf8_lossy()),
   )

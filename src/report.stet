@@ -7,6 +7,7 @@ import ./payroll { Employee }
 import ./placement
 import ./reconcile { Line, Reconciliation }
 import ./taxes { Table }
+import ./tolerance { Tolerance }
 import ./totals { Totals }
 import ./wording
 
@@ -16,6 +17,7 @@ pub type Format = text | csv
 pub fn write<E>(
   employees: [Employee],
   tax_table: Table,
+  limit: Tolerance?,
   format: Format,
   add: fn([u8]) fails E,
 ) -> Bool {
@@ -24,7 +26,7 @@ pub fn write<E>(
   var totals = Totals.new()
   for employee in employees {
     for year in placement.ledgers(employee, tax_table) {
-      reconciled = reconcile.reconcile(year)
+      reconciled = tolerance.apply(limit, year, reconcile.reconcile(year))
       totals.add(employee.employer, year.tax.name, reconciled)
       if reconciled.corrections().is_empty() { continue }
       match format {
@@ -34,7 +36,10 @@ pub fn write<E>(
     }
   }
 
-  if format is :text { add(totals.sections() + totals.summary(employees.size)) }
+  if format is :text {
+    add(totals.sections() + totals.summary(employees.size, has_tolerance: limit is not none))
+  }
+
   totals.correction_count > 0
 }
 

@@ -75,9 +75,16 @@ fn run(staff: Staff, format: Format, prices: Prices? = none) -> (Text, Bool) {
   employees = read.sorted_employees()
   needs_correction = if prices is some(given) {
     rate_table = rates.read_table(given.csv(), tax_table)
-    amended.write(employees, tax_table, rate_table, format, bytes => output.add(bytes.utf8_lossy()))
+    amended.write(
+      employees,
+      tax_table,
+      rate_table,
+      none,
+      format,
+      bytes => output.add(bytes.utf8_lossy()),
+    )
   } else {
-    write(employees, tax_table, format, bytes => output.add(bytes.utf8_lossy()))
+    write(employees, tax_table, none, format, bytes => output.add(bytes.utf8_lossy()))
   }
 
   (output, needs_correction)

@@ -1,4 +1,5 @@
 // Lets an employee's year under one tax stand as filed, if all that's wrong with it is small slips.
+import unicode
 import ./ledger { Ledger }
 import ./money { Cents }
 import ./reconcile { Reconciliation }
@@ -6,6 +7,9 @@ import ./wages
 import ./wording
 
 pub type Tolerance = Cents where it >= 0
+
+// Reads an amount that isn't empty or negative.
+pub fn parse(text: Str) -> Tolerance? { Tolerance.of(try money.parse(unicode.trim(text))) }
 
 // Returns the year as both reports show it, given what reconciling it found.
 pub fn apply(tolerance: Tolerance?, year: Ledger, take found: Reconciliation) -> Reconciliation {

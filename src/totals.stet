@@ -66,6 +66,7 @@ pub type Totals {
   accounts: Map<(Text, Text), Account> = Map(),
   pub readonly correction_count: Int = 0,
   unexplained_count: Int = 0,  // Unexplained amounts can cancel out, so they're counted too.
+  standing_count: Int = 0,
 }
   claim every _, account in @accounts { account.explained + account.unexplained == account.gap }
 
@@ -87,6 +88,7 @@ pub fn Totals.add(edit self, employer: Str, tax: Str, reconciled: Reconciliation
   corrections = reconciled.corrections()
   @correction_count += corrections.size
   @unexplained_count += corrections.count(line => not line.is_explained())
+  if reconciled.stands { @standing_count += 1 }
 }
 
 // Shows each employer and tax whose totals change.
@@ -109,8 +111,9 @@ pub fn Totals.sections(self) -> Text {
   text
 }
 
-pub fn Totals.summary(self, employee_count: Int) -> Text {
+pub fn Totals.summary(self, employee_count: Int, has_tolerance: Bool = false) -> Text {
   employees = employee_count.with_noun("employee", "employees")
   corrections = @correction_count.with_noun("correction", "corrections")
-  "{employees} checked, {corrections}, {@unexplained_count.with_commas()} unexplained.\n"
+  standing = if has_tolerance { ", {@standing_count.with_commas()} within tolerance" } else { "" }
+  "{employees} checked, {corrections}, {@unexplained_count.with_commas()} unexplained{standing}.\n"
 }
