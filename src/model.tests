@@ -248,15 +248,18 @@ pub fn Case.right(self, tax: Tax, form: Form) -> Int { @world.figure(tax, @extra
 
 // Extra pay is in Q4, unless a fault happens to look just as if an earlier quarter had it. Every
 // quarter has a row, so that one has to make them all right.
-fn Case.extra_in(self) -> Quarter {
+pub fn Case.extra_in(self) -> Quarter {
   if @world.year_end_pay() == [0; 5] { return 3 }
   wages.quarters.last_where(extra_in => Tax.all.all(tax => wages.quarters.all(quarter => {
     @world.figure(tax, extra_in, [], :filing(quarter)) == @reported(tax, :filing(quarter))
   }))) else 3
 }
 
-// `who` is the employer's and the employee's cells.
-pub fn Case.filing_rows(self, who: Str) -> List<Text> {
+pub fn Case.transfer(self) -> Quarter { @world.transfer }
+
+// `who` is the employer's and the employee's cells. `slip` is typed into the quarter of the
+// transfer, under every tax.
+pub fn Case.filing_rows(self, who: Str, slip: Str = "") -> List<Text> {
   stints = @world.stints()
   var rows = @world.voids().map(void => {
     VoidDates { paid, voided } = void.dates
@@ -265,7 +268,12 @@ pub fn Case.filing_rows(self, who: Str) -> List<Text> {
 
   for index, stint in stints {
     // The quarter of the transfer has its whole figure on its second row.
-    figures = if index == @world.transfer { ",," } else { @figure_cells(:filing(stint.quarter)) }
+    figures = if index == @world.transfer {
+      "{slip},{slip},{slip}"
+    } else {
+      @figure_cells(:filing(stint.quarter))
+    }
+
     rows.push("{who},{stint.quarter + 1},{stint.unit},,{cells(stint.pay)},{figures}\n")
   }
 

@@ -12,15 +12,37 @@ type Employer = acme | zinc
 type Id = ann | bo | cy
 
 // `slip` is typed into the statement under every tax, so that some figures have no explanation.
-data Person { case: Case, slip: Slip }
+// It may be in a filing as well, and then it leaves no gap.
+data Person { case: Case, slip: Slip, is_slip_filed: Bool }
 type Slip = Int where -2 <= it <= 2  // In cents.
 type Staff = [[Person?; 3]; 2]
+type Limit = Int where 0 <= it <= 100_000  // A tolerance, in cents.
+
+// A slip in a filing would move extra pay back to Q4, and the model's cases know nothing of slips.
+fn Person.filed_slip(self) -> Slip {
+  if @is_slip_filed and @case.extra_in() == 3 { @slip } else { 0 }
+}
+
+fn Person.slip_on(self, form: Form) -> Slip {
+  match form {
+    :filing(quarter) => if quarter == @case.transfer() { @filed_slip() } else { 0 }
+    :statement => @slip
+  }
+}
 
 const forms: List<Form> = [:filing(0), :filing(1), :filing(2), :filing(3), :statement]
 const titles: List<Text> = ["Q1", "Q2", "Q3", "Q4", "statement"]
 
 data Figure { title: Text, filed: Int, right: Int, reasons: List<Text> }
-data Year { employer: Employer, id: Id, tax: Tax, figures: List<Figure>, note: Text? }
+
+data Year {
+  employer: Employer,
+  id: Id,
+  tax: Tax,
+  figures: List<Figure>,
+  note: Text?,
+  stands: Bool = false,
+}
 
 // The amounts are the model's. The words are those that the program has for this employee alone,
 // whose causes are checked in model.tests.
@@ -28,10 +50,11 @@ fn year_of(person: Person, employer: Employer, id: Id, tax: Tax) -> Year {
   tax_table = taxes.read_table(model.taxes_csv)
   var alone = person.case.ledger(tax_table, tax)
   alone.stated += person.slip
+  alone.filed[person.case.transfer()] += person.filed_slip()
   lines = reconcile.reconcile(alone).lines()
   figures = List.filled_by(5, index => Figure {
     title: titles[index],
-    filed: person.case.reported(tax, forms[index]) * 100 + if index == 4 { person.slip } else { 0 },
+    filed: person.case.reported(tax, forms[index]) * 100 + person.slip_on(forms[index]),
     right: person.case.right(tax, forms[index]) * 100,
     reasons: lines[index].explanations.map(causes => wording.explanation(causes, alone)),
   })
@@ -39,12 +62,31 @@ fn year_of(person: Person, employer: Employer, id: Id, tax: Tax) -> Year {
   Year { employer, id, tax, figures, note: wording.note(alone) }
 }
 
-fn years_of(staff: Staff) -> List<Year> {
+fn Year.may_stand(self, limit: Limit) -> Bool {
+  if @wrong().is_empty() or @note is not none { return false }
+  var so_far = 0
+  for figure in @figures[..4] {
+    so_far += figure.filed
+    if max(so_far, figure.filed) > @tax.ceiling * 100 { return false }
+  }
+
+  so_far == @figures[4].filed
+    and @wrong()
+      .all(figure => figure.reasons.is_empty() and -limit <= figure.right - figure.filed <= limit)
+}
+
+fn Year.within(self, limit: Limit?) -> Year {
+  if not (limit is some(cents) and @may_stand(cents)) { return self }
+  as_filed = @figures.map(figure => Figure { ..figure, right: figure.filed })
+  Year { ..self, figures: as_filed, stands: true }
+}
+
+fn years_of(staff: Staff, limit: Limit?) -> List<Year> {
   var years = List<Year>()
   for employer in Employer.all {
     for id in Id.all {
       person = staff[Int(employer)][Int(id)] else continue
-      years.append(Tax.all.map(tax => year_of(person, employer, id, tax)))
+      years.append(Tax.all.map(tax => year_of(person, employer, id, tax).within(limit)))
     }
   }
 
@@ -55,13 +97,13 @@ fn Year.wrong(self) -> List<Figure> { @figures.filter(figure => figure.filed != 
 
 // Returns what the program prints, and whether it says that anything needs correcting. With rates,
 // it prints amended returns.
-fn run(staff: Staff, format: Format, prices: Prices? = none) -> (Text, Bool) {
+fn run(staff: Staff, limit: Limit?, format: Format, prices: Prices? = none) -> (Text, Bool) {
   var filings = List<Text>(), statements = "unit,{model.statement_headings}"
   for id in reverse Id.all {
     for employer in reverse Employer.all {
       person = staff[Int(employer)][Int(id)] else continue
       who = "{employer},{id}"
-      filings.append(person.case.filing_rows(who))
+      filings.append(person.case.filing_rows(who, plain(person.filed_slip())))
       statements.add("east,{person.case.statement_row(who)}")
       statements.add("west,{who},,,,,{",{money.plain(person.slip)}".repeat(3)}\n")
     }
@@ -73,26 +115,28 @@ fn run(staff: Staff, format: Format, prices: Prices? = none) -> (Text, Bool) {
   read.read_filings(model.filing_headings + filings.join(""), tax_table)
   read.read_statements(statements, tax_table)
   employees = read.sorted_employees()
+  allowed = limit.map(cents => Tolerance(cents))
   needs_correction = if prices is some(given) {
     rate_table = rates.read_table(given.csv(), tax_table)
     amended.write(
       employees,
       tax_table,
       rate_table,
-      none,
+      allowed,
       format,
       bytes => output.add(bytes.utf8_lossy()),
     )
   } else {
-    write(employees, tax_table, none, format, bytes => output.add(bytes.utf8_lossy()))
+    write(employees, tax_table, allowed, format, bytes => output.add(bytes.utf8_lossy()))
   }
 
   (output, needs_correction)
 }
 
-test "the CSV has just the wrong figures of every employee and tax" (staff: Staff) {
-  expected = years_of(staff).flat_map(year => year.wrong().map(figure => csv_row(year, figure)))
-  (output, needs_correction) = run(staff, :csv)
+test "the CSV has just the wrong figures of every employee and tax" (staff: Staff, limit: Limit?) {
+  expected =
+    years_of(staff, limit).flat_map(year => year.wrong().map(figure => csv_row(year, figure)))
+  (output, needs_correction) = run(staff, limit, :csv)
   expect csv.rows(output, ',')[1..] == expected
   expect needs_correction == not expected.is_empty()
 }
@@ -115,8 +159,8 @@ fn Figure.cause(self, separator: Str) -> Text {
   if @reasons.is_empty() { "UNEXPLAINED" } else { @reasons.join(separator) }
 }
 
-test "the report has the same, with each employer's totals" (staff: Staff) {
-  years = years_of(staff)
+test "the report has the same, with each employer's totals" (staff: Staff, limit: Limit?) {
+  years = years_of(staff, limit)
   var expected = years.flat_map(year => employee_lines(year))
   for employer in Employer.all {
     for tax in Tax.all {
@@ -126,20 +170,22 @@ test "the report has the same, with each employer's totals" (staff: Staff) {
     }
   }
 
-  expected.push(last_line(years))
+  expected.push(last_line(years, limit))
 
   // The examples in main.tests check how the columns line up.
-  (output, needs_correction) = run(staff, :text)
+  (output, needs_correction) = run(staff, limit, :text)
   expect output.lines().map(line => line.words().list().join(" ")) == expected
   expect needs_correction == years.any(year => not year.wrong().is_empty())
 }
 
-fn last_line(years: [Year]) -> Text {
+fn last_line(years: [Year], limit: Limit?) -> Text {
   wrong = years.flat_map(year => year.wrong())
   employees = (years.size / 3).with_noun("employee", "employees")
   corrections = wrong.size.with_noun("correction", "corrections")
   unexplained = wrong.count(figure => figure.reasons.is_empty())
-  "{employees} checked, {corrections}, {unexplained} unexplained."
+  counts = "{employees} checked, {corrections}, {unexplained} unexplained"
+  if limit is none { return "{counts}." }
+  "{counts}, {years.count(year => year.stands)} within tolerance."
 }
 
 fn employee_lines(year: Year) -> List<Text> {
@@ -280,11 +326,12 @@ fn Section.csv_rows(self) -> List<List<Text>> {
 
 test "the returns' CSV has each correction once, with the model's tax" (
   staff: Staff,
+  limit: Limit?,
   prices: Prices,
 ) {
-  years = years_of(staff)
+  years = years_of(staff, limit)
   sections = Employer.all.flat_map(employer => sections_of(years, employer, prices))
-  (output, needs_correction) = run(staff, :csv, prices)
+  (output, needs_correction) = run(staff, limit, :csv, prices)
   expect csv.rows(output, ',')[1..] == sections.flat_map(section => section.csv_rows())
   expect needs_correction == not sections.is_empty()
 }
@@ -335,9 +382,10 @@ fn settlement_lines(years: [Year], sections: [Section], prices: Prices) -> List<
 
 test "the returns' report has the same, with what each employer settles" (
   staff: Staff,
+  limit: Limit?,
   prices: Prices,
 ) {
-  years = years_of(staff)
+  years = years_of(staff, limit)
   var expected = List<Text>()
   for employer in Employer.all {
     sections = sections_of(years, employer, prices)
@@ -347,7 +395,7 @@ test "the returns' report has the same, with what each employer settles" (
     expected.append(settlement_lines(own, sections, prices))
   }
 
-  expected.push(last_line(years))
-  (output, _) = run(staff, :text, prices)
+  expected.push(last_line(years, limit))
+  (output, _) = run(staff, limit, :text, prices)
   expect output.lines().map(line => line.words().list().join(" ")) == expected
 }
