@@ -6,7 +6,6 @@ import ./money { grouped, signed }
 import ./payroll { Employee }
 import ./placement
 import ./rates { Rate, RateTable }
-import ./reconcile
 import ./report { Format }
 import ./returns { Amendment, Return, Row }
 import ./settlement
@@ -24,6 +23,15 @@ pub fn write<E>(
   format: Format,
   add: fn([u8]) fails E,
 ) -> Bool {
+  // Each year is judged at this tolerance, as it is for the ordinary report.
+  claim before Totals.add(reconciled: counted) {
+    last tolerance.reconcile_within(_, limit) returned counted
+  }
+
+  claim before Amendment.add(reconciled: listed) {
+    last tolerance.reconcile_within(_, limit) returned listed
+  }
+
   if format is :csv { add(export.return_headings()) }
 
   var totals = Totals.new()
@@ -66,7 +74,7 @@ fn amend(
 
   for employee in staff {
     for tax_index, year in placement.ledgers(employee, tax_table) {
-      reconciled = tolerance.apply(limit, year, reconcile.reconcile(year))
+      reconciled = tolerance.reconcile_within(year, limit)
       totals.add(employer, year.tax.name, reconciled)
       amendments[tax_index].add(employee.id, year, reconciled)
     }

@@ -31,6 +31,8 @@ pub spec fn Reconciliation.line_of(self, form: Form) -> Line {
 }
 
 pub fn reconcile(year: Ledger) -> Reconciliation {
+  claim not result.stands
+
   // The filed figures are the ones that were given.
   claim every quarter in 0..4 { result.quarters[quarter].filed == year.filed[quarter] }
   claim result.statement.filed == year.stated
@@ -86,7 +88,7 @@ spec fn blames_fairly(line: Line) -> Bool {
   every named in line.explanations { line.filed != line.corrected and named.size > 0 }
 }
 
-spec fn corrected_quarters(reconciled: Reconciliation) -> Quarterly {
+pub spec fn corrected_quarters(reconciled: Reconciliation) -> Quarterly {
   lines = reconciled.quarters
   [lines[0].corrected, lines[1].corrected, lines[2].corrected, lines[3].corrected]
 }

@@ -21,12 +21,17 @@ pub fn write<E>(
   format: Format,
   add: fn([u8]) fails E,
 ) -> Bool {
+  // Each year is judged at this tolerance, as it is for the returns.
+  claim before Totals.add(reconciled: counted) {
+    last tolerance.reconcile_within(_, limit) returned counted
+  }
+
   if format is :csv { add(export.headings()) }
 
   var totals = Totals.new()
   for employee in employees {
     for year in placement.ledgers(employee, tax_table) {
-      reconciled = tolerance.apply(limit, year, reconcile.reconcile(year))
+      reconciled = tolerance.reconcile_within(year, limit)
       totals.add(employee.employer, year.tax.name, reconciled)
       if reconciled.corrections().is_empty() { continue }
       match format {

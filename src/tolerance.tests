@@ -4,7 +4,7 @@ import ./fixtures
 fn stands(filings: Str, statements: Str) -> Bool {
   year = fixtures.year(filings, statements)
   found = reconcile.reconcile(year)
-  shown = apply(5, year, found)
+  shown = reconcile_within(year, 5)
   if shown.stands {
     expect shown.lines().map(line => line.corrected) == found.lines().map(line => line.filed)
     expect shown.corrections().is_empty()
@@ -60,6 +60,6 @@ test "a slip stands at the ceiling or below it, but not above" {
 test "with no tolerance, or one of zero, nothing stands" {
   year = fixtures.year("quarter,regular,state 1,100,100.01", "regular,state 100,100.01")
   found = reconcile.reconcile(year)
-  shown = apply(each(none, 0), year, found)
+  shown = reconcile_within(year, each(none, 0))
   expect not shown.stands and shown.lines() == found.lines()
 }

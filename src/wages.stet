@@ -31,8 +31,18 @@ pub spec fn stays_within(taxable: Quarterly, ceiling: Ceiling?) -> Bool {
   }
 }
 
+// The same, but the year so far may be below 0, as it can be in a year that stands as filed.
+pub spec fn is_under(taxable: Quarterly, ceiling: Ceiling?) -> Bool {
+  limit = ceiling else return true
+  every quarter in 0..4 {
+    taxable[..quarter + 1].sum() <= limit and taxable[quarter] <= limit
+  }
+}
+
 // Returns whether a quarter is over the ceiling, or the year so far is at a quarter's end.
 pub fn exceeds(taxable: Quarterly, ceiling: Ceiling?) -> Bool {
+  claim result == not is_under(taxable, ceiling)
+
   limit = ceiling else return false
   quarters.any(quarter => taxable[quarter] > limit or taxable[..quarter + 1].sum() > limit)
 }
