@@ -40,3 +40,15 @@ test "$(grep -c '^  collect from person[0-9]* 0.10$' out)" = 5000
 grep -qF 'tax -34.62 (employer -34.62, employees 0.00), 5,000 to check' out
 grep -qxF '  owed 1,984.50, overpaid 70.87' out
 tail -n 1 out | grep -qxF '50,000 employees checked, 20,000 corrections, 10,000 unexplained.'
+
+# Once the statements have the same slips, those years stand, and only the benefits are corrected.
+# The state's slip is turned downward, since one that's over the ceiling never stands.
+sed '/person[0-9]*2,2,/s/10000.25$/9999.75/' one_filings > slipped_filings
+sed '/person[0-9]*2,/s/,40000,25000$/,40000.25,24999.75/' one_statements > slipped_statements
+code=0
+"$PROGRAM" taxes slipped_filings slipped_statements --returns rates --tolerance 0.25 > out || code=$?
+test "$code" = 1
+test "$(grep -c 'benefit7 of 7.00 left out in Q1$' out)" = 10000
+grep -qxF '  owed 1,984.50, overpaid 0.00' out
+tail -n 1 out |
+  grep -qxF '50,000 employees checked, 10,000 corrections, 0 unexplained, 10,000 within tolerance.'
