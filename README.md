@@ -96,6 +96,18 @@ With `--format csv`, the columns are `employer,form,tax,employee,filed,corrected
 
 An employer's corrections are held until its returns are printed. 350,000 of them for one employer take about 270 MB.
 
+## Letting slips stand
+`--tolerance AMOUNT`, such as `--tolerance 0.05`, lets small slips stand as filed. It works in both formats, with or without `--returns`. An amount that's empty, negative or malformed is refused.
+
+An employee's year under one tax stands if:
+- its gap is zero, and it has no note,
+- each of its corrections, the statement's included, is UNEXPLAINED and changes its figure by AMOUNT or less, up or down, and
+- it wasn't filed over the ceiling, in a quarter, in the year so far or on the statement. Corrected wages never exceed the ceiling, so 7,000.02 under a ceiling of 7,000 is corrected at any tolerance.
+
+Each tax is judged alone, and a year stands whole or not at all. One that stands has no corrections, so it has no rows or tax, and doesn't affect the exit code. In an employer's totals and returns, its wages count as filed on both sides of the arrow. The text report's last line counts the years that stood, leaving out those that were right anyway. The CSV has no count.
+
+    2 employees checked, 0 corrections, 0 unexplained, 1 within tolerance.
+
 ## The causes that it tries
 - A taxable category was left out, or an exempt one was counted, in a quarter or for the year.
 - The ceiling restarted after a transfer or at a quarter's start, or each unit kept its own.
@@ -112,7 +124,7 @@ For each figure it tries up to three causes together, on top of those found in e
 ## What's proved, and what's tested
 Amounts are integers of cents throughout. The proofs start at an employee's rows once they've been read, and stop at the figures before they're printed. They don't rule out a crash.
 
-Proved, for each employee and tax:
+Proved, for each employee and tax, before any tolerance is applied:
 - The filed figures are the sums of the employee's rows.
 - At each quarter's end, the corrected wages so far are the taxable pay so far, held between zero and the ceiling. Recomputing with no cause gives the same figures.
 - If the statement has the same taxable pay as the filings less their voids, or there's no statement, or a unit's is found to be lost, a quarter's taxable pay is that of its own rows, less its checks that were voided later.
@@ -124,6 +136,12 @@ Proved, for each employee and tax:
 - The explained and unexplained differences add up to the original gap, and only figures with a named cause count as explained.
 
 Proved, for an employee whose statement adjusts the pay: if recomputing with the extra pay in any one quarter makes every filing right under every tax, no filing is corrected.
+
+Proved, for each employee and tax, at any tolerance:
+- A year stands exactly when it has something to correct and meets the conditions under "Letting slips stand". It then keeps every figure as filed. Any other year is just what it would be with no tolerance.
+- A correction that's larger than the tolerance, or has a cause or a note, is never left out. A year never stands if the employee is missing from either file, or a unit's statement is found to be lost.
+- Corrected taxable wages still never exceed the ceiling, and the corrected quarters still add up to the corrected statement.
+- The totals of both reports, and the returns, are only given years that were judged by this one rule, at the same tolerance.
 
 Proved, for the totals:
 - Adding an employee under an employer and a tax adds each of their figures to those totals, and changes no other employer's or tax's.
@@ -147,6 +165,7 @@ Only tested:
 - That the search finds a cause, stops at three new ones and names the likeliest. It can miss one: if an earlier quarter fits a wrong cause by coincidence, a later figure may stay UNEXPLAINED. A void with no row takes its amount from the figures, so its only evidence is the other quarter, and that it's at least 1.00 and no quarter is used twice is only tested.
 - Reading the rates, choosing an employer's, and refusing a missing one.
 - Gathering and sorting the returns of all taxes, the words for their causes and notes, the count to check, and whom to collect from or repay.
+- Reading the tolerance, counting the years that stood, and giving a year a note when its statement's pay differs.
 - That every employee is reconciled once under each tax and added to their own employer's totals and returns, the printing, and the exit codes.
 
-The tests use examples, generated payrolls, and a separate model of a payroll system with planted faults. The model has three taxes, a transfer, a pre-tax deduction, up to three voids, and statements whose pay differs from the filings'. Both output formats are compared with its figures, for up to six employees of two employers, and so are the amended returns, at any rates. A second model has extra pay in any quarter, and quarters with no row.
+The tests use examples, generated payrolls, and a separate model of a payroll system with planted faults. The model has three taxes, a transfer, a pre-tax deduction, up to three voids, and statements whose pay differs from the filings'. Both output formats are compared with its figures, for up to six employees of two employers, and so are the amended returns, at any rates. All four are compared with and without a tolerance, so the same years have to stand in each. A second model has extra pay in any quarter, and quarters with no row.
