@@ -124,27 +124,32 @@ For each figure it tries up to three causes together, on top of those found in e
 ## What's proved, and what's tested
 Amounts are integers of cents throughout. The proofs start at an employee's rows once they've been read, and stop at the figures before they're printed. They don't rule out a crash.
 
+Where a statement's taxable pay differs from the filings', the program has to guess which quarter the difference belongs to. The proofs don't say that the guess is right, so a filing that was right can be corrected. [REVIEWS.md](REVIEWS.md) has examples.
+
 Proved, for each employee and tax, before any tolerance is applied:
 - The filed figures are the sums of the employee's rows.
 - At each quarter's end, the corrected wages so far are the taxable pay so far, held between zero and the ceiling. Recomputing with no cause gives the same figures.
-- If the statement has the same taxable pay as the filings less their voids, or there's no statement, or a unit's is found to be lost, a quarter's taxable pay is that of its own rows, less its checks that were voided later.
-- The same holds if the statement's pay is over, in every category, by exactly one whole voided check, or by all of them.
-- If there's a statement and no void, the year's taxable pay is the statement's, unless a unit's statement is found to be lost. None is if each unit has one, or if the filings all name units and the statement doesn't.
+- A quarter's taxable pay is that of its own rows, less its checks that were voided later, in each of these cases:
+  - The statement has the same taxable pay as the filings, after their voids.
+  - There's no statement, or a unit's is found to be lost.
+  - The statement's pay is over by exactly one whole voided check, or by all of them, in every category. That's so even if the check was really reissued.
+- If there's a statement, no void and no lost statement, the year's taxable pay is the statement's.
+- No statement is called lost if each unit has one, or if every filing names a unit and the statement is for all of them.
 - A figure that already equals the corrected one gets no correction and no cause. Every other figure gets exactly one correction.
 - Corrected taxable wages never exceed the yearly ceiling: in a quarter, in the year so far, or on the statement.
 - The corrected quarters add up to the corrected statement.
 - The explained and unexplained differences add up to the original gap, and only figures with a named cause count as explained.
 
-Proved, for an employee whose statement adjusts the pay: if recomputing with the extra pay in any one quarter makes every filing right under every tax, no filing is corrected.
+No filing should be corrected if the statement's extra pay, put in one quarter, makes every filing right under every tax. Only the last step of that is proved: if one of the four quarters that the program tries makes every filing right, no filing is corrected. Deciding what's extra pay, and putting it in the quarter that's tried, is only tested. It's known to go wrong if the extra pay equals a voided check, or if the statement has a further deduction and a quarter refunded some of that deduction.
 
 Proved, for each employee and tax, at any tolerance:
 - A year stands exactly when it has something to correct and meets the conditions under "Letting slips stand". It then keeps every figure as filed. Any other year is just what it would be with no tolerance.
 - A correction that's larger than the tolerance, or has a cause or a note, is never left out. A year never stands if the employee is missing from either file, or a unit's statement is found to be lost.
 - Corrected taxable wages still never exceed the ceiling, and the corrected quarters still add up to the corrected statement.
-- The totals of both reports, and the returns, are only given years that were judged by this one rule, at the same tolerance.
+- The ordinary report's totals and the amended returns both use this one rule. That the same years stand in both is only tested.
 
 Proved, for the totals:
-- Adding an employee under an employer and a tax adds each of their figures to those totals, and changes no other employer's or tax's.
+- Adding an employee adds each of their figures to the totals for that employer and tax, and changes no other totals.
 - Each employer's explained and unexplained differences add up to its gap, under each tax.
 
 Proved, for an employer's amended returns under one tax:
@@ -153,16 +158,18 @@ Proved, for an employer's amended returns under one tax:
 - The employer's share and those on the rows add up exactly to each return's tax.
 - A form is listed once if it has a correction, and otherwise not at all. Those that are listed carry all of the year's tax, and the statements none.
 
-Proved, for the returns that an employer's totals are given: owed is the sum of those whose tax rises, and overpaid of those whose tax falls.
+Proved, once an employer's returns have been gathered: "owed" is the sum of those whose tax rises, and "overpaid" of those whose tax falls.
 
 Checked on every run: a cause is named only after recomputing with it has reproduced the filed figure. It's proved that no cause skips that check.
 
 Only tested:
-- Reading the files, which includes refusing a fraction of a cent, a void that's too large and a total beside the units' statements.
-- Finding that a unit's statement is lost, and so that losing one changes no filing.
-- Where the statement's taxable pay differs, noticing that, which part is extra pay, putting it in the quarter that's tried, and the rest of choosing a unit and a quarter. If there are voids too, which voided checks the statement still has when it's over by anything but one whole check or all, and so the year's pay.
+- Reading the files, which includes refusing a fraction of a cent, a void that's too large in its largest category, and a total beside the units' statements.
+- Finding that a unit's statement is lost. It's only found if the other units' statements match their pay exactly. Otherwise the lost pay comes off the filings.
+- Choosing the unit and the quarter for pay that the statement adds or lacks.
+- Deciding which voided checks a statement still has, apart from the exact cases above. The year's taxable pay depends on that.
 - What each cause does to the recomputation, and finding the transfers.
-- That the search finds a cause, stops at three new ones and names the likeliest. It can miss one: if an earlier quarter fits a wrong cause by coincidence, a later figure may stay UNEXPLAINED. A void with no row takes its amount from the figures, so its only evidence is the other quarter, and that it's at least 1.00 and no quarter is used twice is only tested.
+- That the search finds a cause, stops at three new ones and names the likeliest. It can miss one. For example, if an earlier quarter fits a wrong cause by coincidence, a later figure may stay UNEXPLAINED.
+- That a void with no row is at least 1.00, and that no quarter is the evidence for two of them. Such a void takes its amount from the figures, so its only evidence is the other quarter.
 - Reading the rates, choosing an employer's, and refusing a missing one.
 - Gathering and sorting the returns of all taxes, the words for their causes and notes, the count to check, and whom to collect from or repay.
 - Reading the tolerance, counting the years that stood, and giving a year a note when its statement's pay differs.
