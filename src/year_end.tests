@@ -326,3 +326,32 @@ test "identical void rows are separate checks" {
   expect findings(filings, "regular,state 300,300") == []
   expect findings(filings, "regular,state 400,300") == []
 }
+
+// With so few amounts, one unit's difference often equals another's check, or cancels it.
+type Tens = Int where -2 <= it <= 2
+type CheckTens = Int where 0 <= it <= 2
+data OwnStatement { voided: CheckTens, over_by: Tens }
+
+test "a unit's own statement alone decides whether its voided check is still counted" (
+  units: [OwnStatement; 3],
+) {
+  var filings = "quarter,unit,voids,regular", right = 0
+  var as_given = "unit,regular", up_to_date = copy as_given
+  for quarter, unit in Unit.all {
+    name = if unit is :unnamed { "" } else { unit.name }
+    OwnStatement { voided, over_by } = units[quarter]
+    filings.add(" {quarter + 1},{name},,100")
+    if voided > 0 { filings.add(" 4,{name},{quarter + 1},{-voided * 10}") }
+
+    paid = 100 - voided * 10
+    stated = paid + over_by * 10
+    pay = if over_by == voided { paid } else { stated }
+    as_given.add(" {name},{stated}")
+    up_to_date.add(" {name},{pay}")
+    right += pay
+  }
+
+  corrected = fixtures.year(filings, as_given).corrected()
+  expect corrected.sum() == right * 100
+  expect corrected == fixtures.year(filings, up_to_date).corrected()
+}
