@@ -68,6 +68,12 @@ pub spec fn covers_every_unit(employee: Employee) -> Bool {
       and employee.statements.all(row => row.unit == ""))
 }
 
+// With a void and several statements, their total says nothing: one may still have the check, and
+// another have as much more pay, or less.
+pub spec fn is_read_whole(employee: Employee) -> Bool {
+  employee.voids.is_empty() or employee.statements.size == 1
+}
+
 // In the first `count` categories, the statement is over by exactly one voided check, or by all.
 pub spec fn is_out_of_date(count: Int, employee: Employee) -> Bool {
   is_over_by(employee.voids, count, employee)

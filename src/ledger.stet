@@ -79,13 +79,17 @@ pub fn Ledger.new(
   claim result.stated == employee.statements.sum(row => row.amounts.taxable.get(tax_index) else 0)
 
   // A statement that has the same taxable pay, or is missing, changes no quarter's pay.
-  claim if given.surplus(employee, result.tax.is_taxable) == 0 { result.has_pay_of(employee) }
+  claim if given.is_read_whole(employee) and given.surplus(employee, result.tax.is_taxable) == 0 {
+    result.has_pay_of(employee)
+  }
+
   claim if employee.statements.is_empty() or not result.lost_statements.is_empty() {
     result.has_pay_of(employee)
   }
 
   // Nor does one that's over by exactly one whole voided check, or by all of them.
-  claim if given.is_out_of_date(result.tax.is_taxable.size, employee) {
+  claim if given.is_read_whole(employee)
+      and given.is_out_of_date(result.tax.is_taxable.size, employee) {
     result.has_pay_of(employee)
   }
 

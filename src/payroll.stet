@@ -93,6 +93,8 @@ fn Employee.voided_pay(self) -> Map<(Quarter, Text, Category), Cents> {
   totals
 }
 
+pub fn Statement.has_pay(self) -> Bool { @amounts.pay.any(amount => amount != 0) }
+
 // Returns the category in which the check paid the most, or the table's first if several tie.
 pub fn Void.largest_category(self) -> Category {
   @amounts.pay.find_min_by(amount => amount) else panic("a table has a category")

@@ -3,7 +3,7 @@
 import ./given
 import ./ledger { Entry, Ledger }
 import ./money { Cents }
-import ./payroll { Employee }
+import ./payroll { Employee, Void }
 import ./periods
 import ./stale
 import ./taxes { Category }
@@ -15,11 +15,14 @@ import ./wages { Quarter }
 // extra.
 pub fn adjustments(year: Ledger, employee: Employee, extra_in: Quarter?) -> List<Entry> {
   // If the two sides agree on the year's taxable pay, no quarter's pay changes.
-  claim if given.surplus(employee, year.tax.is_taxable) == 0 {
+  claim if given.is_read_whole(employee) and given.surplus(employee, year.tax.is_taxable) == 0 {
     every quarter in 0..4 { ledger.taxable_pay(result, year.tax, quarter) == 0 }
   }
 
-  claim if given.is_out_of_date(year.tax.is_taxable.size, employee) { result.is_empty() }
+  claim if given.is_read_whole(employee)
+      and given.is_out_of_date(year.tax.is_taxable.size, employee) {
+    result.is_empty()
+  }
 
   // Without voids, the adjustments add up to the whole difference.
   claim if employee.voids.is_empty() {
@@ -104,16 +107,17 @@ fn open_periods(year: Ledger, employee: Employee) -> List<Size> {
   if open.is_empty() { all } else { open }
 }
 
-// Returns the pay to add in each category. A statement that's out of date doesn't undo a void. But
-// if it has the same taxable pay as the filings, then pay has only moved between categories, even
-// if the amount is that of a void.
+// Returns the pay to add in each category. A statement that's out of date doesn't undo a void.
 fn to_adjust(employee: Employee, is_taxable: [Bool]) -> List<Cents> {
   claim result.size == is_taxable.size
-  claim if employee.voids.is_empty() or given.surplus(employee, is_taxable) == 0 {
+  claim if employee.voids.is_empty()
+      or (employee.statements.size == 1 and given.surplus(employee, is_taxable) == 0) {
     given.taxable_part(result, is_taxable) == given.surplus(employee, is_taxable)
   }
 
-  claim if given.is_out_of_date(is_taxable.size, employee) { stale.is_nothing(result) }
+  claim if given.is_read_whole(employee) and given.is_out_of_date(is_taxable.size, employee) {
+    stale.is_nothing(result)
+  }
 
   // If the taxable pay differs, a category that no void has pay in is adjusted in full.
   claim if given.surplus(employee, is_taxable) != 0 {
@@ -124,16 +128,74 @@ fn to_adjust(employee: Employee, is_taxable: [Bool]) -> List<Cents> {
     }
   }
 
-  whole = List.filled_by(is_taxable.size, category => difference(employee, category))
+  whole = differences_of(employee, is_taxable.size)
   proof given.surplus_by_category(is_taxable.size, employee, is_taxable, whole)
-  without_voids = stale.without_kept_checks(whole, employee.voids)
+  if employee.voids.is_empty() { return whole }
 
-  has_only_moved = taxable_total(whole, is_taxable) == 0
-  if has_only_moved and taxable_total(without_voids, is_taxable) != 0 {
-    whole
+  units = units_with_statement(employee, is_taxable)
+  if units.size == 1 and is_covered(employee, is_taxable) {
+    without_voided(whole, employee.voids, is_taxable)
   } else {
-    without_voids
+    statement_by_statement(units, employee, is_taxable)
   }
+}
+
+// If one statement has all the pay, another unit's empty one is as good as none, unless that unit
+// has no pay to state.
+fn units_with_statement(employee: Employee, is_taxable: [Bool]) -> List<Text> {
+  claim if employee.statements.size == 1 { result.size == 1 }
+
+  is_all_on_one = employee.statements.count(row => row.has_pay()) == 1
+  employee.statements.filter_map(row => {
+    counts = not is_all_on_one
+      or row.has_pay()
+      or is_covered(employee.in_units(unit => unit == row.unit), is_taxable)
+    if counts { some(row.unit) } else { none }
+  })
+}
+
+// Each statement alone decides whether it has the voided checks of the units that it covers. Any
+// other unit's can only be looked for in what's left of the statements' total.
+fn statement_by_statement(units: [Text], employee: Employee, is_taxable: [Bool]) -> List<Cents> {
+  var left = differences_of(employee, is_taxable.size), undecided = copy employee.voids
+  for unit in units {
+    rows = covered_by(unit, units, employee, is_taxable)
+    over = differences_of(rows, is_taxable.size)
+    extra = without_voided(over, rows.voids, is_taxable)
+    left = List.filled_by(left.size, category => left[category] - over[category] + extra[category])
+    undecided.retain(void => not rows.has_filing_from(void.unit))
+  }
+
+  without_voided(left, undecided, is_taxable)
+}
+
+// Returns the rows that a unit's statement is for. They're that unit's, unless its pay shows that
+// it's also for the units that have none.
+fn covered_by(unit: Str, units: [Text], employee: Employee, is_taxable: [Bool]) -> Employee {
+  own = employee.in_units(each => each == unit)
+  if is_covered(own, is_taxable) { return own }
+
+  wider = employee.in_units(each => each == unit or not units.has(each))
+  adds_pay = differences_of(wider, is_taxable.size) != differences_of(own, is_taxable.size)
+  if adds_pay and is_covered(wider, is_taxable) { wider } else { own }
+}
+
+// Returns whether the statement has these filings' taxable pay, or is over it by voided checks.
+fn is_covered(rows: Employee, is_taxable: [Bool]) -> Bool {
+  over = differences_of(rows, is_taxable.size)
+  taxable_total(over, is_taxable) == 0 or stale.without_kept_checks(over, rows.voids) != over
+}
+
+// If a statement has the same taxable pay as the filings, then pay has only moved between
+// categories, even if the amount is that of a void.
+fn without_voided(differences: [Cents], voids: [Void], is_taxable: [Bool]) -> List<Cents> {
+  rest = stale.without_kept_checks(differences, voids)
+  has_only_moved = taxable_total(differences, is_taxable) == 0
+  if has_only_moved and taxable_total(rest, is_taxable) != 0 { copy differences } else { rest }
+}
+
+fn differences_of(employee: Employee, category_count: Size) -> List<Cents> {
+  List.filled_by(category_count, category => difference(employee, category))
 }
 
 fn taxable_total(amounts: [Cents], is_taxable: [Bool]) -> Cents {

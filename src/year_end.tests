@@ -355,3 +355,36 @@ test "a unit's own statement alone decides whether its voided check is still cou
   expect corrected.sum() == right * 100
   expect corrected == fixtures.year(filings, up_to_date).corrected()
 }
+
+const east_voids = "quarter,unit,voids,regular 1,east,,100 2,east,1,-10 3,west,,200"
+
+test "one unit's statement for the whole year can have its own voided check, and another's" {
+  statements = "unit,regular east,{each(260, 270, 290, 300)} {each("", "west,0")}"
+  expect fixtures.year("{east_voids} 4,west,3,-30", statements).corrected() == [90_00, 0, 170_00, 0]
+}
+
+test "so can one that covers a unit with no statement, whatever a third unit's has" {
+  extra = each(0, 7, 10, 30)
+  statements = "unit,regular east,{each(260, 270, 290, 300)} north,{50 + extra}"
+  expect fixtures.year("{east_voids} 4,west,3,-30 4,north,,50", statements).corrected()
+    == [90_00, 0, 170_00, (50 + extra) * 100]
+}
+
+test "a unit's voided check doesn't stand in for the pay of a unit with no statement" {
+  expect fixtures.year(east_voids, "unit,regular east,100").corrected() == [90_00, 0, 0, 0]
+}
+
+test "statements that share the pay of a unit with none can have its voided check" {
+  expect fixtures.year("{east_voids} 4,north,,50", "unit,regular west,260 north,90").corrected()
+    == [90_00, 0, 200_00, 50_00]
+}
+
+test "a unit whose only check was voided doesn't cancel two other units' extra pay" {
+  filings = "quarter,unit,voids,regular 1,east,,10 2,east,1,-10 4,west,,200 4,north,,50"
+  expect fixtures.year(filings, "unit,regular west,210 north,60").corrected() == [0, 0, 0, 270_00]
+}
+
+test "nor one other unit's, if its own statement is rightly empty" {
+  filings = "quarter,unit,voids,regular 1,east,,10 2,east,1,-10 4,west,,200"
+  expect fixtures.year(filings, "unit,regular east,0 west,210").corrected() == [0, 0, 0, 210_00]
+}
