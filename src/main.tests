@@ -1140,3 +1140,60 @@ test "a statement for the whole year's pay can have any unit's voided check" wit
     """
   expect_outcome(fit_only, filings, statements, CommandResult { exit_code: 1, stdout })
 }
+
+test "a further deduction doesn't make pay that changed category go missing" with scenarios {
+  filings = """
+    employer,employee,quarter,regular,bonus,k401,fit
+    acme,ann,Q1,5000,500,,5500
+    acme,ann,Q4,5000,,,4900
+    """
+  statements = """
+    employer,employee,regular,bonus,k401,fit
+    acme,ann,10600,,-200,10400
+    """
+  stdout = "1 employee checked, 0 corrections, 0 unexplained.\n"
+  expect_outcome(fit_only, filings, statements, CommandResult { stdout })
+}
+
+test "nor does it take back another quarter's refund" with scenarios {
+  filings = """
+    employer,employee,quarter,regular,bonus,k401,fit
+    acme,ann,Q1,5000,,40,5040
+    acme,ann,Q4,5000,,-100,4800
+    acme,bo,Q1,5000,,40,5040
+    acme,bo,Q4,5000,,-100,4700
+    """
+  statements = """
+    employer,employee,regular,bonus,k401,fit
+    acme,ann,10000,100,-260,9840
+    acme,bo,10000,,-260,9740
+    """
+  stdout = "2 employees checked, 0 corrections, 0 unexplained.\n"
+  expect_outcome(fit_only, filings, statements, CommandResult { stdout })
+}
+
+test "further deductions can be in any quarter, and can reduce only some taxes" with scenarios {
+  tax_rows = """
+    tax,ceiling,regular,bonus,k401,health
+    fit,,yes,yes,yes,yes
+    ss,184500,yes,yes,no,yes
+    """
+  filings = """
+    employer,employee,quarter,regular,bonus,k401,health,fit,ss
+    acme,ann,Q1,5000,500,,,5500,5500
+    acme,ann,Q4,5000,,,,4750,4950
+    acme,bo,Q1,5000,500,,,5500,5500
+    acme,bo,Q2,5000,,,,4900,5100
+    acme,bo,Q4,5000,,,,5000,5000
+    acme,cy,Q1,5000,,-100,,4700,5000
+    acme,cy,Q4,5000,,40,,5040,5000
+    """
+  statements = """
+    employer,employee,regular,bonus,k401,health,fit,ss
+    acme,ann,10500,,-200,-50,10250,10450
+    acme,bo,15600,,-200,,15400,15600
+    acme,cy,10000,,-260,,9740,10000
+    """
+  stdout = "3 employees checked, 0 corrections, 0 unexplained.\n"
+  expect_outcome(tax_rows, filings, statements, CommandResult { stdout })
+}
