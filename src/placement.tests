@@ -166,3 +166,69 @@ test "a row with the pay and no taxable wages settles the quarter" {
   year = fixtures.year("quarter,regular,life,state 1,0,40,0 4,100,0,100", "regular,life 100,40")
   expect year.corrected() == [40_00, 0, 0, 100_00] and wording.note(year) is none
 }
+
+const two_deductions = """
+  tax,ceiling,regular,car,health,pension
+  fit,,yes,yes,yes,yes
+  futa,700,yes,yes,yes,no
+  """
+
+type Deducted = Int where -2 <= it <= 2  // In tens. Less than none is a refund.
+type Moved = Int where -3 <= it <= 3     // In tens, from car to regular pay or back.
+data Stub { hundreds: Few, car_tens: Few, deducted: [Deducted; 2] }
+
+fn Stub.amounts(self) -> [Int; 4] {
+  [100 + @hundreds * 100, @car_tens * 10, -@deducted[0] * 10, -@deducted[1] * 10]
+}
+
+fn wages_of(pay: [[Int; 4]], tax: Tax) -> Int {
+  pay.sum(row => row[..if tax.deducts_pension { 4 } else { 3 }].sum()).clamp(0, tax.ceiling)
+}
+
+fn cells(amounts: [Int]) -> Text { amounts.map(amount => "{amount}").join(",") }
+
+// Q1 paid a check of `voided` tens besides, which Q4 voided. The statement doesn't have it.
+test "refunds and pay that changed category make no difference to filings that were right" (
+  stubs: [Stub; 4],
+  added: [Few; 4],
+  moved: Moved,
+  voided: Few,
+  taxed_in: Quarter,
+) {
+  var pay = stubs.map(stub => stub.amounts())
+  for category in 0..2 { pay[taxed_in][category] += added[category] * 10 }
+
+  // A deduction is a category with negative amounts, so one that shows none can't have more.
+  for category in 2..4 {
+    further = added[category] * 10
+    if pay.any(row => row[category] < 0) or pay.sum(row => row[category]) < further {
+      pay[taxed_in][category] -= further
+    }
+  }
+
+  var stated = List.filled_by(4, category => pay.sum(row => row[category]))
+  change = min(moved, stubs.sum(stub => stub.car_tens))
+  stated[0] += change * 10
+  stated[1] -= change * 10
+
+  // The one exception: it's over by exactly the check, and no other pay of the year fell.
+  if voided > 0 and added[0] + change == voided and added[1] >= change { return }
+
+  headings = "regular,car,health,pension,fit,futa"
+  var filings = "employer,employee,quarter,voids,{headings}\n"
+  for quarter, stub in stubs {
+    var listed = stub.amounts()
+    if quarter == 0 { listed[0] += voided * 10 }
+    filed = Tax.all.map(tax => wages_of(pay[..quarter + 1], tax) - wages_of(pay[..quarter], tax))
+    filings.add("acme,ann,{quarter + 1},,{cells(listed)},{cells(filed)}\n")
+  }
+
+  if voided > 0 { filings.add("acme,ann,4,1,{-voided * 10},,,,,\n") }
+  tax_table = taxes.read_table(two_deductions)
+  var payroll = Payroll.new()
+  payroll.read_filings(filings, tax_table)
+  payroll.read_statements("employer,employee,{headings}\nacme,ann,{cells(stated)},,", tax_table)
+  for year in ledgers(payroll.sorted_employees()[0], tax_table) {
+    expect year.corrected() == year.filed
+  }
+}
