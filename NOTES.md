@@ -10,7 +10,7 @@
 4. Corrected taxable wages never exceed an employee's yearly ceiling.
 5. After the corrections, the four quarters add up to the statement.
 6. A figure that was right is left alone.
-7. If one quarter for the statement's extra pay makes every filed figure right, and the employee has a row in that quarter, no filing is corrected.
+7. If putting all of the statement's extra pay and further deductions in one quarter that has a row makes every filed figure right, no filing is corrected. Refunds, and pay that only changed category, make no difference to this. The one exception is a statement that's over by exactly checks that it could still have, which is out of date.
 8. A statement that's merely missing never changes a filing.
 9. Under each tax, the year's returns add up to the tax on the employer's whole change in wages, rounded once, and so do each employee's shares on theirs. Moving wages between quarters never costs anyone a cent.
 10. The employer's and employees' shares add up exactly to each return's tax.
@@ -30,7 +30,9 @@
 - Identical void rows are separate checks, and each comes off the pay. As a cause, voids with the same two quarters are tried and named together, with their total before deductions.
 - A void with no row is taken to be from the last unit that paid in its check's quarter. A quarter is the evidence for one void at most: a recorded one if it fits, or else the one with the closest other quarter. It's named for its later quarter only if it's named for its earlier one, even as an alternative.
 - When extra pay leaves the last filed quarter, it moves for all taxes, with its deductions and any pay that only changed category. It goes to the latest quarter that fits, which needs no row. A void's row counts as a row of the quarter that voided it.
-- Missing taxable pay comes off a quarter in which one unit paid exactly that much in the category, or else off the latest that paid any. Only what a tax's pay lacks on the whole is missing, so a further deduction is placed like extra pay.
+- Missing taxable pay comes off a quarter in which one unit paid exactly that much in the category, or else off the latest that paid any. Only what a tax's pay lacks on the whole, before any further deductions, is missing.
+- A further deduction is placed like extra pay. It's a fall, on the whole, in the categories whose total is negative on the statements or in the filings. But a refund that the statement lacks exactly is missing from its quarter, and so is pay that fell by just what the year did.
+- If no quarter then makes every filing right, three other readings are tried, and the first is taken that does so with a quarter that has a row: every fall in a category with any negative amount is a further deduction; none is; and as the first, but a statement on which some pay fell has no voided check, since the pay moved.
 - A unit whose own statement has the same taxable pay as its filings is passed over for extra and missing pay, unless every unit's has. So the assumed quarter can be the last that another unit filed. Extra pay still moves to a quarter of the unit that agrees, if that quarter fits.
 - If a statement's pay is over by exactly some of the voided checks, in the largest category of each, the statement is taken to be out of date, and the voids stand, benefits included. With more than ten voids, only each one alone and all of them are tried. But if its taxable pay adds up to the filings', after their voids, the pay has only moved between categories. This is decided for each tax, so another tax may read the same statement as out of date.
 - Each statement is compared in that way with its own unit's rows. If it neither has their taxable pay nor is out of date, but is one or the other once the pay of the units with no statement is added, it covers those too, and can have their checks. An employee's only statement is compared with the whole year first. If one statement has all the pay, the empty one of a unit that has taxable pay counts as none. The checks of a unit that no statement covers are looked for in what's left of the statements' total.

@@ -1,4 +1,5 @@
 // One employee's year as one tax sees it: what was paid, and what was reported as taxable.
+import ./falls { Reading }
 import ./given
 import ./money { Cents }
 import ./payroll { Employee, Filing, Void, VoidDates }
@@ -65,6 +66,7 @@ pub fn Ledger.new(
   tax_table: Table,
   tax_index: Int,
   extra_in: Quarter?,
+  reading: Reading,
 ) -> Ledger {
   from tax_table
   claim tax_table.taxes.get(tax_index) == result.tax
@@ -131,7 +133,7 @@ pub fn Ledger.new(
   }
 
   if year.is_listed(:statement) {
-    adjustments = year_end.adjustments(year, employee, extra_in)
+    adjustments = year_end.adjustments(year, employee, extra_in, reading)
     proof pay_of_both(year.entries, adjustments, year.tax)  // This makes the proof much quicker.
     year.entries.append(adjustments)
   }

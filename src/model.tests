@@ -93,12 +93,14 @@ fn World.year_end_pay(self) -> [Int; 5] {
 }
 
 // Returns that pay by stint. It's all in the last stint of the quarter `extra_in`, except for
-// taxable pay that's missing.
+// taxable pay that's missing. A category that falls below zero is a deduction, and isn't missing.
 fn World.adjustments(self, tax: Tax, extra_in: Quarter) -> [[Int; 5]; 5] {
   extra_stint = if extra_in < @transfer { extra_in } else { extra_in + 1 }
   var by_stint = [[0; 5]; 5]
   by_stint[extra_stint] = @year_end_pay()
-  if @drift is :missing(category, amount) and tax.is_taxable[category] {
+  if @drift is :missing(category, amount)
+      and tax.is_taxable[category]
+      and amount <= @stints().sum(stint => stint.pay[category]) {
     var left = @stints().map(stint => stint.pay[category])
     exact = left.find_last_where(paid => paid == amount)
     for _dollar in 0..amount {

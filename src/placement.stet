@@ -1,4 +1,5 @@
 // Chooses the quarter of a statement's extra pay, which takes the figures of every tax.
+import ./falls { Reading }
 import ./ledger { Ledger }
 import ./payroll { Employee }
 import ./taxes { Table }
@@ -9,7 +10,7 @@ import ./year_end
 pub fn ledgers(employee: Employee, tax_table: Table) -> List<Ledger> {
   from tax_table
 
-  assumed = with_extra_pay_in(none, employee, tax_table)
+  assumed = with_extra_pay_in(none, :usual, employee, tax_table)
   is_adjusted = assumed.any(year => year.entries.any(entry => entry.source is :year_end))
   if is_adjusted { likeliest(assumed, employee, tax_table) } else { assumed }
 }
@@ -19,23 +20,53 @@ fn likeliest(take assumed: List<Ledger>, employee: Employee, tax_table: Table) -
 
   // If any quarter for the extra pay makes every filing right, no filing is corrected.
   claim every quarter in 0..4 {
-    if is_all_right(with_extra_pay_in(quarter, employee, tax_table)) { is_all_right(result) }
+    if is_all_right(with_extra_pay_in(quarter, :usual, employee, tax_table)) {
+      is_all_right(result)
+    }
   }
 
   if is_all_right(assumed) { return assumed }
 
-  moved = wages.quarters.map(quarter => with_extra_pay_in(quarter, employee, tax_table))
+  moved = wages.quarters.map(quarter => with_extra_pay_in(quarter, :usual, employee, tax_table))
   if moved.last_where(is_all_right) is some(years) { return years }
+
+  has_fall =
+    assumed.any(year => year.entries.any(entry => entry.source is :year_end and entry.amount < 0))
+  if has_fall and read_otherwise(employee, tax_table) is some(years) { return years }
 
   // A quarter with no row can't speak against the pay, so it only gets it to mend an earlier one.
   if not assumed.any(year => corrects_earlier(year, employee)) { return assumed }
   moved.last_where(years => are_rows_right(years, employee)) else assumed
 }
 
-fn with_extra_pay_in(quarter: Quarter?, employee: Employee, tax_table: Table) -> List<Ledger> {
+// Returns years in which every filing is right, if another reading of the statement gives any.
+fn read_otherwise(employee: Employee, tax_table: Table) -> List<Ledger>? {
+  from tax_table
+  claim if result is some(years) { is_all_right(years) }
+
+  for reading in Reading.all {
+    for quarter in reverse wages.quarters {
+      if reading is :usual or not employee.has_row(quarter) { continue }
+      years = with_extra_pay_in(quarter, reading, employee, tax_table)
+      if is_all_right(years) { return years }
+    }
+  }
+
+  none
+}
+
+fn with_extra_pay_in(
+  quarter: Quarter?,
+  reading: Reading,
+  employee: Employee,
+  tax_table: Table,
+) -> List<Ledger> {
   from tax_table
 
-  List.filled_by(tax_table.taxes.size, index => Ledger.new(employee, tax_table, index, quarter))
+  List.filled_by(
+    tax_table.taxes.size,
+    index => Ledger.new(employee, tax_table, index, quarter, reading),
+  )
 }
 
 fn is_all_right(years: [Ledger]) -> Bool { years.all(year => year.corrected() == year.filed) }

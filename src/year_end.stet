@@ -1,19 +1,25 @@
 // Brings the filings' pay into line with the statement's. A statement has no dates, so the quarter
 // of each adjustment has to be assumed.
+import ./falls { Reading, taxable_total }
 import ./given
 import ./ledger { Entry, Ledger }
 import ./money { Cents }
-import ./payroll { Employee, Void }
+import ./payroll { Employee }
 import ./periods
 import ./stale
 import ./taxes { Category }
 import ./wages { Quarter }
 
-// Extra pay goes in `extra_in`, or else the last open period. Missing pay comes off the open
-// periods that had it. But pay that only moved between two taxable categories mustn't move wages
-// between quarters, so no more than the net shortfall is taken that way, and the rest goes with the
-// extra.
-pub fn adjustments(year: Ledger, employee: Employee, extra_in: Quarter?) -> List<Entry> {
+// Extra pay and further deductions go in `extra_in`, or else the last open period. Missing pay
+// comes off the open periods that had it. But pay that only moved between two taxable categories
+// mustn't move wages between quarters, so no more than the net shortfall is taken that way, and the
+// rest goes with the extra.
+pub fn adjustments(
+  year: Ledger,
+  employee: Employee,
+  extra_in: Quarter?,
+  reading: Reading,
+) -> List<Entry> {
   // If the two sides agree on the year's taxable pay, no quarter's pay changes.
   claim if given.is_read_whole(employee) and given.surplus(employee, year.tax.is_taxable) == 0 {
     every quarter in 0..4 { ledger.taxable_pay(result, year.tax, quarter) == 0 }
@@ -29,24 +35,25 @@ pub fn adjustments(year: Ledger, employee: Employee, extra_in: Quarter?) -> List
     ledger.yearly_pay(result, year.tax) == given.surplus(employee, year.tax.is_taxable)
   }
 
-  differences = to_adjust(employee, year.tax.is_taxable)
+  differences = to_adjust(employee, year.tax.is_taxable, reading)
+  pay = falls.without_deductions(differences, employee, year.tax.is_taxable, reading)
   open = open_periods(year, employee)
   extra_quarter = extra_in else assumed_quarter(year, employee)
   extra_period =
     open.last_where(period => year.periods[period].quarter <= extra_quarter) else open[0]
-  var shortfall = -taxable_total(differences, year.tax.is_taxable), entries = List<Entry>()
-  spec is_even = shortfall == 0
+  var shortfall = -taxable_total(pay, year.tax.is_taxable), entries = List<Entry>()
+  spec lacks_none = shortfall <= 0
   for category, amount in differences {
     invariant ledger.yearly_pay(entries, year.tax)
       == given.taxable_in_first(category, differences, year.tax.is_taxable)
-    invariant if is_even { shortfall == 0 and is_all_in(extra_quarter, entries, year) }
+    invariant if lacks_none { shortfall <= 0 and is_all_in(extra_quarter, entries, year) }
 
     var unplaced = amount
-    if year.tax.is_taxable[category] and is_missing(amount, differences, year.tax.is_taxable) {
+    if year.tax.is_taxable[category] and falls.is_missing(pay[category], pay, year.tax.is_taxable) {
       for period in periods_to_take_from(year, open, category, -amount) {
         invariant ledger.yearly_pay(entries, year.tax) + unplaced
           == given.taxable_in_first(category + 1, differences, year.tax.is_taxable)
-        invariant if is_even { shortfall == 0 and is_all_in(extra_quarter, entries, year) }
+        invariant if lacks_none { shortfall <= 0 and is_all_in(extra_quarter, entries, year) }
 
         taken = min(paid_in(year, period, category), min(-unplaced, shortfall))
         if taken <= 0 { continue }
@@ -99,7 +106,7 @@ fn open_periods(year: Ledger, employee: Employee) -> List<Size> {
   if periods.changes_of_unit(year.periods).is_empty() { return all }
 
   agreeing = employee.statements.filter(statement => {
-    own = to_adjust(employee.in_units(unit => unit == statement.unit), year.tax.is_taxable)
+    own = to_adjust(employee.in_units(unit => unit == statement.unit), year.tax.is_taxable, :usual)
     taxable_total(own, year.tax.is_taxable) == 0
   })
 
@@ -108,7 +115,7 @@ fn open_periods(year: Ledger, employee: Employee) -> List<Size> {
 }
 
 // Returns the pay to add in each category. A statement that's out of date doesn't undo a void.
-fn to_adjust(employee: Employee, is_taxable: [Bool]) -> List<Cents> {
+fn to_adjust(employee: Employee, is_taxable: [Bool], reading: Reading) -> List<Cents> {
   claim result.size == is_taxable.size
   claim if employee.voids.is_empty()
       or (employee.statements.size == 1 and given.surplus(employee, is_taxable) == 0) {
@@ -134,9 +141,9 @@ fn to_adjust(employee: Employee, is_taxable: [Bool]) -> List<Cents> {
 
   units = units_with_statement(employee, is_taxable)
   if units.size == 1 and is_covered(employee, is_taxable) {
-    without_voided(whole, employee.voids, is_taxable)
+    without_voided(whole, employee, is_taxable, reading)
   } else {
-    statement_by_statement(units, employee, is_taxable)
+    statement_by_statement(units, employee, is_taxable, reading)
   }
 }
 
@@ -156,17 +163,22 @@ fn units_with_statement(employee: Employee, is_taxable: [Bool]) -> List<Text> {
 
 // Each statement alone decides whether it has the voided checks of the units that it covers. Any
 // other unit's can only be looked for in what's left of the statements' total.
-fn statement_by_statement(units: [Text], employee: Employee, is_taxable: [Bool]) -> List<Cents> {
+fn statement_by_statement(
+  units: [Text],
+  employee: Employee,
+  is_taxable: [Bool],
+  reading: Reading,
+) -> List<Cents> {
   var left = differences_of(employee, is_taxable.size), undecided = copy employee.voids
   for unit in units {
     rows = covered_by(unit, units, employee, is_taxable)
     over = differences_of(rows, is_taxable.size)
-    extra = without_voided(over, rows.voids, is_taxable)
+    extra = without_voided(over, rows, is_taxable, reading)
     left = List.filled_by(left.size, category => left[category] - over[category] + extra[category])
     undecided.retain(void => not rows.has_filing_from(void.unit))
   }
 
-  without_voided(left, undecided, is_taxable)
+  without_voided(left, Employee { ..employee, voids: undecided }, is_taxable, reading)
 }
 
 // Returns the rows that a unit's statement is for. They're that unit's, unless its pay shows that
@@ -188,25 +200,21 @@ fn is_covered(rows: Employee, is_taxable: [Bool]) -> Bool {
 
 // If a statement has the same taxable pay as the filings, then pay has only moved between
 // categories, even if the amount is that of a void.
-fn without_voided(differences: [Cents], voids: [Void], is_taxable: [Bool]) -> List<Cents> {
-  rest = stale.without_kept_checks(differences, voids)
+fn without_voided(
+  differences: [Cents],
+  rows: Employee,
+  is_taxable: [Bool],
+  reading: Reading,
+) -> List<Cents> {
+  if reading is :most_moved and falls.has_lower_pay(differences, rows) { return copy differences }
+
+  rest = stale.without_kept_checks(differences, rows.voids)
   has_only_moved = taxable_total(differences, is_taxable) == 0
   if has_only_moved and taxable_total(rest, is_taxable) != 0 { copy differences } else { rest }
 }
 
 fn differences_of(employee: Employee, category_count: Size) -> List<Cents> {
   List.filled_by(category_count, category => difference(employee, category))
-}
-
-fn taxable_total(amounts: [Cents], is_taxable: [Bool]) -> Cents {
-  claim result == given.taxable_in_first(amounts.size, amounts, is_taxable)
-
-  var total: Cents = 0
-  for category, amount in amounts {
-    if is_taxable[category] { total += amount }
-  }
-
-  total
 }
 
 // Returns how much more the statement has in this category than the filings do, after their voids.
@@ -216,14 +224,6 @@ fn difference(employee: Employee, category: Int) -> Cents {
   employee.statements.sum(statement => statement.amounts.pay[category])
     - employee.filings.sum(filing => filing.amounts.pay[category])
     - employee.voids.sum(void => void.amounts.pay[category])
-}
-
-// Returns whether a taxable category's difference is pay that's missing. If another lost just what
-// the year did, this one's has only moved.
-fn is_missing(amount: Cents, differences: [Cents], is_taxable: [Bool]) -> Bool {
-  if amount >= 0 { return false }
-  net = taxable_total(differences, is_taxable)
-  amount == net or not any category, other in differences { is_taxable[category] and other == net }
 }
 
 // A period that paid exactly the missing amount comes first, and otherwise the latest does.
