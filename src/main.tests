@@ -1197,3 +1197,50 @@ test "further deductions can be in any quarter, and can reduce only some taxes" 
   stdout = "3 employees checked, 0 corrections, 0 unexplained.\n"
   expect_outcome(tax_rows, filings, statements, CommandResult { stdout })
 }
+
+test "a statement inherits two quarters' causes, beside a year of slips that stands"
+    with scenarios {
+  tax_rows = """
+    tax,ceiling,regular,life
+    fit,,yes,yes
+    """
+  filings = """
+    employer,employee,quarter,regular,life,fit
+    acme,ann,Q1,5000,12.34,5000
+    acme,ann,Q2,5000,12.34,5000
+    acme,ann,Q3,5000,12.34,5012.34
+    acme,ann,Q4,5000,12.34,5012.34
+    acme,bo,Q1,3000,12.34,3012.35
+    acme,bo,Q2,3000,12.34,3012.35
+    acme,bo,Q3,3000,12.34,3012.35
+    acme,bo,Q4,3000,12.34,3012.35
+    """
+  statements = """
+    employer,employee,regular,life,fit
+    acme,ann,20000,49.36,20024.68
+    acme,bo,12000,49.36,12049.40
+    """
+  stdout = """
+    acme / ann / fit
+      filings 20,024.68, statement 20,024.68, gap 0.00 (explained 0.00, unexplained 0.00)
+      Q1          5,000.00  ->   5,012.34  +12.34  life of 12.34 left out in Q1
+      Q2          5,000.00  ->   5,012.34  +12.34  life of 12.34 left out in Q2
+      statement  20,024.68  ->  20,049.36  +24.68  life of 12.34 left out in Q1 and life of 12.34 left out in Q2
+
+    Totals for acme / fit
+      gap 0.00 (explained 0.00, unexplained 0.00)
+      Q1          8,012.35  ->   8,024.69  +12.34
+      Q2          8,012.35  ->   8,024.69  +12.34
+      statement  32,074.08  ->  32,098.76  +24.68
+
+    2 employees checked, 3 corrections, 0 unexplained, 1 within tolerance.
+
+    """
+  expect_outcome(
+    tax_rows,
+    filings,
+    statements,
+    CommandResult { exit_code: 1, stdout },
+    "--tolerance 0.05",
+  )
+}
