@@ -345,7 +345,7 @@ test "a planted fault is corrected and explained, as the model confirms" (case: 
 type Position = Int where 0 <= it <= 4  // A category or a stint.
 
 // A Cause with only the values that the model has.
-type Mistake =
+pub type Mistake =
   | miscounted(Position, Form)
   | wrong_ceiling(Salary?)
   | ceiling_restarted(Position)
@@ -355,7 +355,7 @@ type Mistake =
   | unrecorded_void(VoidDates, Salary)
   | year_end_missed(Quarter)
 
-fn Mistake.cause(self) -> Cause {
+pub fn Mistake.cause(self) -> Cause {
   match self {
     :miscounted(category, form) => :miscounted(category, form)
     :wrong_ceiling(none) => :wrong_ceiling(none)

@@ -1,5 +1,7 @@
 import ./fixtures { findings }
+import ./model { Case, Mistake, Tax }
 import ./reconcile
+import ./taxes
 
 test "a benefit is left out of some quarters" {
   expect findings(
@@ -187,4 +189,48 @@ test "a cause on record beats a void with no row that fits as many later quarter
     "quarter,regular,meals,state 1,300,7,307 2,300,0,293 3,300,0,300 4,300,0,93",
     "regular,meals,state 1200,7,1000",
   )[0] == "Q1 -7.00: meals of 7.00 wrongly counted in Q1"
+}
+
+// The slow and obvious search, which recomputes the year for every combination.
+fn plain_completions(
+  year: Ledger,
+  form: Form,
+  start: [Cause],
+  candidates: [Cause],
+  count: Int,
+) -> List<Explanation> {
+  if count == 0 {
+    return if reproduces(year, start, form) { [start] } else { [] }
+  }
+
+  var all = List<Explanation>()
+  for index, cause in candidates {
+    if start.has(cause) { continue }
+    all.append(plain_completions(year, form, start + [cause], candidates[index + 1..], count - 1))
+  }
+
+  all
+}
+
+// The figure is what some of the candidates give, so that there's something to find. They can
+// overlap or repeat, as a history's do.
+test "the search finds just what recomputing every combination does, in the same order" (
+  case: Case,
+  tax: Tax,
+  form: Form,
+  earlier: [Mistake?; 3],
+  others: [Mistake?; 4],
+  planted: [u8?; 3],
+) {
+  tax_table = taxes.read_table(model.taxes_csv)
+  var year = case.ledger(tax_table, tax)
+  start = earlier.filter_map(mistake => mistake?.cause())
+  candidates = others.filter_map(mistake => mistake?.cause()) + suspects.list(year, form, [])
+  made = planted.filter_map(pick => pick.map(number => candidates[Int(number) % candidates.size]))
+  year.filed = recompute(year, start + made)
+  year.stated = year.filed.sum()
+  for count in 0..=max_new_causes {
+    expect completions(year, form, start, candidates, count)
+      == plain_completions(year, form, start, candidates, count)
+  }
 }

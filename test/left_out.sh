@@ -1,6 +1,6 @@
 #!/bin/sh
-# Runs the built program on 10,000 employees with 30 pay categories and three taxes. A benefit was
-# left out of Q1 and Q2, and the statements are the sums of the filings.
+# Runs the built program on 10,000 employees with 30 pay categories and three taxes. Benefits were
+# left out of some quarters, and the statements are the sums of the filings.
 set -eu
 
 # In seconds of CPU, for each run. One takes about 3.
@@ -39,3 +39,5 @@ check() {
 
 check 1 12
 test "$(grep -c 'life of 12.34 left out in Q1 and life of 12.34 left out in Q2$' out)" = 30000
+check 1 123
+check 2 24

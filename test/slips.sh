@@ -40,3 +40,7 @@ check() {
 }
 
 check 1 '100 * n' 184500
+check -1 '100 * n' 184500
+check -1 '101 * n + n * n' 184500                       # Odd cents.
+check 1 '(n % 3 ? 1 : -1) * (707 * n + 14)' 184500      # Deductions too.
+check -1 '(n % 3 ? 1 : -1) * (707 * n + 14)' 35000      # And a ceiling that's reached.
