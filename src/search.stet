@@ -29,8 +29,9 @@ pub fn explain(year: Ledger, form: Form, history: [Cause], named: [Cause]) -> Li
 
   // What takes a cause for each quarter may take just one for the year.
   if form is :statement and found.first() is some(inherited) and inherited.size > 1 {
-    afresh = with_fewest_new_causes(year, form, [], candidates)
-    if afresh.first() is some(own) and own.size < inherited.size { return afresh }
+    afresh =
+      with_fewest_new_causes(year, form, [], candidates, min(inherited.size - 1, max_new_causes))
+    if not afresh.is_empty() { return afresh }
   }
 
   found
@@ -41,10 +42,11 @@ fn with_fewest_new_causes(
   form: Form,
   history: [Cause],
   candidates: [Cause],
+  max_count: Int = max_new_causes,
 ) -> List<Explanation> {
   claim every explanation in result { reproduces(year, explanation, form) }
 
-  for count in 0..=max_new_causes {
+  for count in 0..=max_count {
     found = fits(year, form, history, candidates, count)
     if not found.is_empty() { return likeliest(year, form, history, found) }
   }

@@ -171,6 +171,15 @@ test "a statement keeps the quarters' causes if its own would be no fewer" {
   )[2] == "statement +7.00: life of 10.00 left out in Q1 and meals of 3.00 wrongly counted in Q2"
 }
 
+test "but not if its own are one fewer" {
+  expect findings(
+    "quarter,regular,life,meals,state 1,100,10,0,100 2,100,11,3,103",
+    "regular,life,meals,state 200,21,3,203",
+  )[2]
+    == "statement +18.00: life of 21.00 left out for the year"
+      + " and meals of 3.00 wrongly counted for the year"
+}
+
 test "an unexplained quarter doesn't stop an earlier cause from reaching a later one" {
   expect findings(
     "quarter,regular,life,state 1,1100,0,1100 2,100,0,100.07 3,100,10,100",
