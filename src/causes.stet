@@ -25,28 +25,9 @@ pub fn recompute(year: Ledger, causes: [Cause]) -> Quarterly {
     every quarter in 0..4 { result[quarter] == year.right_figure(:filing(quarter)) }
   }
 
-  var pay_by_total = List<Quarterly>.filled(year.periods.size, [0; 4])
-  for index, entry in year.entries {
-    invariant if causes.is_empty() { is_one_total(pay_by_total, year.entries[..index], year.tax) }
-
-    if is_counted(year, entry, causes) {
-      pay_by_total[running_total(year, entry.period, causes)][entry.quarter] += entry.amount
-    }
-  }
-
-  for cause in causes {
-    invariant if causes.is_empty() { is_one_total(pay_by_total, year.entries, year.tax) }
-
-    if cause is :unrecorded_void(dates, amount) {
-      (paid_in, voided_in) = assumed_periods(year, dates)
-      pay_by_total[running_total(year, paid_in, causes)][dates.paid] += amount
-      pay_by_total[running_total(year, voided_in, causes)][dates.voided] -= amount
-    }
-  }
-
   ceiling = applied_ceiling(year, causes)
   var taxable: Quarterly = [0; 4]
-  for index, pay in pay_by_total {
+  for index, pay in pay_by_total(year, causes) {
     invariant if causes.is_empty() {
       every each in 0..4 {
         taxable[each] == if index == 0 { 0 } else { year.right_figure(:filing(each)) }
@@ -59,15 +40,41 @@ pub fn recompute(year: Ledger, causes: [Cause]) -> Quarterly {
   taxable
 }
 
+// Returns the pay that such a system counted in each running total, by the period that began it.
+pub fn pay_by_total(year: Ledger, causes: [Cause]) -> List<Quarterly> {
+  claim if causes.is_empty() { is_one_total(result, year.entries, year.tax) }
+
+  var totals = List<Quarterly>.filled(year.periods.size, [0; 4])
+  for index, entry in year.entries {
+    invariant if causes.is_empty() { is_one_total(totals, year.entries[..index], year.tax) }
+
+    if is_counted(year, entry, causes) {
+      totals[running_total(year, entry.period, causes)][entry.quarter] += entry.amount
+    }
+  }
+
+  for cause in causes {
+    invariant if causes.is_empty() { is_one_total(totals, year.entries, year.tax) }
+
+    if cause is :unrecorded_void(dates, amount) {
+      (paid_in, voided_in) = assumed_periods(year, dates)
+      totals[running_total(year, paid_in, causes)][dates.paid] += amount
+      totals[running_total(year, voided_in, causes)][dates.voided] -= amount
+    }
+  }
+
+  totals
+}
+
 fn added(a: Quarterly, b: Quarterly) -> Quarterly {
   [a[0] + b[0], a[1] + b[1], a[2] + b[2], a[3] + b[3]]
 }
 
 // All of the taxable pay is in the first running total, and there's nothing in the others.
-spec fn is_one_total(pay_by_total: [Quarterly], entries: [Entry], tax: Tax) -> Bool {
-  first = pay_by_total.first() else [0; 4]
+spec fn is_one_total(totals: [Quarterly], entries: [Entry], tax: Tax) -> Bool {
+  first = totals.first() else [0; 4]
   (every quarter in 0..4 { first[quarter] == ledger.taxable_pay(entries, tax, quarter) })
-    and every other in 1..pay_by_total.size { pay_by_total[other] == [0; 4] }
+    and every other in 1..totals.size { totals[other] == [0; 4] }
 }
 
 pub fn reproduces(year: Ledger, causes: [Cause], form: Form) -> Bool {
@@ -80,13 +87,21 @@ pub fn reproduces(year: Ledger, causes: [Cause], form: Form) -> Bool {
 }
 
 fn is_counted(year: Ledger, entry: Entry, causes: [Cause]) -> Bool {
-  is_miscounted = causes.any(cause => {
+  is_booked(entry, causes) and year.tax.is_taxable[entry.category] != is_miscounted(entry, causes)
+}
+
+fn is_miscounted(entry: Entry, causes: [Cause]) -> Bool {
+  causes.any(cause => {
     cause is :miscounted(category, form)
       and category == entry.category
       and form.covers(entry.quarter)
   })
+}
 
-  is_booked(entry, causes) and year.tax.is_taxable[entry.category] != is_miscounted
+// Returns what miscounting the entry, on top of these mistakes, would add to its running total.
+pub fn change_if_miscounted(year: Ledger, entry: Entry, causes: [Cause]) -> Cents {
+  if not is_booked(entry, causes) or is_miscounted(entry, causes) { return 0 }
+  if year.tax.is_taxable[entry.category] { -entry.amount } else { entry.amount }
 }
 
 // Returns whether a system that made these mistakes had the entry in its books.
@@ -108,7 +123,7 @@ fn assumed_periods(year: Ledger, dates: VoidDates) -> (Size, Size) {
 
 // There should be one running total that the ceiling applies to, but some mistakes keep several.
 // Returns the one that this period's pay was added to, as the period in which that total began.
-fn running_total(year: Ledger, period: Size, causes: [Cause]) -> Size {
+pub fn running_total(year: Ledger, period: Size, causes: [Cause]) -> Size {
   claim if causes.is_empty() { result == 0 }
 
   var start: Size = 0
@@ -123,7 +138,7 @@ fn running_total(year: Ledger, period: Size, causes: [Cause]) -> Size {
   start
 }
 
-fn applied_ceiling(year: Ledger, causes: [Cause]) -> Ceiling? {
+pub fn applied_ceiling(year: Ledger, causes: [Cause]) -> Ceiling? {
   for cause in reverse causes {
     if cause is :wrong_ceiling(ceiling) { return ceiling }
   }

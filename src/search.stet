@@ -1,5 +1,6 @@
 // Looks for the simplest explanations of a figure that's wrong.
 import ./causes { Cause, Explanation, recompute, reproduces }
+import ./combinations
 import ./ledger { Form, Ledger }
 import ./suspects
 import ./wages
@@ -137,17 +138,14 @@ fn completions(
 ) -> List<Explanation> {
   claim every trial in result { reproduces(year, trial, form) }
 
-  if count == 0 {
-    return if reproduces(year, start, form) { [start] } else { [] }
+  // Only recomputing the year decides that a cause may be named.
+  trials: List<Explanation> = if count == 0 {
+    [start]
+  } else {
+    combinations.that_fit(year, form, start, candidates, count)
   }
 
-  var all = List<Explanation>()
-  for index, cause in candidates {
-    if start.has(cause) { continue }
-    all.append(completions(year, form, start + [cause], candidates[index + 1..], count - 1))
-  }
-
-  all
+  trials.filter(trial => reproduces(year, trial, form))
 }
 
 // Drops the causes that make no difference to this figure, such as most of an earlier quarter's.

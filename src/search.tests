@@ -243,3 +243,9 @@ test "the search finds just what recomputing every combination does, in the same
       == plain_completions(year, form, start, candidates, count)
   }
 }
+
+test "a candidate that's repeated isn't two causes" {
+  year = fixtures.year("quarter,regular,life 1,100,10", "regular,life,state 100,10,100")
+  left_out = Cause.miscounted(2, :statement)
+  expect completions(year, :statement, [], [left_out, left_out], 2) == []
+}
