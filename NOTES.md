@@ -35,7 +35,7 @@
 - If no quarter then makes every filing right, three other readings are tried, and the first is taken that does so with a quarter that has a row: every fall in a category with any negative amount is a further deduction; none is; and as the first, but a statement on which some pay fell has no voided check, since the pay moved.
 - A unit whose own statement has the same taxable pay as its filings is passed over for extra and missing pay, unless every unit's has. So the assumed quarter can be the last that another unit filed. Extra pay still moves to a quarter of the unit that agrees, if that quarter fits.
 - If a statement's pay is over by exactly some of the voided checks, in the largest category of each, the statement is taken to be out of date, and the voids stand, benefits included. With more than ten voids, only each one alone and all of them are tried. But if its taxable pay adds up to the filings', after their voids, the pay has only moved between categories. This is decided for each tax, so another tax may read the same statement as out of date.
-- Each statement is compared in that way with its own unit's rows. If it neither has their taxable pay nor is out of date, but is one or the other once the pay of the units with no statement is added, it covers those too, and can have their checks. An employee's only statement is compared with the whole year first. If one statement has all the pay, the empty one of a unit that has taxable pay counts as none. The checks of a unit that no statement covers are looked for in what's left of the statements' total.
+- Each statement is compared in that way with its own unit's rows. It covers the units with no statement too, and can have their checks, if it matches once their pay is added: in taxable pay, or in the voided checks' largest categories, with some of the checks or none. If it matches without their pay as well, it only covers them if no other statement does. An employee's only statement is compared with the whole year first. If one statement has all the pay, the empty one of a unit that has taxable pay counts as none. The checks of a unit that no statement covers are looked for in what's left of the statements' total.
 - Differences in pay that change no taxable wages, such as a move between two taxable categories, cause no correction, though they can show in another's cause or note. If pay has both moved and gone missing, it's missing from a category that lost exactly what the year did, or else from those that lost any, in the table's order.
 - If the statements are by unit, and fall short in every category by exactly what the units without one paid, after voids, those units' statements are lost. The filings' pay stands, a correction to the statement is UNEXPLAINED, and the note is `no statement from east, west`, in order of name. Filings with no unit count as a unit, "an unnamed unit", and a statement with no unit is then theirs. Nothing is lost if the statements cover all the pay.
 - An employee who's missing from one file is corrected from the other, with a note, and the missing figure is unexplained.

@@ -170,8 +170,7 @@ fn statement_by_statement(
   reading: Reading,
 ) -> List<Cents> {
   var left = differences_of(employee, is_taxable.size), undecided = copy employee.voids
-  for unit in units {
-    rows = covered_by(unit, units, employee, is_taxable)
+  for rows in rows_by_statement(units, employee, is_taxable) {
     over = differences_of(rows, is_taxable.size)
     extra = without_voided(over, rows, is_taxable, reading)
     left = List.filled_by(left.size, category => left[category] - over[category] + extra[category])
@@ -181,21 +180,30 @@ fn statement_by_statement(
   without_voided(left, Employee { ..employee, voids: undecided }, is_taxable, reading)
 }
 
-// Returns the rows that a unit's statement is for. They're that unit's, unless its pay shows that
-// it's also for the units that have none.
-fn covered_by(unit: Str, units: [Text], employee: Employee, is_taxable: [Bool]) -> Employee {
-  own = employee.in_units(each => each == unit)
-  if is_covered(own, is_taxable) { return own }
+// Returns the rows that each unit's statement is for. They're that unit's, unless its pay shows
+// that it's also for the units that have none. If it fits both ways, it's for those if no other is.
+fn rows_by_statement(units: [Text], employee: Employee, is_taxable: [Bool]) -> List<Employee> {
+  lacking = employee.filings.map(row => row.unit).filter(unit => not units.has(unit))
+  choices = units.map(unit => {
+    own = employee.in_units(each => each == unit)
+    wider = employee.in_units(each => each == unit or lacking.has(each))
+    adds_pay = differences_of(wider, is_taxable.size) != differences_of(own, is_taxable.size)
+    (own, if adds_pay and is_covered(wider, is_taxable) { some(wider) } else { none })
+  })
 
-  wider = employee.in_units(each => each == unit or not units.has(each))
-  adds_pay = differences_of(wider, is_taxable.size) != differences_of(own, is_taxable.size)
-  if adds_pay and is_covered(wider, is_taxable) { wider } else { own }
+  is_only = choices.count(((_, wider)) => wider is not none) == 1
+  choices.map(((own, wider)) => {
+    if wider is some(rows) and (is_only or not is_covered(own, is_taxable)) { rows } else { own }
+  })
 }
 
-// Returns whether the statement has these filings' taxable pay, or is over it by voided checks.
+// Returns whether the statement is plainly for these filings: it has their taxable pay, or it has
+// just their pay in the voided checks' largest categories, with some of those checks or none.
 fn is_covered(rows: Employee, is_taxable: [Bool]) -> Bool {
   over = differences_of(rows, is_taxable.size)
-  taxable_total(over, is_taxable) == 0 or stale.without_kept_checks(over, rows.voids) != over
+  taxable_total(over, is_taxable) == 0
+    or stale.without_kept_checks(over, rows.voids) != over
+    or (not rows.voids.is_empty() and rows.voids.all(void => over[void.largest_category()] == 0))
 }
 
 // If a statement has the same taxable pay as the filings, then pay has only moved between

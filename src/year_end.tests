@@ -388,3 +388,17 @@ test "nor one other unit's, if its own statement is rightly empty" {
   filings = "quarter,unit,voids,regular 1,east,,10 2,east,1,-10 4,west,,200"
   expect fixtures.year(filings, "unit,regular east,0 west,210").corrected() == [0, 0, 0, 210_00]
 }
+
+const west_reissues = "quarter,unit,voids,regular 1,east,,100 2,east,1,-10 3,west,,10"
+
+test "a statement that covers another unit isn't out of date if that unit paid the check again" {
+  life = each(0, 7)
+  expect fixtures.year(west_reissues, "unit,regular,life east,100,{life}").corrected()
+    == [90_00, 0, (10 + life) * 100, 0]
+}
+
+test "nor beside a third unit's, unless that's the one that covers it" {
+  statements = "unit,regular east,100 north,{each(50, 60)}"
+  expect fixtures.year("{west_reissues} 4,north,,50", statements).corrected()
+    == [90_00, 0, 10_00, 50_00]
+}
