@@ -118,7 +118,7 @@ fn open_periods(year: Ledger, employee: Employee) -> List<Size> {
 fn to_adjust(employee: Employee, is_taxable: [Bool], reading: Reading) -> List<Cents> {
   claim result.size == is_taxable.size
   claim if employee.voids.is_empty()
-      or (employee.statements.size == 1 and given.surplus(employee, is_taxable) == 0) {
+      or (given.is_read_whole(employee) and given.surplus(employee, is_taxable) == 0) {
     given.taxable_part(result, is_taxable) == given.surplus(employee, is_taxable)
   }
 
@@ -127,13 +127,7 @@ fn to_adjust(employee: Employee, is_taxable: [Bool], reading: Reading) -> List<C
   }
 
   // If the taxable pay differs, a category that no void has pay in is adjusted in full.
-  claim if given.surplus(employee, is_taxable) != 0 {
-    every category, amount in result {
-      if stale.is_untouched(category, employee.voids) {
-        amount == given.difference(employee, category)
-      }
-    }
-  }
+  claim if given.surplus(employee, is_taxable) != 0 { is_whole_but_for_voids(result, employee) }
 
   whole = differences_of(employee, is_taxable.size)
   proof given.surplus_by_category(is_taxable.size, employee, is_taxable, whole)
@@ -144,6 +138,14 @@ fn to_adjust(employee: Employee, is_taxable: [Bool], reading: Reading) -> List<C
     without_voided(whole, employee, is_taxable, reading)
   } else {
     statement_by_statement(units, employee, is_taxable, reading)
+  }
+}
+
+spec fn is_whole_but_for_voids(amounts: [Cents], employee: Employee) -> Bool {
+  every category, amount in amounts {
+    if stale.is_untouched(category, employee.voids) {
+      amount == given.difference(employee, category)
+    }
   }
 }
 
@@ -169,8 +171,13 @@ fn statement_by_statement(
   is_taxable: [Bool],
   reading: Reading,
 ) -> List<Cents> {
+  claim result.size == is_taxable.size and is_whole_but_for_voids(result, employee)
+
   var left = differences_of(employee, is_taxable.size), undecided = copy employee.voids
   for rows in rows_by_statement(units, employee, is_taxable) {
+    invariant left.size == is_taxable.size and is_whole_but_for_voids(left, employee)
+    invariant every void in undecided { employee.voids.has(void) }
+
     over = differences_of(rows, is_taxable.size)
     extra = without_voided(over, rows, is_taxable, reading)
     left = List.filled_by(left.size, category => left[category] - over[category] + extra[category])
@@ -183,6 +190,10 @@ fn statement_by_statement(
 // Returns the rows that each unit's statement is for. They're that unit's, unless its pay shows
 // that it's also for the units that have none. If it fits both ways, it's for those if no other is.
 fn rows_by_statement(units: [Text], employee: Employee, is_taxable: [Bool]) -> List<Employee> {
+  claim every rows in result {
+    every void in rows.voids { employee.voids.has(void) }
+  }
+
   lacking = employee.filings.map(row => row.unit).filter(unit => not units.has(unit))
   choices = units.map(unit => {
     own = employee.in_units(each => each == unit)
@@ -214,11 +225,10 @@ fn without_voided(
   is_taxable: [Bool],
   reading: Reading,
 ) -> List<Cents> {
-  if reading is :most_moved and falls.has_lower_pay(differences, rows) { return copy differences }
-
   rest = stale.without_kept_checks(differences, rows.voids)
-  has_only_moved = taxable_total(differences, is_taxable) == 0
-  if has_only_moved and taxable_total(rest, is_taxable) != 0 { copy differences } else { rest }
+  has_moved = taxable_total(differences, is_taxable) == 0
+    or (reading is :most_moved and falls.has_lower_pay(differences, rows))
+  if has_moved and taxable_total(rest, is_taxable) != 0 { copy differences } else { rest }
 }
 
 fn differences_of(employee: Employee, category_count: Size) -> List<Cents> {
