@@ -29,7 +29,8 @@ pub fn to_adjust(
   if employee.voids.is_empty() { return whole }
 
   units = units_with_statement(employee, is_taxable)
-  if units.size == 1 and is_covered(employee, is_taxable) {
+  if not employee.has_statements_by_unit()
+      or (units.size == 1 and is_covered(employee, is_taxable)) {
     without_voided(whole, employee, is_taxable, reading)
   } else {
     statement_by_statement(units, employee, is_taxable, reading)
@@ -117,7 +118,8 @@ fn is_covered(rows: payroll.Employee, is_taxable: [Bool]) -> Bool {
 }
 
 // If a statement has the same taxable pay as the filings, then pay has only moved between
-// categories, even if the amount is that of a void.
+// categories, even if the amount is that of a void. `most_moved` supposes so whenever some pay
+// fell.
 fn without_voided(
   differences: [money.Cents],
   rows: payroll.Employee,
