@@ -43,6 +43,15 @@ fn likeliest(take assumed: List<Ledger>, employee: Employee, tax_table: Table) -
 fn read_otherwise(employee: Employee, tax_table: Table) -> List<Ledger>? {
   from tax_table
   claim if result is some(years) { is_all_right(years) }
+  claim every reading: Reading {
+    every quarter in 0..4 {
+      if reading is not :usual
+          and employee.has_row(quarter)
+          and is_all_right(with_extra_pay_in(quarter, reading, employee, tax_table)) {
+        result is not none
+      }
+    }
+  }
 
   for reading in Reading.all {
     for quarter in reverse wages.quarters {
