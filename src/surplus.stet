@@ -1,16 +1,12 @@
 // Works out how much more pay the statements have than the filings, apart from voided checks.
-import ./falls
+import ./falls { Reading, taxable_total }
 import ./given
-import ./money
-import ./payroll
+import ./money { Cents }
+import ./payroll { Employee }
 import ./stale
 
 // Returns the pay to add in each category. A statement that's out of date doesn't undo a void.
-pub fn to_adjust(
-  employee: payroll.Employee,
-  is_taxable: [Bool],
-  reading: falls.Reading,
-) -> List<money.Cents> {
+pub fn to_adjust(employee: Employee, is_taxable: [Bool], reading: Reading) -> List<Cents> {
   claim result.size == is_taxable.size
   claim if employee.voids.is_empty()
       or (given.is_read_whole(employee) and given.surplus(employee, is_taxable) == 0) {
@@ -37,7 +33,7 @@ pub fn to_adjust(
   }
 }
 
-spec fn is_whole_but_for_voids(amounts: [money.Cents], employee: payroll.Employee) -> Bool {
+spec fn is_whole_but_for_voids(amounts: [Cents], employee: Employee) -> Bool {
   every category, amount in amounts {
     if stale.is_untouched(category, employee.voids) {
       amount == given.difference(employee, category)
@@ -47,7 +43,7 @@ spec fn is_whole_but_for_voids(amounts: [money.Cents], employee: payroll.Employe
 
 // If one statement has all the pay, another unit's empty one is as good as none, unless that unit
 // has no pay to state.
-fn units_with_statement(employee: payroll.Employee, is_taxable: [Bool]) -> List<Text> {
+fn units_with_statement(employee: Employee, is_taxable: [Bool]) -> List<Text> {
   claim if employee.statements.size == 1 { result.size == 1 }
 
   is_all_on_one = employee.statements.count(row => row.has_pay()) == 1
@@ -63,10 +59,10 @@ fn units_with_statement(employee: payroll.Employee, is_taxable: [Bool]) -> List<
 // other unit's can only be looked for in what's left of the statements' total.
 fn statement_by_statement(
   units: [Text],
-  employee: payroll.Employee,
+  employee: Employee,
   is_taxable: [Bool],
-  reading: falls.Reading,
-) -> List<money.Cents> {
+  reading: Reading,
+) -> List<Cents> {
   claim result.size == is_taxable.size and is_whole_but_for_voids(result, employee)
 
   var left = differences_of(employee, is_taxable.size), undecided = copy employee.voids
@@ -80,16 +76,12 @@ fn statement_by_statement(
     undecided.retain(void => not rows.has_filing_from(void.unit))
   }
 
-  without_voided(left, payroll.Employee { ..employee, voids: undecided }, is_taxable, reading)
+  without_voided(left, Employee { ..employee, voids: undecided }, is_taxable, reading)
 }
 
 // Returns the rows that each unit's statement is for. They're that unit's, unless its pay shows
 // that it's also for the units that have none. If it fits both ways, it's for those if no other is.
-fn rows_by_statement(
-  units: [Text],
-  employee: payroll.Employee,
-  is_taxable: [Bool],
-) -> List<payroll.Employee> {
+fn rows_by_statement(units: [Text], employee: Employee, is_taxable: [Bool]) -> List<Employee> {
   claim every rows in result {
     every void in rows.voids { employee.voids.has(void) }
   }
@@ -110,9 +102,9 @@ fn rows_by_statement(
 
 // Returns whether the statement is plainly for these filings: it has their taxable pay, or it has
 // just their pay in the voided checks' largest categories, with some of those checks or none.
-fn is_covered(rows: payroll.Employee, is_taxable: [Bool]) -> Bool {
+fn is_covered(rows: Employee, is_taxable: [Bool]) -> Bool {
   over = differences_of(rows, is_taxable.size)
-  falls.taxable_total(over, is_taxable) == 0
+  taxable_total(over, is_taxable) == 0
     or stale.without_kept_checks(over, rows.voids) != over
     or (not rows.voids.is_empty() and rows.voids.all(void => over[void.largest_category()] == 0))
 }
@@ -121,23 +113,23 @@ fn is_covered(rows: payroll.Employee, is_taxable: [Bool]) -> Bool {
 // categories, even if the amount is that of a void. `most_moved` supposes so whenever some pay
 // fell.
 fn without_voided(
-  differences: [money.Cents],
-  rows: payroll.Employee,
+  differences: [Cents],
+  rows: Employee,
   is_taxable: [Bool],
-  reading: falls.Reading,
-) -> List<money.Cents> {
+  reading: Reading,
+) -> List<Cents> {
   rest = stale.without_kept_checks(differences, rows.voids)
-  has_moved = falls.taxable_total(differences, is_taxable) == 0
+  has_moved = taxable_total(differences, is_taxable) == 0
     or (reading is :most_moved and falls.has_lower_pay(differences, rows))
-  if has_moved and falls.taxable_total(rest, is_taxable) != 0 { copy differences } else { rest }
+  if has_moved and taxable_total(rest, is_taxable) != 0 { copy differences } else { rest }
 }
 
-fn differences_of(employee: payroll.Employee, category_count: Size) -> List<money.Cents> {
+fn differences_of(employee: Employee, category_count: Size) -> List<Cents> {
   List.filled_by(category_count, category => difference(employee, category))
 }
 
 // Returns how much more the statement has in this category than the filings do, after their voids.
-pub fn difference(employee: payroll.Employee, category: Int) -> money.Cents {
+pub fn difference(employee: Employee, category: Int) -> Cents {
   claim result == given.difference(employee, category)
 
   employee.statements.sum(statement => statement.amounts.pay[category])
