@@ -1,7 +1,9 @@
 # Notes
 
 ## Open questions
-- May a slip stand if it's over the ceiling? By the words of `--tolerance`, a year filed and stated as 7,000.02 under a ceiling of 7,000 could. But its wages would then count as corrected, against rule 4. So for now a year doesn't stand if a quarter, the year so far or the statement was filed over the ceiling, and it's corrected as usual.
+- Should TAXES mark which categories are deductions? For now a category is one only if the employee has a negative amount in it somewhere. If Q1 refunds 40.00, no row deducts any, and the statement has 10.00, the 30.00 is missing from Q1, just as a bonus would be. Rule 7 would have it a further deduction.
+- Is a statement "over by exactly" a check if it has other pay or a further deduction besides? For now it is, if the check's largest category is over by exactly the check. But if other pay on that statement fell, and reading the excess as pay that moved makes every filing right, it's read so. Rule 7 then wins over rule 14, since the filings help to decide.
+- East's statement is over by its voided check, and west, which has no statement, paid just that much. Is east's out of date? For now it covers west's pay instead, unless another statement does, since rule 8 forbids lowering west's filing.
 
 ## Rules that must always hold
 1. Every amount is a whole number of cents. Wages are never rounded. Tax is, to the cent, with halves away from zero.
@@ -18,6 +20,7 @@
 12. A correction that's larger than the tolerance, or has a cause or a note, is never left out.
 13. The same years stand in the ordinary report and in the returns.
 14. If the unit that paid a voided check has its own statement, that statement alone decides whether the year's statements still have the check.
+15. Being faster changes no answer: the causes that are named, and their order, are those that recomputing every combination gives.
 
 ## Other rules
 - Where the pay itself differs, the statement's pay by category is the year's pay. Its taxable wages are recomputed like any other figure, and may be corrected too.
@@ -32,7 +35,7 @@
 - When extra pay leaves the last filed quarter, it moves for all taxes, with its deductions and any pay that only changed category. It goes to the latest quarter that fits, which needs no row. A void's row counts as a row of the quarter that voided it.
 - Missing taxable pay comes off a quarter in which one unit paid exactly that much in the category, or else off the latest that paid any. Only what a tax's pay lacks on the whole, before any further deductions, is missing.
 - A further deduction is placed like extra pay. It's a fall, on the whole, in the categories whose total is negative on the statements or in the filings. But a refund that the statement lacks exactly is missing from its quarter, and so is pay that fell by just what the year did.
-- If no quarter then makes every filing right, three other readings are tried, and the first is taken that does so with a quarter that has a row: every fall in a category with any negative amount is a further deduction; none is; and as the first, but a statement on which some pay fell has no voided check, since the pay moved.
+- If no quarter then makes every filing right, three other readings are tried, and the first is taken that does so with a quarter that has a row: every fall in a category with any negative amount is a further deduction; none is; and as the first, but what looks like a voided check is pay that moved, if other pay on its statement fell.
 - A unit whose own statement has the same taxable pay as its filings is passed over for extra and missing pay, unless every unit's has. So the assumed quarter can be the last that another unit filed. Extra pay still moves to a quarter of the unit that agrees, if that quarter fits.
 - If a statement's pay is over by exactly some of the voided checks, in the largest category of each, the statement is taken to be out of date, and the voids stand, benefits included. With more than ten voids, only each one alone and all of them are tried. But if its taxable pay adds up to the filings', after their voids, the pay has only moved between categories. This is decided for each tax, so another tax may read the same statement as out of date.
 - Each statement is compared in that way with its own unit's rows. It covers the units with no statement too, and can have their checks, if it matches once their pay is added: in taxable pay, or in the voided checks' largest categories, with some of the checks or none. If it matches without their pay as well, it only covers them if no other statement does. An employee's only statement is compared with the whole year first. If one statement has all the pay, the empty one of a unit that has taxable pay counts as none. The checks of a unit that no statement covers are looked for in what's left of the statements' total.
@@ -49,6 +52,6 @@
 - Returns are sorted by employer, then Q1 to Q4 and statement, then the table's order of taxes, then employee. A return whose corrections cancel is still listed.
 - A note is about an employee's year under one tax, so in the returns it's repeated on each of those rows, and each counts as one to check.
 - An employer whose only corrections are to statements still has totals, of zero.
-- With `--tolerance`, an employee's year under one tax stands as filed if its gap is zero, it has no note, each of its corrections is UNEXPLAINED and no larger than the tolerance, and it isn't over the ceiling. It stands whole or not at all, and then has no corrections and no tax.
+- With `--tolerance`, an employee's year under one tax stands as filed if its gap is zero, it has no note, each of its corrections is UNEXPLAINED and no larger than the tolerance, and it wasn't filed over the ceiling, in a quarter, in the year so far or on the statement. It stands whole or not at all, and then has no corrections and no tax.
 - The count "within tolerance" is of years, so an employee can count once for each tax. A year that was right anyway isn't counted.
 - A tolerance is read like an amount in a file, except that it can't be empty or negative. Zero is accepted, and lets nothing stand.

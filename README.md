@@ -52,7 +52,8 @@ They're UTF-8 CSV with headings, and cover one year. Amounts are dollars and who
 - **Transfers.** A `unit` is the part of the employer that paid, such as a division. It's a transfer when one unit stops paying and another starts. An employee has one ceiling across all of an employer's units.
 - **Statements by unit** are added up. If they lack exactly the pay of the units that have none, those are reported as missing, and the filings' pay stands. The shortfall has to be exact: if another unit's statement is off by a cent, or still has a voided check, the lost unit's pay comes off the filings as missing pay, with a note. A statement with no unit is refused beside one that has a unit, unless the employee's filings mix the two as well.
 - **Voided checks.** Give a void its own row, in the quarter when it was voided. Put the quarter that paid the check in `voids`, the pay as negative amounts, and under each tax the change that it made to this filing, if any. Leave the check in the pay of the quarter that paid it, even if that filing was amended, since the correction takes it off there. Voids that take off more than that row paid are refused.
-- **Pre-tax deductions** are a category with negative amounts, marked `yes` for the taxes that they reduce.
+- **A reissued check belongs in the filings' pay,** in the quarter that paid it again. If only the statement has it, the statement is over by exactly the voided check, so it's taken to be out of date, and lowered. A unit's own statement decides that for its checks. One that covers the whole year's pay can have any unit's.
+- **Pre-tax deductions** are a category with negative amounts, marked `yes` for the taxes that they reduce. A refund is a positive amount. If an employee has no negative amount in the category in either file, it's taken for pay.
 
 ## Amended returns
 `--returns RATES` prints the same corrections as amended returns, with the tax that's owed or overpaid. The exit codes are the same.
@@ -115,11 +116,11 @@ Each tax is judged alone, and a year stands whole or not at all. One that stands
 - A voided check stayed in the quarter that paid it, or came off the quarter that voided it. A void with no row is only found if two quarters are off by exactly opposite amounts of at least 1.00, below the ceiling.
 - The statement adds or removes pay that the filings never did. Its quarter is assumed, and a note says so.
 
-Extra pay is assumed for the last filed quarter. If that would correct an earlier quarter, and putting all of it in one other quarter makes every quarter that has a row right under every tax, it goes there. Otherwise the quarter is a guess. To settle it, give the filings a row with the pay and no taxable wages, or add the pay to the row that its quarter and unit already have.
+Extra pay, with any further deductions, is assumed for the last filed quarter. If that would correct an earlier quarter, and putting all of it in one other quarter makes every quarter that has a row right under every tax, it goes there. Otherwise the quarter is a guess. To settle it, give the filings a row with the pay and no taxable wages, or add the pay to the row that its quarter and unit already have.
 
 For each figure it tries up to three causes together, on top of those found in earlier quarters, and names the fewest that fit to the cent. Explanations that fit equally well are listed with "or". A fit shows that a cause could have produced the figure, not that it did.
 
-50,000 employees with twelve categories and 10,000 unexplained figures take about 8 seconds and 100 MB. Unexplained figures are the slow ones: about 60 ms each for an employee who's paid in 40 categories, and 8 seconds in 150.
+50,000 employees with twelve categories and 10,000 unexplained figures take about a second and 100 MB. With 30 categories and three taxes, 10,000 employees whose benefit was left out for half the year take about 2 seconds, and so do 2,000 with a slip in every figure. Unexplained figures are the slow ones: about 0.1 ms each for an employee who's paid in 40 categories, and 4 ms in 150.
 
 ## What's proved, and what's tested
 Amounts are integers of cents throughout. The proofs start at an employee's rows once they've been read, and stop at the figures before they're printed. They don't rule out a crash.
@@ -130,9 +131,9 @@ Proved, for each employee and tax, before any tolerance is applied:
 - The filed figures are the sums of the employee's rows.
 - At each quarter's end, the corrected wages so far are the taxable pay so far, held between zero and the ceiling. Recomputing with no cause gives the same figures.
 - A quarter's taxable pay is that of its own rows, less its checks that were voided later, in each of these cases:
-  - The statement has the same taxable pay as the filings, after their voids.
   - There's no statement, or a unit's is found to be lost.
-  - The statement's pay is over by exactly one whole voided check, or by all of them, in every category. That's so even if the check was really reissued.
+  - There's one statement or no void, and the statements have the same taxable pay as the filings, after their voids.
+  - There's one statement, and its pay is over by exactly one whole voided check, or by all of them, in every category. That's so even if the check was really reissued.
 - If there's a statement, no void and no lost statement, the year's taxable pay is the statement's.
 - No statement is called lost if each unit has one, or if every filing names a unit and the statement is for all of them.
 - A figure that already equals the corrected one gets no correction and no cause. Every other figure gets exactly one correction.
@@ -140,7 +141,7 @@ Proved, for each employee and tax, before any tolerance is applied:
 - The corrected quarters add up to the corrected statement.
 - The explained and unexplained differences add up to the original gap, and only figures with a named cause count as explained.
 
-No filing should be corrected if the statement's extra pay, put in one quarter, makes every filing right under every tax. Only the last step of that is proved: if one of the four quarters that the program tries makes every filing right, no filing is corrected. Deciding what's extra pay, and putting it in the quarter that's tried, is only tested. It's known to go wrong if the extra pay equals a voided check, or if the statement has a further deduction and a quarter refunded some of that deduction.
+No filing should be corrected if the statement's extra pay and further deductions, put in one quarter that has a row, make every filing right under every tax. The exception is a statement that's out of date. Only the last step of that is proved: if one of the placements that the program tries makes every filing right, no filing is corrected. Telling extra pay and further deductions from pay that's missing or has changed category, and putting them in the quarter that's tried, is only tested.
 
 Proved, for each employee and tax, at any tolerance:
 - A year stands exactly when it has something to correct and meets the conditions under "Letting slips stand". It then keeps every figure as filed. Any other year is just what it would be with no tolerance.
@@ -166,13 +167,14 @@ Only tested:
 - Reading the files, which includes refusing a fraction of a cent, a void that's too large in its largest category, and a total beside the units' statements.
 - Finding that a unit's statement is lost. It's only found if the other units' statements match their pay exactly. Otherwise the lost pay comes off the filings.
 - Choosing the unit and the quarter for pay that the statement adds or lacks.
-- Deciding which voided checks a statement still has, apart from the exact cases above. The year's taxable pay depends on that.
+- Deciding which voided checks a statement still has, apart from the exact cases above, and that a unit's own statement decides for its checks. The year's taxable pay depends on that.
 - What each cause does to the recomputation, and finding the transfers.
 - That the search finds a cause, stops at three new ones and names the likeliest. It can miss one. For example, if an earlier quarter fits a wrong cause by coincidence, a later figure may stay UNEXPLAINED.
+- That the search's shortcuts change no answer. Its combinations are compared with those of a plain search that recomputes every one.
 - That a void with no row is at least 1.00, and that no quarter is the evidence for two of them. Such a void takes its amount from the figures, so its only evidence is the other quarter.
 - Reading the rates, choosing an employer's, and refusing a missing one.
 - Gathering and sorting the returns of all taxes, the words for their causes and notes, the count to check, and whom to collect from or repay.
 - Reading the tolerance, counting the years that stood, and giving a year a note when its statement's pay differs.
 - That every employee is reconciled once under each tax and added to their own employer's totals and returns, the printing, and the exit codes.
 
-The tests use examples, generated payrolls, and a separate model of a payroll system with planted faults. The model has three taxes, a transfer, a pre-tax deduction, up to three voids, and statements whose pay differs from the filings'. Both output formats are compared with its figures, for up to six employees of two employers, and so are the amended returns, at any rates. All four are compared with and without a tolerance, so the same years have to stand in each. A second model has extra pay in any quarter, and quarters with no row.
+The tests use examples, generated payrolls, and a separate model of a payroll system with planted faults. The model has three taxes, a transfer, a pre-tax deduction, up to three voids, and statements whose pay differs from the filings'. Both output formats are compared with its figures, for up to six employees of two employers, and so are the amended returns, at any rates. All four are compared with and without a tolerance, so the same years have to stand in each. A second model has extra pay in any quarter, and quarters with no row. A third has refunds, two further deductions and pay that changed category.

@@ -1,4 +1,5 @@
 # Reviews
+All five bugs below have been fixed. The owner has decided that the gaps stay as they are.
 
 ## 2027-01-08, of 1ebe24d
 Two bugs, and eight gaps for the owner to decide.
