@@ -54,8 +54,6 @@ pub fn pay_by_total(year: Ledger, causes: [Cause]) -> List<Quarterly> {
   }
 
   for cause in causes {
-    invariant if causes.is_empty() { is_one_total(totals, year.entries, year.tax) }
-
     if cause is :unrecorded_void(dates, amount) {
       (paid_in, voided_in) = assumed_periods(year, dates)
       totals[running_total(year, paid_in, causes)][dates.paid] += amount
