@@ -1,13 +1,20 @@
-// Builds one employee's year from a few short rows.
+// Reads rows for the tests, and builds one employee's year from a few short ones.
 import ./ledger { Ledger }
 import ./money
-import ./payroll { Payroll }
+import ./payroll { Employee, Payroll }
 import ./placement
 import ./reconcile
 import ./taxes { Table, Tax }
 import ./wording
 
-// The tests are about the first tax, unless the filings have a column for the second.
+// Reads two whole files, as the command does.
+pub fn employees(own_table: Table, filings: Str, statements: Str) -> List<Employee> {
+  var read = Payroll.new()
+  read.read_filings(filings, own_table)
+  read.read_statements(statements, own_table)
+  read.sorted_employees()
+}
+
 pub const tax_table: Table = Table {
   categories: ["regular", "bonus", "life", "meals"],
   taxes: [
@@ -29,11 +36,8 @@ pub const tax_table: Table = Table {
 // Both sides are given as CSV with a space between rows. The employee's own columns are added, and
 // so are the pay categories and the tax that are left out.
 pub fn year(filings: Str, statements: Str) -> Ledger {
-  var payroll = Payroll.new()
-  payroll.read_filings(completed(filings), tax_table)
-  payroll.read_statements(completed(statements), tax_table)
-  years = placement.ledgers(payroll.sorted_employees()[0], tax_table)
-  years[if filings.contains("futa") { 1 } else { 0 }]
+  employee = employees(tax_table, completed(filings), completed(statements))[0]
+  placement.ledgers(employee, tax_table)[if filings.contains("futa") { 1 } else { 0 }]
 }
 
 fn completed(short: Str) -> Text {

@@ -1,8 +1,9 @@
 // A plain model of a payroll system that can be told to make mistakes. It calls none of the
 // program's arithmetic, and its amounts are whole dollars.
 import ./causes { Cause }
+import ./fixtures
 import ./ledger { Form, Ledger }
-import ./payroll { Payroll, VoidDates }
+import ./payroll { VoidDates }
 import ./placement
 import ./reconcile
 import ./taxes { Table }
@@ -304,10 +305,9 @@ fn cells(amounts: [Int]) -> Text { amounts.map(amount => "{amount}").join(",") }
 pub fn Case.ledger(self, tax_table: Table, tax: Tax) -> Ledger {
   from tax_table
 
-  var payroll = Payroll.new()
-  payroll.read_filings(filing_headings + @filing_rows("acme,ann").join(""), tax_table)
-  payroll.read_statements(statement_headings + @statement_row("acme,ann"), tax_table)
-  placement.ledgers(payroll.sorted_employees()[0], tax_table)[Int(tax)]
+  filings = filing_headings + @filing_rows("acme,ann").join("")
+  statements = statement_headings + @statement_row("acme,ann")
+  placement.ledgers(fixtures.employees(tax_table, filings, statements)[0], tax_table)[Int(tax)]
 }
 
 // The search combines at most three causes. It also builds on the simplest explanation of each

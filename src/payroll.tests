@@ -1,12 +1,10 @@
+import ./fixtures
+
 const filing_headings = "employer,employee,quarter,regular,futa\n"
 const statement_headings = "employer,employee,regular,futa\n"
 
 fn read_both(filings: Str, statements: Str) -> List<Employee> {
-  tax_table = taxes.read_table("tax,ceiling,regular\nfuta,70,yes")
-  var payroll = Payroll.new()
-  payroll.read_filings(filings, tax_table)
-  payroll.read_statements(statements, tax_table)
-  payroll.sorted_employees()
+  fixtures.employees(taxes.read_table("tax,ceiling,regular\nfuta,70,yes"), filings, statements)
 }
 
 fn refusal(filings: Str, statements: Str = statement_headings) -> Text {
@@ -80,8 +78,11 @@ test "a void has to take back pay from an earlier row" {
 fn void_outcome(cells: Str, paid: Str = "20,-5") -> Text {
   tax_table = taxes.read_table("tax,ceiling,regular,pension\nfuta,70,yes,yes")
   top = "employer,employee,quarter,unit,voids,regular,pension,futa\nacme,ann,1,east,,{paid},15\n"
-  var payroll = Payroll.new()
-  payroll.read_filings("{top}acme,ann,2,{cells},0", tax_table) catch e { return e.message }
+  no_statements = "employer,employee,regular,pension,futa"
+  _ = fixtures.employees(tax_table, "{top}acme,ann,2,{cells},0", no_statements) catch e {
+    return e.message
+  }
+
   "accepted"
 }
 
@@ -170,7 +171,8 @@ test "voids are accepted only if their row paid as much, in each one's largest c
   })
 
   tax_table = taxes.read_table("tax,ceiling,pension,regular,bonus\nfuta,70,yes,yes,yes")
-  var payroll = Payroll.new(), refused: Int? = none
-  payroll.read_filings(filings, tax_table) catch e { refused = e.line }
+  no_statements = "employer,employee,pension,regular,bonus,futa"
+  var refused: Int? = none
+  _ = fixtures.employees(tax_table, filings, no_statements) catch e { refused = e.line }
   expect refused == too_large.map(index => index + 2)
 }

@@ -1,7 +1,6 @@
 // Draws years in which the statement has extra pay. The model's amounts are whole dollars.
 import csv
 import ./fixtures { findings }
-import ./payroll { Payroll }
 import ./report
 import ./taxes
 import ./wages { Quarter }
@@ -57,16 +56,10 @@ fn World.corrections(self, statements: Str, filed: fn(Tax, Int) -> Int) -> List<
   }
 
   tax_table = taxes.read_table(taxes_csv)
-  var payroll = Payroll.new(), output = ""
-  payroll.read_filings(filings, tax_table)
-  payroll.read_statements("employer,employee,unit,{amount_headings}\n{statements}", tax_table)
-  _ = report.write(
-    payroll.sorted_employees(),
-    tax_table,
-    none,
-    :csv,
-    bytes => output.add(bytes.utf8_lossy()),
-  )
+  employees =
+    fixtures.employees(tax_table, filings, "employer,employee,unit,{amount_headings}\n{statements}")
+  var output = ""
+  _ = report.write(employees, tax_table, none, :csv, bytes => output.add(bytes.utf8_lossy()))
   csv.rows(output, ',')[1..]
     .filter(row => row[3] != "statement")
     .map(row => "{row[2]} {row[3]} {row[5]}")
@@ -225,10 +218,8 @@ test "refunds and pay that changed category make no difference to filings that w
 
   if voided > 0 { filings.add("acme,ann,4,1,{-voided * 10},,,,,\n") }
   tax_table = taxes.read_table(two_deductions)
-  var payroll = Payroll.new()
-  payroll.read_filings(filings, tax_table)
-  payroll.read_statements("employer,employee,{headings}\nacme,ann,{cells(stated)},,", tax_table)
-  for year in ledgers(payroll.sorted_employees()[0], tax_table) {
+  statement = "employer,employee,{headings}\nacme,ann,{cells(stated)},,"
+  for year in ledgers(fixtures.employees(tax_table, filings, statement)[0], tax_table) {
     expect year.corrected() == year.filed
   }
 }

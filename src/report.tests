@@ -1,10 +1,10 @@
 // Runs whole payrolls from the model, and compares all that's printed with the model's figures.
 import csv
 import ./amended
+import ./fixtures
 import ./ledger { Form }
 import ./model { Case, Tax }
 import ./money { plain, signed }
-import ./payroll { Payroll }
 import ./rates
 
 // Two employers can use the same id.
@@ -111,10 +111,8 @@ fn run(staff: Staff, limit: Limit?, format: Format, prices: Prices? = none) -> (
 
   filings.sort_by(row => row.size)  // This mixes the employees' rows together.
   tax_table = taxes.read_table(model.taxes_csv)
-  var read = Payroll.new(), output = ""
-  read.read_filings(model.filing_headings + filings.join(""), tax_table)
-  read.read_statements(statements, tax_table)
-  employees = read.sorted_employees()
+  employees = fixtures.employees(tax_table, model.filing_headings + filings.join(""), statements)
+  var output = ""
   allowed = limit.map(cents => Tolerance(cents))
   needs_correction = if prices is some(given) {
     rate_table = rates.read_table(given.csv(), tax_table)
