@@ -1,10 +1,9 @@
-// In these, `life` stands for a deduction.
 import ./fixtures { findings }
 
-const headings = "quarter,regular,bonus,life,state,futa"
+const headings = "quarter,regular,bonus,pension,state,futa"
 
 fn corrected(filings: Str, stated_pay: Str) -> List<Cents> {
-  year = fixtures.year("{headings} {filings}", "regular,bonus,life {stated_pay}")
+  year = fixtures.year("{headings} {filings}", "regular,bonus,pension {stated_pay}", :futa)
   year.corrected().map(cents => cents / 100)
 }
 
@@ -15,8 +14,9 @@ test "a further deduction that no filing has leaves moved pay in its quarter" {
 test "and a refund in its own" {
   expect findings(
     "{headings} 1,200,0,4,204,204 4,200,0,-10,190,190",
-    "regular,life,futa 400,-26,374",
-  ) == ["Q4 -20.00: statement's adjustment (life -20.00) left out in Q4"]
+    "regular,pension,futa 400,-26,374",
+    :futa,
+  ) == ["Q4 -20.00: statement's adjustment (pension -20.00) left out in Q4"]
 }
 
 test "beside it, pay that's really missing still comes off its quarter" {
@@ -53,16 +53,21 @@ test "a category with no negative amount is never a deduction" {
 
 test "pay that moved by a voided check's amount is only the check if the filings are wrong" {
   filings = "quarter,voids,regular,bonus,state,futa 1,,200,50,200,200 2,1,-50,0,0,0"
-  statement = "regular,life 400,-20"
-  expect fixtures.year("{filings} 4,,200,0,180,180", statement).corrected()
+  statement = "regular,pension 400,-20"
+  expect fixtures.year("{filings} 4,,200,0,180,180", statement, :futa).corrected()
     == [200_00, 0, 0, 180_00]
-  expect fixtures.year("{filings} 4,,200,0,200,200", statement).corrected()
+  expect fixtures.year("{filings} 4,,200,0,200,200", statement, :futa).corrected()
     == [150_00, 0, 0, 180_00]
 }
 
 test "a statement that's over by exactly a voided check is out of date, whatever was filed" {
   filings = "quarter,voids,regular,state,futa 1,,200,150,150 2,1,-50,0,0"
-  life = each(0, 20, -20)
-  year = fixtures.year("{filings} 4,,200,{250 + life},{250 + life}", "regular,life 400,{life}")
-  expect year.corrected() == [150_00, 0, 0, (200 + life) * 100]
+  (benefit, deduction) = each((0, 0), (20, 0), (0, -20))
+  added = benefit + deduction
+  year = fixtures.year(
+    "{filings} 4,,200,{250 + added},{250 + added}",
+    "regular,life,pension 400,{benefit},{deduction}",
+    :futa,
+  )
+  expect year.corrected() == [150_00, 0, 0, (200 + added) * 100]
 }

@@ -131,27 +131,30 @@ test "extra pay leaves the last quarter only for the latest that makes every row
 }
 
 test "the note names the quarter that extra pay was moved to" {
-  year =
-    fixtures.year("quarter,regular,state,futa 1,100,140,140 4,100,100,100", "regular,life 200,40")
+  year = fixtures.year(
+    "quarter,regular,state,futa 1,100,140,140 4,100,100,100",
+    "regular,life 200,40",
+    :futa,
+  )
   expect wording.note(year)
     == "the statement's pay differs from the filings', so a quarter is assumed: life +40.00 in Q1"
 }
 
 test "pay that only changed category doesn't keep extra pay from its quarter" {
   filings = "quarter,regular,bonus,state,futa 1,100,0,140,140 2,100,7,107,107 4,100,0,100,100"
-  expect findings(filings, "regular,life,futa 307,40,347") == []
+  expect findings(filings, "regular,life,futa 307,40,347", :futa) == []
 }
 
 test "missing pay isn't moved to a quarter that it would fit" {
   filings = "quarter,regular,state,futa 1,100,60,60 4,100,100,100"
-  expect fixtures.year(filings, "regular 160").corrected() == [100_00, 0, 0, 60_00]
+  expect fixtures.year(filings, "regular 160", :futa).corrected() == [100_00, 0, 0, 60_00]
 }
 
 test "a quarter with only a void has a row, which has to be right too" {
   filings = "quarter,voids,regular,state,futa 1,,110,100,100 3,,600,500,200 4,,10,0,0"
-  expect fixtures.year("{filings} 3,1,-10,0,0", "regular 1110").corrected()
+  expect fixtures.year("{filings} 3,1,-10,0,0", "regular 1110", :futa).corrected()
     == [100_00, 400_00, 200_00, 0]
-  expect fixtures.year("{filings} 2,1,-10,0,0", "regular 1110").corrected()
+  expect fixtures.year("{filings} 2,1,-10,0,0", "regular 1110", :futa).corrected()
     == [100_00, 0, 600_00, 0]
 }
 

@@ -131,6 +131,7 @@ test "later quarters are predicted with the earlier quarters' mistakes" {
   expect findings(
     "quarter,unit,regular,life,futa 1,a,350,10,350 2,b,500,0,500 3,b,100,0,100 4,b,300,0,50",
     "regular,life,futa 1250,10,700",
+    :futa,
   )
     == [
       "Q1 +10.00: life of 10.00 left out in Q1",
@@ -154,7 +155,7 @@ test "every cause that's named after a first mistake is borne out by the rest of
     filings.add(" {quarter + 1},{unit},{hundreds * 100},{life},{filed}")
   }
 
-  year = fixtures.year(filings, "futa")
+  year = fixtures.year(filings, "futa", :futa)
   first: List<Cause> = [:miscounted(2, :filing(0))]
   for line in reconcile.reconcile(year).quarters {
     expect line.is_explained() == line.needs_correction()
