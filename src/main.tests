@@ -13,19 +13,33 @@ const statements_csv = """
   acme,ann,700,10,700,710
   acme,bo,1200,0,1200.01,1000
   """
-const all_files = "taxes filings statements"
+const ann_and_bo = Files { taxes: taxes_csv, filings: filings_csv, statements: statements_csv }
 
-fn with_tool(scene: fn()) {
-  scenarios.run(main, autostart: false, files: [], () => {
-    write_file("taxes", taxes_csv)
-    write_file("filings", filings_csv)
-    write_file("statements", statements_csv)
+pub data Files { taxes: [u8], filings: [u8], statements: [u8], rates: [u8]? = none }
+
+// Runs the command on these files. If there are rates, it asks for the amended returns.
+pub fn Files.run(self, options: Str = "") -> CommandResult {
+  returns_option = if @rates is none { "" } else { "--returns rates.csv" }
+  var outcome = CommandResult {}
+  @on_machine(() => {
+    outcome = run_command("taxes filings statements {returns_option} {options}")
+  })
+
+  outcome
+}
+
+fn Files.on_machine(self, scene: fn()) {
+  scenarios.run(main, autostart: false, () => {
+    write_file("taxes", @taxes)
+    write_file("filings", @filings)
+    write_file("statements", @statements)
+    if @rates is some(contents) { write_file("rates.csv", contents) }
     scene()
   })
 }
 
 test "corrections are printed by employee and quarter" with scenarios {
-  expected = """
+  stdout = """
     acme / ann / state
       filings 700.00, statement 710.00, gap -10.00 (explained -10.00, unexplained 0.00)
       Q1  600.00  ->  610.00  +10.00  life of 10.00 left out in Q1
@@ -45,22 +59,18 @@ test "corrections are printed by employee and quarter" with scenarios {
     2 employees checked, 2 corrections, 1 unexplained.
 
     """
-  with_tool(() => {
-    expect run_command(all_files) == CommandResult { exit_code: 1, stdout: expected }
-  })
+  expect ann_and_bo.run() == CommandResult { exit_code: 1, stdout }
 }
 
 test "once they're made, there's nothing to correct" with scenarios {
-  with_tool(() => {
-    write_file("filings", filings_csv.replace("600,600", "600,610"))
-    write_file("statements", statements_csv.replace("1200.01", "1200"))
-    expect run_command(all_files)
-      == CommandResult { stdout: "2 employees checked, 0 corrections, 0 unexplained.\n" }
-  })
+  filings = filings_csv.replace("600,600", "600,610")
+  statements = statements_csv.replace("1200.01", "1200")
+  expect Files { taxes: taxes_csv, filings, statements }.run()
+    == CommandResult { stdout: "2 employees checked, 0 corrections, 0 unexplained.\n" }
 }
 
 test "each explanation has a line, and so does a note" with scenarios {
-  expected = """
+  section = """
     acme / cy / state
       filings 10.00, statement 0.00, gap +10.00 (explained -10.00, unexplained +20.00)
       Q1         10.00  ->  20.00  +10.00  regular of 10.00 left out in Q1
@@ -68,15 +78,13 @@ test "each explanation has a line, and so does a note" with scenarios {
       statement   0.00  ->  20.00  +20.00  UNEXPLAINED
       note: the employee has no statement
     """
-  with_tool(() => {
-    write_file("filings", "{filings_csv}\nacme,cy,1,10,10,10,10")
-    expect run_command(all_files).stdout.contains(expected)
-  })
+  filings = "{filings_csv}\nacme,cy,1,10,10,10,10"
+  expect Files { ..ann_and_bo, filings }.run().stdout.contains(section)
 }
 
 test "CSV has a row for each correction, and no formulas" with scenarios {
   // The library quotes all of a row in which a cell begins with a sign.
-  expected = [
+  stdout = [
     "employer,employee,tax,form,filed,corrected,change,cause,note",
     `"acme","'=cy","state","statement","0.00","5.00","5.00","UNEXPLAINED",`
       + `"the employee has no statement"`,
@@ -84,39 +92,31 @@ test "CSV has a row for each correction, and no formulas" with scenarios {
     `"acme","bo","income","statement","1200.01","1200.00","-0.01","UNEXPLAINED",""`,
     "",
   ].join("\n")
-  with_tool(() => {
-    write_file("filings", "{filings_csv}\nacme,=cy,1,0,5,0,5")
-    expect run_command("--format csv {all_files}")
-      == CommandResult { exit_code: 1, stdout: expected }
-  })
+  filings = "{filings_csv}\nacme,=cy,1,0,5,0,5"
+  expect Files { ..ann_and_bo, filings }.run("--format csv")
+    == CommandResult { exit_code: 1, stdout }
 }
 
 test "CSV names every explanation that fits" with scenarios {
   row = `"acme","cy","state","Q1","10.00","20.00","10.00",`
     + `"regular of 10.00 left out in Q1; or life of 10.00 left out in Q1",""`
-  with_tool(() => {
-    write_file("filings", "{filings_csv}\nacme,cy,1,10,10,10,10")
-    write_file("statements", "{statements_csv}\nacme,cy,10,10,10,20")
-    expect run_command("--format csv {all_files}").stdout.ends_with("\n{row}\n")
-  })
+  filings = "{filings_csv}\nacme,cy,1,10,10,10,10"
+  statements = "{statements_csv}\nacme,cy,10,10,10,20"
+  printed = Files { taxes: taxes_csv, filings, statements }.run("--format csv").stdout
+  expect printed.ends_with("\n{row}\n")
 }
 
 test "missing exempt pay doesn't change which quarter loses missing taxable pay" with scenarios {
   meals = each(9, 50)
-  with_tool(() => {
-    write_file("taxes", "tax,ceiling,meals,bonus\nstate,,no,yes")
-    write_file(
-      "filings",
-      "employer,employee,quarter,meals,bonus,state\na,b,1,{meals},50,50\na,b,2,0,7,7",
-    )
-    write_file("statements", "employer,employee,meals,bonus,state\na,b,0,7,7")
-    printed = run_command(all_files).stdout
-    expect printed.contains("Q1  50.00  ->  0.00") and printed.contains(" 1 correction,")
-  })
+  tax_rows = "tax,ceiling,meals,bonus\nstate,,no,yes"
+  filings = "employer,employee,quarter,meals,bonus,state\na,b,1,{meals},50,50\na,b,2,0,7,7"
+  statements = "employer,employee,meals,bonus,state\na,b,0,7,7"
+  printed = Files { taxes: tax_rows, filings, statements }.run().stdout
+  expect printed.contains("Q1  50.00  ->  0.00") and printed.contains(" 1 correction,")
 }
 
 test "bad input is refused with its file and line" with scenarios {
-  with_tool(() => {
+  ann_and_bo.on_machine(() => {
     expect run_command("taxes filings x")
       == CommandResult { exit_code: 2, stderr: "reconcile: x: no such file or folder\n" }
     expect run_command("taxes statements filings") == CommandResult {
@@ -135,94 +135,86 @@ table Input  | text: Str {
   statements | statements_csv
 }
 
+fn Input.replaced_by(self, contents: [u8]) -> Files {
+  match self {
+    :taxes => Files { ..ann_and_bo, taxes: contents }
+    :filings => Files { ..ann_and_bo, filings: contents }
+    :statements => Files { ..ann_and_bo, statements: contents }
+  }
+}
+
 test "a refusal names the file that has the mistake, and nothing else is printed" with scenarios {
   input = each(Input.all)
-  with_tool(() => {
-    write_file(input.name, "{input.text}\n\"")
-    line = input.text.count("\n") + 2
-    expect run_command("--format csv {all_files}") == CommandResult {
-      exit_code: 2,
-      stderr: "reconcile: {input.name}:{line}: a quote isn't closed\n",
-    }
-  })
+  line = input.text.count("\n") + 2
+  expect input.replaced_by("{input.text}\n\"").run("--format csv") == CommandResult {
+    exit_code: 2,
+    stderr: "reconcile: {input.name}:{line}: a quote isn't closed\n",
+  }
 }
 
 // Changes one byte of a file, or cuts the file off there.
+pub fn damaged(text: Str, position: Int, new_byte: u8?) -> List<u8> {
+  var bytes = copy text.bytes
+  index = position % bytes.size
+  if new_byte is some(byte) { bytes[index] = byte } else { bytes.truncate(index) }
+  bytes
+}
+
 test "a damaged file gives a whole report or none" (input: Input, position: u16, new_byte: u8?)
     with scenarios {
-  var bytes = copy input.text.bytes
-  index = Int(position) % bytes.size
-  if new_byte is some(byte) { bytes[index] = byte } else { bytes.truncate(index) }
-  with_tool(() => {
-    write_file(input.name, bytes)
-    outcome = run_command(all_files)
-    if outcome.exit_code == 2 {
-      expect outcome.stdout == "" and outcome.stderr.starts_with("reconcile: ")
-    } else {
-      expect outcome.exit_code is 0 | 1 and outcome.stdout.contains(" checked, ")
-    }
-  })
+  outcome = input.replaced_by(damaged(input.text, position, new_byte)).run()
+  if outcome.exit_code == 2 {
+    expect outcome.stdout == "" and outcome.stderr.starts_with("reconcile: ")
+  } else {
+    expect outcome.exit_code is 0 | 1 and outcome.stdout.contains(" checked, ")
+  }
 }
 
 test "a reader that goes away ends the tool with 141" with scenarios {
-  with_tool(() => {
-    process = start_command(all_files)
+  ann_and_bo.on_machine(() => {
+    process = start_command("taxes filings statements")
     process.close_output()
     expect process.wait_for_exit(1m) == 141
   })
 }
 
 const readme: [u8] = embed "../README.md"
-const example_files = embed "../example/"
+const example_taxes: [u8] = embed "../example/taxes.csv"
+const example_filings: [u8] = embed "../example/filings.csv"
+const example_statements: [u8] = embed "../example/statements.csv"
+const example_rates: [u8] = embed "../example/rates.csv"
 
-test "the README shows what its example prints" with scenarios {
-  options = each("", "--returns rates.csv")
-  with_tool(() => {
-    for (name, contents) in example_files { write_file(name, contents) }
-    outcome = run_command("taxes.csv filings.csv statements.csv {options}")
-    expect outcome.exit_code == 1 and readme.contains("```\n{outcome.stdout}```")
-  })
+pub const example: Files = Files {
+  taxes: example_taxes,
+  filings: example_filings,
+  statements: example_statements,
+  rates: example_rates,
+}
+
+test "the README shows what its example prints, with rates and without" with scenarios {
+  outcome = each(example, Files { ..example, rates: none }).run()
+  expect outcome.exit_code == 1 and readme.contains("```\n{outcome.stdout}```")
 }
 
 test "a check that went entirely to a pre-tax deduction can be voided" with scenarios {
-  with_tool(() => {
-    write_file("taxes", "tax,ceiling,bonus,pension\nstate,,yes,no")
-    write_file(
-      "filings",
-      "employer,employee,quarter,voids,bonus,pension,state\na,b,1,,90,-90,90\na,b,2,1,-90,90,0",
-    )
-    write_file("statements", "employer,employee,bonus,pension,state\na,b,0,0,0")
-    outcome = run_command(all_files)
-    expect outcome.stderr == ""
-    expect outcome.stdout.contains("-90.00  Q1 check of 90.00 voided in Q2 but still counted in Q1")
-  })
+  tax_rows = "tax,ceiling,bonus,pension\nstate,,yes,no"
+  filings =
+    "employer,employee,quarter,voids,bonus,pension,state\na,b,1,,90,-90,90\na,b,2,1,-90,90,0"
+  statements = "employer,employee,bonus,pension,state\na,b,0,0,0"
+  outcome = Files { taxes: tax_rows, filings, statements }.run()
+  expect outcome.stderr == ""
+  expect outcome.stdout.contains("-90.00  Q1 check of 90.00 voided in Q2 but still counted in Q1")
 }
 
 test "a wrong ceiling that two taxes have is named for both" with scenarios {
-  with_tool(() => {
-    write_file("taxes", "tax,ceiling,regular\nincome,,yes\nfuta,70,no\nstate,70,no")
-    write_file("filings", "employer,employee,quarter,regular,income,futa,state\na,b,1,90,70,0,0")
-    write_file("statements", "employer,employee,regular,income,futa,state\na,b,90,90,0,0")
-    expect run_command(all_files).stdout.contains("the futa or state ceiling of 70.00 applied")
-  })
+  tax_rows = "tax,ceiling,regular\nincome,,yes\nfuta,70,no\nstate,70,no"
+  filings = "employer,employee,quarter,regular,income,futa,state\na,b,1,90,70,0,0"
+  statements = "employer,employee,regular,income,futa,state\na,b,90,90,0,0"
+  printed = Files { taxes: tax_rows, filings, statements }.run().stdout
+  expect printed.contains("the futa or state ceiling of 70.00 applied")
 }
 
 const ss_and_futa = "tax,ceiling,regular,car\nss,184500,yes,yes\nfuta,7000,yes,yes\n"
-
-fn expect_outcome(
-  tax_rows: Str,
-  filings: Str,
-  statements: Str,
-  expected: CommandResult,
-  options: Str = "",
-) {
-  with_tool(() => {
-    write_file("taxes", tax_rows)
-    write_file("filings", filings)
-    write_file("statements", statements)
-    expect run_command("{all_files} {options}") == expected
-  })
-}
 
 test "a benefit that Q1 was taxed on, and only the statement lists, needs no correction"
     with scenarios {
@@ -237,8 +229,8 @@ test "a benefit that Q1 was taxed on, and only the statement lists, needs no cor
     employer,employee,regular,car,ss,futa
     acme,ann,36000,300,36300,7000
     """
-  expected = "1 employee checked, 0 corrections, 0 unexplained.\n"
-  expect_outcome(ss_and_futa, filings, statements, CommandResult { stdout: expected })
+  stdout = "1 employee checked, 0 corrections, 0 unexplained.\n"
+  expect Files { taxes: ss_and_futa, filings, statements }.run() == CommandResult { stdout }
 }
 
 test "an employee who was left off Q1's filing is corrected in Q1" with scenarios {
@@ -252,7 +244,7 @@ test "an employee who was left off Q1's filing is corrected in Q1" with scenario
     employer,employee,regular,car,ss,futa
     acme,bo,36000,,36000,7000
     """
-  expected = """
+  stdout = """
     acme / bo / ss
       filings 27,000.00, statement 36,000.00, gap -9,000.00 (explained -9,000.00, unexplained 0.00)
       Q1  0.00  ->  9,000.00  +9,000.00  statement's adjustment (regular +9,000.00) left out in Q1
@@ -274,7 +266,8 @@ test "an employee who was left off Q1's filing is corrected in Q1" with scenario
     1 employee checked, 2 corrections, 0 unexplained.
 
     """
-  expect_outcome(ss_and_futa, filings, statements, CommandResult { exit_code: 1, stdout: expected })
+  expect Files { taxes: ss_and_futa, filings, statements }.run()
+    == CommandResult { exit_code: 1, stdout }
 }
 
 test "extra pay moves with its deductions, and only to mend an earlier quarter" with scenarios {
@@ -294,7 +287,7 @@ test "extra pay moves with its deductions, and only to mend an earlier quarter" 
     acme,di,18000,350,,18350,7000
     acme,eve,27000,,-1350,25650,7000
     """
-  expected = """
+  stdout = """
     acme / cy / fit
       filings 18,000.00, statement 18,300.00, gap -300.00 (explained -300.00, unexplained 0.00)
       Q4  9,000.00  ->  9,300.00  +300.00  statement's adjustment (car +300.00) left out in Q4
@@ -329,7 +322,8 @@ test "extra pay moves with its deductions, and only to mend an earlier quarter" 
     3 employees checked, 5 corrections, 0 unexplained.
 
     """
-  expect_outcome(tax_rows, filings, statements, CommandResult { exit_code: 1, stdout: expected })
+  expect Files { taxes: tax_rows, filings, statements }.run()
+    == CommandResult { exit_code: 1, stdout }
 }
 
 test "a unit's lost statement is reported, and its filings stand" with scenarios {
@@ -345,7 +339,7 @@ test "a unit's lost statement is reported, and its filings stand" with scenarios
     acme,ed,east,8000,,8000,0
     acme,flo,east,17000,,17000,7000
     """
-  expected = """
+  stdout = """
     acme / ed / ss
       filings 17,000.00, statement 8,000.00, gap +9,000.00 (explained 0.00, unexplained +9,000.00)
       statement  8,000.00  ->  17,000.00  +9,000.00  UNEXPLAINED
@@ -367,7 +361,8 @@ test "a unit's lost statement is reported, and its filings stand" with scenarios
     2 employees checked, 2 corrections, 2 unexplained.
 
     """
-  expect_outcome(ss_and_futa, filings, statements, CommandResult { exit_code: 1, stdout: expected })
+  expect Files { taxes: ss_and_futa, filings, statements }.run()
+    == CommandResult { exit_code: 1, stdout }
 }
 
 test "a total beside the units' statements is refused" with scenarios {
@@ -383,10 +378,8 @@ test "a total beside the units' statements is refused" with scenarios {
     acme,ed,east,8000,,8000,0
     """
   message = "statements:2: this statement has no unit, but line 3 has one for the same employee"
-  expect_outcome(ss_and_futa, filings, statements, CommandResult {
-    exit_code: 2,
-    stderr: "reconcile: {message}\n",
-  })
+  expect Files { taxes: ss_and_futa, filings, statements }.run()
+    == CommandResult { exit_code: 2, stderr: "reconcile: {message}\n" }
 }
 
 test "a void that's larger than its quarter's pay is refused" with scenarios {
@@ -405,10 +398,8 @@ test "a void that's larger than its quarter's pay is refused" with scenarios {
     acme,fay,,7000,,7000,7000
     """
   message = "filings:7: the voids of Q1 take off 5,000.00 of regular, but line 4 paid 1,000.00"
-  expect_outcome(ss_and_futa, filings, statements, CommandResult {
-    exit_code: 2,
-    stderr: "reconcile: {message}\n",
-  })
+  expect Files { taxes: ss_and_futa, filings, statements }.run()
+    == CommandResult { exit_code: 2, stderr: "reconcile: {message}\n" }
 }
 
 test "opposite slips are only called a void from a dollar up" with scenarios {
@@ -424,7 +415,7 @@ test "opposite slips are only called a void from a dollar up" with scenarios {
     acme,gil,18000,,18000,7000
     acme,hal,18000,,18000,7000
     """
-  expected = """
+  stdout = """
     acme / gil / ss
       filings 18,000.00, statement 18,000.00, gap 0.00 (explained 0.00, unexplained 0.00)
       Q1  9,000.01  ->  9,000.00  -0.01  UNEXPLAINED
@@ -443,7 +434,8 @@ test "opposite slips are only called a void from a dollar up" with scenarios {
     2 employees checked, 4 corrections, 2 unexplained.
 
     """
-  expect_outcome(ss_and_futa, filings, statements, CommandResult { exit_code: 1, stdout: expected })
+  expect Files { taxes: ss_and_futa, filings, statements }.run()
+    == CommandResult { exit_code: 1, stdout }
 }
 
 test "an excess that mileage accounts for isn't blamed on a void as well" with scenarios {
@@ -459,7 +451,7 @@ test "an excess that mileage accounts for isn't blamed on a void as well" with s
     employer,employee,regular,mileage,futa
     acme,ivy,8000,100,7000
     """
-  expected = """
+  stdout = """
     acme / ivy / futa
       filings 6,900.00, statement 7,000.00, gap -100.00 (explained 0.00, unexplained -100.00)
       Q1  2,100.00  ->  2,000.00  -100.00  mileage of 100.00 wrongly counted in Q1
@@ -475,54 +467,12 @@ test "an excess that mileage accounts for isn't blamed on a void as well" with s
     1 employee checked, 3 corrections, 1 unexplained.
 
     """
-  expect_outcome(tax_rows, filings, statements, CommandResult { exit_code: 1, stdout: expected })
-}
-
-// The files are the taxes, the filings, the statements and the rates.
-fn run_returns(files: [Str; 4], options: Str = "") -> CommandResult {
-  for index, name in ["taxes", "filings", "statements", "rates.csv"] {
-    write_file(name, files[index])
-  }
-
-  run_command("{all_files} --returns rates.csv {options}")
-}
-
-fn expect_returns(files: [Str; 4], stdout: Str, options: Str = "") {
-  with_tool(() => {
-    expect run_returns(files, options) == CommandResult { exit_code: 1, stdout }
-  })
+  expect Files { taxes: tax_rows, filings, statements }.run()
+    == CommandResult { exit_code: 1, stdout }
 }
 
 test "the corrections are printed as amended returns, with their tax" with scenarios {
-  tax_rows = """
-    tax,ceiling,prior_ceiling,regular,bonus,group_life,mileage
-    social_security,184500,176100,yes,yes,yes,no
-    futa,7000,,yes,yes,no,no
-    """
-  filings = """
-    employer,employee,quarter,unit,voids,regular,bonus,group_life,mileage,social_security,futa
-    acme,ann,Q1,ohio,,15000,,150,80,15000,7000
-    acme,ann,Q2,ohio,,15000,,150,,15150,0
-    acme,bo,Q1,ohio,,9000,,,,9000,7000
-    acme,bo,Q2,texas,,9000,,,,9000,7000
-    acme,cy,Q3,ohio,,12000,2000,,,14000,7000
-    acme,cy,Q4,ohio,,12000,,,,12000,0
-    acme,cy,Q4,ohio,Q3,,-2000,,,-2000,0
-    acme,dee,Q4,ohio,,5000,,,,5012.34,5000
-    """
-  statements = """
-    employer,employee,regular,bonus,group_life,mileage,social_security,futa
-    acme,ann,30000,,300,80,30300,7000
-    acme,bo,18000,,,,18000,7000
-    acme,cy,24000,,,,24000,7000
-    acme,dee,5000,,,,5000,5000
-    """
-  rate_rows = """
-    tax,employer_rate,employee_rate
-    social_security,6.2,6.2
-    futa,0.60,0
-    """
-  expected = """
+  stdout = """
     acme / Q1 / social_security at 6.2% + 6.2%
       wages 24,000.00 -> 24,150.00, tax +18.60 (employer +9.30, employees +9.30), 0 to check
       ann  15,000.00  ->  15,150.00  +150.00  +9.30  group_life of 150.00 left out in Q1
@@ -548,7 +498,7 @@ test "the corrections are printed as amended returns, with their tax" with scena
     4 employees checked, 5 corrections, 1 unexplained.
 
     """
-  expect_returns([tax_rows, filings, statements, rate_rows], expected)
+  expect example.run() == CommandResult { exit_code: 1, stdout }
 }
 
 test "tax is rounded on the year so far, and statements carry none" with scenarios {
@@ -577,7 +527,7 @@ test "tax is rounded on the year so far, and statements carry none" with scenari
     tax,employer_rate,employee_rate
     medicare,1.45,1.45
     """
-  expected = """
+  stdout = """
     acme / Q1 / medicare at 1.45% + 1.45%
       wages 12,000.00 -> 12,030.00, tax +0.87 (employer +0.42, employees +0.45), 0 to check
       ann  5,000.00  ->  5,010.00  +10.00  +0.15  life of 10.00 left out in Q1
@@ -611,7 +561,8 @@ test "tax is rounded on the year so far, and statements carry none" with scenari
     4 employees checked, 8 corrections, 0 unexplained.
 
     """
-  expect_returns([tax_rows, filings, statements, rate_rows], expected)
+  expect Files { taxes: tax_rows, filings, statements, rates: rate_rows }.run()
+    == CommandResult { exit_code: 1, stdout }
 }
 
 test "each employer has its own rates and totals" with scenarios {
@@ -642,7 +593,7 @@ test "each employer has its own rates and totals" with scenarios {
     ,fit,0,0
     other,sui,5,0
     """
-  expected = """
+  stdout = """
     acme / Q2 / sui at 2.7% + 0.07%
       wages 10,200.00 -> 10,200.00, tax 0.00 (employer 0.00, employees 0.00), 0 to check
       ann  5,000.00  ->  5,200.00  +200.00  +0.14  car of 200.00 left out in Q2
@@ -668,7 +619,8 @@ test "each employer has its own rates and totals" with scenarios {
     4 employees checked, 4 corrections, 0 unexplained.
 
     """
-  expect_returns([tax_rows, filings, statements, rate_rows], expected)
+  expect Files { taxes: tax_rows, filings, statements, rates: rate_rows }.run()
+    == CommandResult { exit_code: 1, stdout }
 }
 
 test "in a return, ties and notes go beneath their row" with scenarios {
@@ -693,7 +645,7 @@ test "in a return, ties and notes go beneath their row" with scenarios {
     tax,employer_rate,employee_rate
     ss,6.2,6.2
     """
-  expected = """
+  stdout = """
     acme / Q4 / ss at 6.2% + 6.2%
       wages 21,050.00 -> 21,400.00, tax +43.40 (employer +21.70, employees +21.70), 1 to check
       ann  9,050.00  ->  9,100.00   +50.00   +3.10  car of 50.00 left out in Q4
@@ -714,22 +666,45 @@ test "in a return, ties and notes go beneath their row" with scenarios {
     3 employees checked, 3 corrections, 1 unexplained.
 
     """
-  expect_returns([tax_rows, filings, statements, rate_rows], expected)
-}
-
-fn run_right_payroll(rate_rows: Str, options: Str = "") -> CommandResult {
-  filings = "employer,employee,quarter,regular,car,ss,futa\nacme,bo,Q1,800,,800,800\nzeta,ed,Q1,900,,900,900"
-  statements = "employer,employee,regular,car,ss,futa\nacme,bo,800,,800,800\nzeta,ed,900,,900,900"
-  run_returns([ss_and_futa, filings, statements, rate_rows], options)
+  expect Files { taxes: tax_rows, filings, statements, rates: rate_rows }.run()
+    == CommandResult { exit_code: 1, stdout }
 }
 
 const ss_and_futa_rates = "tax,employer_rate,employee_rate\nss,6.2,6.2\nfuta,0.6,0\n"
 
+const all_right = Files {
+  taxes: ss_and_futa,
+  filings: """
+    employer,employee,quarter,regular,car,ss,futa
+    acme,bo,Q1,800,,800,800
+    zeta,ed,Q1,900,,900,900
+    """,
+  statements: """
+    employer,employee,regular,car,ss,futa
+    acme,bo,800,,800,800
+    zeta,ed,900,,900,900
+    """,
+  rates: ss_and_futa_rates,
+}
+
+const car_left_out = Files {
+  taxes: ss_and_futa,
+  filings: """
+    employer,employee,quarter,regular,car,ss,futa
+    acme,ann,Q1,5000,125,5000,5000
+    acme,bo,Q1,800,,800,800
+    """,
+  statements: """
+    employer,employee,regular,car,ss,futa
+    acme,ann,5000,125,5000,5125
+    acme,bo,800,,800,800
+    """,
+  rates: ss_and_futa_rates,
+}
+
 test "with nothing to correct, there are no returns" with scenarios {
-  with_tool(() => {
-    expect run_right_payroll(ss_and_futa_rates)
-      == CommandResult { stdout: "2 employees checked, 0 corrections, 0 unexplained.\n" }
-  })
+  expect all_right.run()
+    == CommandResult { stdout: "2 employees checked, 0 corrections, 0 unexplained.\n" }
 }
 
 test "an employer that lacks a rate is refused, even with nothing to correct" with scenarios {
@@ -740,57 +715,31 @@ test "an employer that lacks a rate is refused, even with nothing to correct" wi
   }
 
   options = each("", "--format csv")
-  with_tool(() => {
-    expect run_right_payroll(rate_rows, options) == refused
+  expect Files { ..all_right, rates: rate_rows }.run(options) == refused
 
-    // It's enough to be in the statements.
-    statements = "employer,employee,regular,car,ss,futa\nzeta,ed,,,,"
-    expect run_returns([ss_and_futa, ann_and_bo_filings, statements, rate_rows], options) == refused
-  })
+  // It's enough to be in the statements.
+  statements = "employer,employee,regular,car,ss,futa\nzeta,ed,,,,"
+  expect Files { ..car_left_out, statements, rates: rate_rows }.run(options) == refused
 }
 
-const ann_and_bo_filings = """
-  employer,employee,quarter,regular,car,ss,futa
-  acme,ann,Q1,5000,125,5000,5000
-  acme,bo,Q1,800,,800,800
-  """
-const ann_and_bo_statements = """
-  employer,employee,regular,car,ss,futa
-  acme,ann,5000,125,5000,5125
-  acme,bo,800,,800,800
-  """
-
-// Changes one byte of the rates, or cuts them off there.
 test "damaged rates give whole returns or none" (position: u8, new_byte: u8?) with scenarios {
-  var bytes = copy ss_and_futa_rates.bytes
-  index = Int(position) % bytes.size
-  if new_byte is some(byte) { bytes[index] = byte } else { bytes.truncate(index) }
-  with_tool(() => {
-    write_file("taxes", ss_and_futa)
-    write_file("filings", ann_and_bo_filings)
-    write_file("statements", ann_and_bo_statements)
-    write_file("rates", bytes)
-    outcome = run_command("{all_files} --returns rates")
-    if outcome.exit_code == 2 {
-      expect outcome.stdout == "" and outcome.stderr.starts_with("reconcile: rates:")
-    } else {
-      expect outcome.exit_code == 1 and outcome.stdout.ends_with("3 corrections, 0 unexplained.\n")
-    }
-  })
+  outcome = Files { ..car_left_out, rates: damaged(ss_and_futa_rates, position, new_byte) }.run()
+  if outcome.exit_code == 2 {
+    expect outcome.stdout == "" and outcome.stderr.starts_with("reconcile: rates.csv:")
+  } else {
+    expect outcome.exit_code == 1 and outcome.stdout.ends_with("3 corrections, 0 unexplained.\n")
+  }
 }
 
 test "an empty rate is refused with its file and line" with scenarios {
   rate_rows = "tax,employer_rate,employee_rate\nss,6.2,6.2\nfuta,0.6,\n"
   stderr = "reconcile: rates.csv:3: employee_rate: expected a percentage from 0 to 100"
     + " with up to four decimals, such as 1.45, but found \"\"\n"
-  with_tool(() => {
-    expect run_returns([ss_and_futa, ann_and_bo_filings, ann_and_bo_statements, rate_rows])
-      == CommandResult { exit_code: 2, stderr }
-  })
+  expect Files { ..car_left_out, rates: rate_rows }.run() == CommandResult { exit_code: 2, stderr }
 }
 
 test "in CSV, each return has a row of totals and then its corrections" with scenarios {
-  expected = """
+  stdout = """
     employer,form,tax,employee,filed,corrected,change,tax_change,employee_share,cause,note
     acme,Q1,ss,,5800.00,5925.00,125.00,15.50,7.75,,
     acme,Q1,ss,ann,5000.00,5125.00,125.00,,7.75,car of 125.00 left out in Q1,
@@ -800,8 +749,7 @@ test "in CSV, each return has a row of totals and then its corrections" with sce
     acme,statement,ss,ann,5000.00,5125.00,125.00,,,car of 125.00 left out in Q1,
 
     """
-  files = [ss_and_futa, ann_and_bo_filings, ann_and_bo_statements, ss_and_futa_rates]
-  expect_returns(files, expected, "--format csv")
+  expect car_left_out.run("--format csv") == CommandResult { exit_code: 1, stdout }
 }
 
 test "the returns' CSV has ties and notes, and no formulas" with scenarios {
@@ -809,7 +757,7 @@ test "the returns' CSV has ties and notes, and no formulas" with scenarios {
   statements = "employer,employee,regular,life,income,state"
   rate_rows = "tax,employer_rate,employee_rate\nincome,0,0\nstate,100,10"
   note = `"the employee has no statement"`
-  expected = [
+  stdout = [
     "employer,form,tax,employee,filed,corrected,change,tax_change,employee_share,cause,note",
     "acme,Q1,state,,10.00,20.00,10.00,11.00,1.00,,",
     `"acme","Q1","state","'=cy","10.00","20.00","10.00","","1.00",`
@@ -821,42 +769,43 @@ test "the returns' CSV has ties and notes, and no formulas" with scenarios {
     `"acme","statement","state","'=cy","0.00","20.00","20.00","","","UNEXPLAINED",` + note,
     "",
   ].join("\n")
-  expect_returns([taxes_csv, filings, statements, rate_rows], expected, "--format csv")
+  expect Files { taxes: taxes_csv, filings, statements, rates: rate_rows }.run("--format csv")
+    == CommandResult { exit_code: 1, stdout }
 }
 
 const ss_only = "tax,ceiling,regular,car\nss,184500,yes,yes\n"
-const rounded_filings = """
-  employer,employee,quarter,regular,car,ss
-  acme,ann,Q1,5000,41.67,5041.65
-  acme,ann,Q2,5000,41.67,5041.67
-  acme,bo,Q1,3000,,3000
-  """
-const rounded_statements = """
-  employer,employee,regular,car,ss
-  acme,ann,10000,83.34,10083.32
-  acme,bo,3000,,3000
-  """
+
+const rounded = Files {
+  taxes: ss_only,
+  filings: """
+    employer,employee,quarter,regular,car,ss
+    acme,ann,Q1,5000,41.67,5041.65
+    acme,ann,Q2,5000,41.67,5041.67
+    acme,bo,Q1,3000,,3000
+    """,
+  statements: """
+    employer,employee,regular,car,ss
+    acme,ann,10000,83.34,10083.32
+    acme,bo,3000,,3000
+    """,
+}
 
 test "a slip within the tolerance stands, and leaves nothing to correct" with scenarios {
   stdout = "2 employees checked, 0 corrections, 0 unexplained, 1 within tolerance.\n"
   options = each("--tolerance 0.05", "--tolerance 0.02", "--tolerance ' 0.050 '")
-  expect_outcome(ss_only, rounded_filings, rounded_statements, CommandResult { stdout }, options)
+  expect rounded.run(options) == CommandResult { stdout }
 }
 
 test "a tolerance of zero is accepted, and counts no year" with scenarios {
-  with_tool(() => {
-    stdout =
-      run_command(all_files).stdout.replace("unexplained.", "unexplained, 0 within tolerance.")
-    expect run_command("{all_files} --tolerance 0") == CommandResult { exit_code: 1, stdout }
-  })
+  stdout = ann_and_bo.run().stdout.replace("unexplained.", "unexplained, 0 within tolerance.")
+  expect ann_and_bo.run("--tolerance 0") == CommandResult { exit_code: 1, stdout }
 }
 
 test "a tolerance that's empty, negative or malformed is refused" with scenarios {
   amount = each("0.005", "-1", "-0.01", "", " ", "5c", "1e-2", "1,000")
   stderr = "reconcile: --tolerance: expected dollars and whole cents from zero up, such as 0.05,"
     + " but found \"{amount}\"\n"
-  refused = CommandResult { exit_code: 2, stderr }
-  expect_outcome(ss_only, rounded_filings, rounded_statements, refused, "--tolerance '{amount}'")
+  expect rounded.run("--tolerance '{amount}'") == CommandResult { exit_code: 2, stderr }
 }
 
 test "a year stands whole or not at all, and is then totaled as filed" with scenarios {
@@ -896,8 +845,8 @@ test "a year stands whole or not at all, and is then totaled as filed" with scen
     3 employees checked, 5 corrections, 5 unexplained, 1 within tolerance.
 
     """
-  expected = CommandResult { exit_code: 1, stdout }
-  expect_outcome(ss_only, filings, statements, expected, "--tolerance 0.05")
+  expect Files { taxes: ss_only, filings, statements }.run("--tolerance 0.05")
+    == CommandResult { exit_code: 1, stdout }
 }
 
 test "a year with a gap, a cause or a note doesn't stand" with scenarios {
@@ -936,8 +885,8 @@ test "a year with a gap, a cause or a note doesn't stand" with scenarios {
     3 employees checked, 5 corrections, 3 unexplained, 0 within tolerance.
 
     """
-  expected = CommandResult { exit_code: 1, stdout }
-  expect_outcome(ss_only, filings, statements, expected, "--tolerance 1")
+  expect Files { taxes: ss_only, filings, statements }.run("--tolerance 1")
+    == CommandResult { exit_code: 1, stdout }
 }
 
 test "each tax stands or is corrected alone, and the CSV has no count" with scenarios {
@@ -962,8 +911,8 @@ test "each tax stands or is corrected alone, and the CSV has no count" with scen
     acme,bo,ss,statement,5999.99,6200.00,200.01,UNEXPLAINED,
 
     """
-  expected = CommandResult { exit_code: 1, stdout }
-  expect_outcome(tax_rows, filings, statements, expected, "--tolerance 0.02 --format csv")
+  expect Files { taxes: tax_rows, filings, statements }.run("--tolerance 0.02 --format csv")
+    == CommandResult { exit_code: 1, stdout }
 }
 
 test "in the returns, a year that stands counts as filed and carries no tax" with scenarios {
@@ -1003,9 +952,11 @@ test "in the returns, a year that stands counts as filed and carries no tax" wit
     acme,statement,ss,bo,6100.00,6200.00,100.00,,,car of 100.00 left out in Q1,
 
     """
-  files = [ss_only, filings, statements, "tax,employer_rate,employee_rate\nss,6.2,6.2\n"]
-  expect_returns(files, as_text, "--tolerance 1.00")
-  expect_returns(files, as_csv, "--tolerance 1.00 --format csv")
+  rate_rows = "tax,employer_rate,employee_rate\nss,6.2,6.2\n"
+  files = Files { taxes: ss_only, filings, statements, rates: rate_rows }
+  expect files.run("--tolerance 1.00") == CommandResult { exit_code: 1, stdout: as_text }
+  expect files.run("--tolerance 1.00 --format csv")
+    == CommandResult { exit_code: 1, stdout: as_csv }
 }
 
 test "a slip over the ceiling is corrected, however small" with scenarios {
@@ -1028,8 +979,8 @@ test "a slip over the ceiling is corrected, however small" with scenarios {
     1 employee checked, 2 corrections, 2 unexplained, 1 within tolerance.
 
     """
-  expected = CommandResult { exit_code: 1, stdout }
-  expect_outcome(ss_and_futa, filings, statements, expected, "--tolerance 0.05")
+  expect Files { taxes: ss_and_futa, filings, statements }.run("--tolerance 0.05")
+    == CommandResult { exit_code: 1, stdout }
 }
 
 const fit_only = "tax,ceiling,regular,bonus,k401\nfit,,yes,yes,yes\n"
@@ -1047,7 +998,7 @@ test "one unit's voided check doesn't cancel another unit's extra pay" with scen
     acme,ann,west,6000,,,6000
     """
   stdout = "1 employee checked, 0 corrections, 0 unexplained.\n"
-  expect_outcome(fit_only, filings, statements, CommandResult { stdout })
+  expect Files { taxes: fit_only, filings, statements }.run() == CommandResult { stdout }
 }
 
 test "nor does it hide the tax that's owed on that pay" with scenarios {
@@ -1076,7 +1027,8 @@ test "nor does it hide the tax that's owed on that pay" with scenarios {
 
     """
   rate_rows = "tax,employer_rate,employee_rate\nfit,6.2,6.2\n"
-  expect_returns([fit_only, filings, statements, rate_rows], stdout)
+  expect Files { taxes: fit_only, filings, statements, rates: rate_rows }.run()
+    == CommandResult { exit_code: 1, stdout }
 }
 
 test "a unit's statement is out of date, though another unit's has extra pay" with scenarios {
@@ -1104,7 +1056,8 @@ test "a unit's statement is out of date, though another unit's has extra pay" wi
     1 employee checked, 1 correction, 0 unexplained.
 
     """
-  expect_outcome(fit_only, filings, statements, CommandResult { exit_code: 1, stdout })
+  expect Files { taxes: fit_only, filings, statements }.run()
+    == CommandResult { exit_code: 1, stdout }
 }
 
 test "a statement for the whole year's pay can have any unit's voided check" with scenarios {
@@ -1138,7 +1091,8 @@ test "a statement for the whole year's pay can have any unit's voided check" wit
     2 employees checked, 2 corrections, 0 unexplained.
 
     """
-  expect_outcome(fit_only, filings, statements, CommandResult { exit_code: 1, stdout })
+  expect Files { taxes: fit_only, filings, statements }.run()
+    == CommandResult { exit_code: 1, stdout }
 }
 
 test "a further deduction doesn't make pay that changed category go missing" with scenarios {
@@ -1152,7 +1106,7 @@ test "a further deduction doesn't make pay that changed category go missing" wit
     acme,ann,10600,,-200,10400
     """
   stdout = "1 employee checked, 0 corrections, 0 unexplained.\n"
-  expect_outcome(fit_only, filings, statements, CommandResult { stdout })
+  expect Files { taxes: fit_only, filings, statements }.run() == CommandResult { stdout }
 }
 
 test "nor does it take back another quarter's refund" with scenarios {
@@ -1169,7 +1123,7 @@ test "nor does it take back another quarter's refund" with scenarios {
     acme,bo,10000,,-260,9740
     """
   stdout = "2 employees checked, 0 corrections, 0 unexplained.\n"
-  expect_outcome(fit_only, filings, statements, CommandResult { stdout })
+  expect Files { taxes: fit_only, filings, statements }.run() == CommandResult { stdout }
 }
 
 test "further deductions can be in any quarter, and can reduce only some taxes" with scenarios {
@@ -1195,7 +1149,7 @@ test "further deductions can be in any quarter, and can reduce only some taxes" 
     acme,cy,10000,,-260,,9740,10000
     """
   stdout = "3 employees checked, 0 corrections, 0 unexplained.\n"
-  expect_outcome(tax_rows, filings, statements, CommandResult { stdout })
+  expect Files { taxes: tax_rows, filings, statements }.run() == CommandResult { stdout }
 }
 
 test "a statement inherits two quarters' causes, beside a year of slips that stands"
@@ -1236,11 +1190,6 @@ test "a statement inherits two quarters' causes, beside a year of slips that sta
     2 employees checked, 3 corrections, 0 unexplained, 1 within tolerance.
 
     """
-  expect_outcome(
-    tax_rows,
-    filings,
-    statements,
-    CommandResult { exit_code: 1, stdout },
-    "--tolerance 0.05",
-  )
+  expect Files { taxes: tax_rows, filings, statements }.run("--tolerance 0.05")
+    == CommandResult { exit_code: 1, stdout }
 }
