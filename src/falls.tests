@@ -11,7 +11,7 @@ test "a further deduction that no filing has leaves moved pay in its quarter" {
   expect corrected("1,200,50,0,250,250 4,200,0,0,200,200", "460,0,-20") == [250, 0, 0, 190]
 }
 
-test "and a refund in its own" {
+test "a further deduction leaves a refund in its quarter" {
   expect findings(
     "{headings} 1,200,0,4,204,204 4,200,0,-10,190,190",
     "regular,pension,futa 400,-26,374",
@@ -19,7 +19,7 @@ test "and a refund in its own" {
   ) == ["Q4 -20.00: statement's adjustment (pension -20.00) left out in Q4"]
 }
 
-test "beside it, pay that's really missing still comes off its quarter" {
+test "beside a further deduction, pay that's really missing still comes off its quarter" {
   filings = "1,200,0,4,204,204 2,0,50,0,50,50 4,200,0,-10,190,190"
   expect corrected(filings, "400,0,-26") == [204, 0, 0, 170]
   expect corrected(filings, "420,0,-26") == [204, 0, 0, 190]
@@ -38,7 +38,7 @@ test "right filings stand though the refund is larger than all the deductions" {
   expect corrected("1,200,0,40,240,240 4,200,0,-10,170,170", "400,0,10") == [240, 0, 0, 170]
 }
 
-test "they stand whether missing pay beside a further deduction has partly moved or not" {
+test "right filings stand whether missing pay beside a further deduction has partly moved or not" {
   expect corrected("1,200,50,0,210,210 4,200,0,0,180,180", "410,0,-20") == [210, 0, 0, 180]
   expect corrected("1,200,50,0,200,200 4,200,0,0,190,190", "410,0,-20") == [200, 0, 0, 190]
 }

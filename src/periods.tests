@@ -56,7 +56,7 @@ test "units that pay side by side each use a ceiling" {
     ]
 }
 
-test "so do five units in turn" {
+test "five units that pay in turn each use a ceiling" {
   expect findings(
     "quarter,unit,regular,state 1,a,1100,1000 2,b,1100,0 3,c,1100,0 3,d,1100,0 4,e,1100,0",
     "unit,regular,state a,1100,1000 b,1100,1000 c,1100,1000 d,1100,1000 e,1100,1000",

@@ -22,7 +22,7 @@ test "an employer's own row beats the one that names none, in either order" {
   expect read.find("acme", "futa") is none
 }
 
-test "bad headings are refused" {
+test "the rates' bad headings are refused" {
   expect refusal("") == `1: the column "tax" is missing`
   expect refusal("tax,employee_rate\n") == `1: the column "employer_rate" is missing`
   expect refusal("tax,employer_rate\n") == `1: the column "employee_rate" is missing`

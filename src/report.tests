@@ -157,7 +157,10 @@ fn Figure.cause(self, separator: Str) -> Text {
   if @reasons.is_empty() { "UNEXPLAINED" } else { @reasons.join(separator) }
 }
 
-test "the report has the same, with each employer's totals" (staff: Staff, limit: Limit?) {
+test "the text report has just the wrong figures, with each employer's totals" (
+  staff: Staff,
+  limit: Limit?,
+) {
   years = years_of(staff, limit)
   var expected = years.flat_map(year => employee_lines(year))
   for employer in Employer.all {
@@ -170,7 +173,7 @@ test "the report has the same, with each employer's totals" (staff: Staff, limit
 
   expected.push(last_line(years, limit))
 
-  // The examples in main.tests check how the columns line up.
+  // The examples in command/ check how the columns line up.
   (output, needs_correction) = run(staff, limit, :text)
   expect output.lines().map(line => line.words().list().join(" ")) == expected
   expect needs_correction == years.any(year => not year.wrong().is_empty())
@@ -378,7 +381,7 @@ fn settlement_lines(years: [Year], sections: [Section], prices: Prices) -> List<
   lines + [""]
 }
 
-test "the returns' report has the same, with what each employer settles" (
+test "the returns' text has each correction once, with what each employer settles" (
   staff: Staff,
   limit: Limit?,
   prices: Prices,

@@ -172,7 +172,7 @@ test "a statement keeps the quarters' causes if its own would be no fewer" {
   )[2] == "statement +7.00: life of 10.00 left out in Q1 and meals of 3.00 wrongly counted in Q2"
 }
 
-test "but not if its own are one fewer" {
+test "a statement gets causes of its own if they're one fewer than the quarters'" {
   expect findings(
     "quarter,regular,life,meals,state 1,100,10,0,100 2,100,11,3,103",
     "regular,life,meals,state 200,21,3,203",

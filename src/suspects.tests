@@ -3,7 +3,7 @@ import ./money
 import ./payroll { VoidDates }
 import ./reconcile
 
-test "the ceiling is ignored" {
+test "a ceiling that was ignored is named in each figure that it changes" {
   expect findings("quarter,regular,state 1,600,600 2,600,600 3,50,50", "regular,state 1250,1250")
     == [
       "Q2 -200.00: no ceiling applied",
@@ -12,7 +12,7 @@ test "the ceiling is ignored" {
     ]
 }
 
-test "so is one that's passed by a cent, or only with exempt pay" {
+test "an ignored ceiling is named even if it's passed by a cent, or only with exempt pay" {
   expect findings("quarter,regular,state 1,1000.01,1000.01", "regular,state 1000.01,1000")
     == ["Q1 -0.01: no ceiling applied"]
   expect findings("quarter,regular,meals,state 1,900,200,1100", "regular,meals,state 900,200,900")
@@ -138,7 +138,7 @@ test "one quarter's shortfall isn't the evidence for two voids" {
     == ["Q1 -77.00: ", "Q2 -77.00: {cause}", "Q3 +77.00: {cause}"]
 }
 
-test "nor is one quarter's excess" {
+test "one quarter's excess isn't the evidence for two voids" {
   cause = "Q1 check of 77.00 voided in Q2, with no void on record"
   expect findings("quarter,regular,state 1,300,377 2,300,223 3,300,223", "regular,state 900,900")
     == ["Q1 -77.00: {cause}", "Q2 +77.00: {cause}", "Q3 +77.00: "]

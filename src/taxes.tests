@@ -14,7 +14,7 @@ test "a table is read as a spreadsheet saves it" {
   }
 }
 
-test "bad headings are refused" {
+test "a tax table's bad headings are refused" {
   expect refusal("") == `1: the column "tax" is missing`
   expect refusal("tax,regular\n") == `1: the column "ceiling" is missing`
   expect refusal("tax,ceiling\n") == "1: the table has no pay categories"
@@ -25,7 +25,7 @@ test "bad headings are refused" {
   expect refusal("tax,ceiling,tips,Tips\n") == "1: two columns have the same name"
 }
 
-test "bad rows are refused" {
+test "a tax table's bad rows are refused" {
   top = "tax,ceiling,regular\nfuta,70,yes\n"
   expect refusal("{top}FUTA,70,yes") == `3: the name "futa" is already in use`
   expect refusal("{top}regular,70,yes") == `3: the name "regular" is already in use`

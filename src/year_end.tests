@@ -18,7 +18,7 @@ test "pay that the statement lacks comes off the quarter that paid exactly that 
     == ["Q1 -50.00: statement's adjustment (bonus -50.00) left out in Q1"]
 }
 
-test "otherwise it comes off the latest quarters that had any" {
+test "missing pay that no quarter paid exactly comes off the latest quarters that had any" {
   expect findings("quarter,bonus,state 1,50,50 3,80,80 4,0,0", "bonus,state 40,40") == [
     "Q1 -10.00: statement's adjustment (bonus -10.00) left out in Q1",
     "Q3 -80.00: statement's adjustment (bonus -80.00) left out in Q3",
@@ -56,7 +56,7 @@ test "pay that moves between taxable categories needs no correction" {
     .is_empty()
 }
 
-test "nor does it if the amount that moves is that of a void" {
+test "pay that moves between taxable categories needs no correction, though it's a void's amount" {
   // A regular check is voided, and paid again as a bonus. The statement still calls it regular pay.
   expect findings(
     "quarter,voids,regular,bonus,state 1,,500,0,300 2,1,-200,0,0 2,,0,200,200",
@@ -177,7 +177,7 @@ test "a statement isn't lost if the others are off by a cent, or in an exempt ca
   expect fixtures.year(two_units, "unit,regular,meals {statements}").lost_statements == []
 }
 
-test "nor if the only one is for the whole year" {
+test "no statement is lost if the only one is for the whole year" {
   expect fixtures.year(two_units, "regular 0").corrected() == [0; 4]
 }
 
@@ -363,7 +363,7 @@ test "one unit's statement for the whole year can have its own voided check, and
   expect fixtures.year("{east_voids} 4,west,3,-30", statements).corrected() == [90_00, 0, 170_00, 0]
 }
 
-test "so can one that covers a unit with no statement, whatever a third unit's has" {
+test "a statement that covers another unit can have both units' checks, whatever a third's has" {
   extra = each(0, 7, 10, 30)
   statements = "unit,regular east,{each(260, 270, 290, 300)} north,{50 + extra}"
   expect fixtures.year("{east_voids} 4,west,3,-30 4,north,,50", statements).corrected()
@@ -384,7 +384,7 @@ test "a unit whose only check was voided doesn't cancel two other units' extra p
   expect fixtures.year(filings, "unit,regular west,210 north,60").corrected() == [0, 0, 0, 270_00]
 }
 
-test "nor one other unit's, if its own statement is rightly empty" {
+test "a unit's voided check doesn't cancel another's extra pay, if its statement is rightly empty" {
   filings = "quarter,unit,voids,regular 1,east,,10 2,east,1,-10 4,west,,200"
   expect fixtures.year(filings, "unit,regular east,0 west,210").corrected() == [0, 0, 0, 210_00]
 }
@@ -397,7 +397,7 @@ test "a statement that covers another unit isn't out of date if that unit paid t
     == [90_00, 0, (10 + life) * 100, 0]
 }
 
-test "nor beside a third unit's, unless that's the one that covers it" {
+test "a check that another unit paid again is only out of date if a third statement covers that unit" {
   statements = "unit,regular east,100 north,{each(50, 60)}"
   expect fixtures.year("{west_reissues} 4,north,,50", statements).corrected()
     == [90_00, 0, 10_00, 50_00]

@@ -26,7 +26,7 @@ test "corrections are printed by employee and quarter" with scenarios {
   expect ann_and_bo.run() == CommandResult { exit_code: 1, stdout }
 }
 
-test "once they're made, there's nothing to correct" with scenarios {
+test "once the corrections are made, there's nothing to correct" with scenarios {
   filings = filings_csv.replace("600,600", "600,610")
   statements = statements_csv.replace("1200.01", "1200")
   expect Files { taxes: taxes_csv, filings, statements }.run()

@@ -135,7 +135,7 @@ test "a further deduction doesn't make pay that changed category go missing" wit
   expect Files { taxes: fit_only, filings, statements }.run() == CommandResult { stdout }
 }
 
-test "nor does it take back another quarter's refund" with scenarios {
+test "a further deduction doesn't take back another quarter's refund" with scenarios {
   filings = """
     employer,employee,quarter,regular,bonus,k401,fit
     acme,ann,Q1,5000,,40,5040

@@ -57,7 +57,8 @@ test "one unit's voided check doesn't cancel another unit's extra pay" with scen
   expect Files { taxes: fit_only, filings, statements }.run() == CommandResult { stdout }
 }
 
-test "nor does it hide the tax that's owed on that pay" with scenarios {
+test "one unit's voided check doesn't hide the tax that's owed on another's extra pay"
+    with scenarios {
   filings = """
     employer,employee,quarter,unit,voids,regular,bonus,k401,fit
     acme,ann,Q1,east,,5000,,,4000
