@@ -88,3 +88,43 @@ test "an excess that mileage accounts for isn't blamed on a void as well" with s
   expect Files { taxes: tax_rows, filings, statements }.run()
     == CommandResult { exit_code: 1, stdout }
 }
+
+test "last year's ceiling is named, and so is one that each unit kept" with scenarios {
+  tax_rows = "tax,ceiling,prior_ceiling,regular\nsui,9000,8500,yes\n"
+  filings = """
+    employer,employee,quarter,unit,regular,sui
+    acme,ann,Q1,east,5000,5000
+    acme,ann,Q2,east,5000,3500
+    acme,bo,Q1,east,5000,5000
+    acme,bo,Q1,west,5000,5000
+    acme,bo,Q2,east,5000,4000
+    acme,bo,Q2,west,5000,4000
+    """
+  statements = """
+    employer,employee,regular,sui
+    acme,ann,10000,8500
+    acme,bo,20000,9000
+    """
+  stdout = """
+    acme / ann / sui
+      filings 8,500.00, statement 8,500.00, gap 0.00 (explained 0.00, unexplained 0.00)
+      Q2         3,500.00  ->  4,000.00  +500.00  last year's ceiling of 8,500.00 applied
+      statement  8,500.00  ->  9,000.00  +500.00  last year's ceiling of 8,500.00 applied
+
+    acme / bo / sui
+      filings 18,000.00, statement 9,000.00, gap +9,000.00 (explained +9,000.00, unexplained 0.00)
+      Q1  10,000.00  ->  9,000.00  -1,000.00  ceiling applied separately by each unit
+      Q2   8,000.00  ->      0.00  -8,000.00  ceiling applied separately by each unit
+
+    Totals for acme / sui
+      gap +9,000.00 (explained +9,000.00, unexplained 0.00)
+      Q1         15,000.00  ->  14,000.00  -1,000.00
+      Q2         11,500.00  ->   4,000.00  -7,500.00
+      statement  17,500.00  ->  18,000.00    +500.00
+
+    2 employees checked, 4 corrections, 0 unexplained.
+
+    """
+  expect Files { taxes: tax_rows, filings, statements }.run()
+    == CommandResult { exit_code: 1, stdout }
+}

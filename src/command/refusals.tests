@@ -1,6 +1,8 @@
 // Runs the command on files that it has to refuse.
 import server/scenarios { CommandResult }
-import ../main { Files, ann_and_bo, damaged, filings_csv, ss_and_futa, statements_csv, taxes_csv }
+import ../main {
+  Files, ann_and_bo, damaged, filings_csv, fit_only, ss_and_futa, statements_csv, taxes_csv,
+}
 
 table Input  | text: Str {
   taxes      | taxes_csv
@@ -70,4 +72,20 @@ test "a void that's larger than its quarter's pay is refused" with scenarios {
   message = "filings:7: the voids of Q1 take off 5,000.00 of regular, but line 4 paid 1,000.00"
   expect Files { taxes: ss_and_futa, filings, statements }.run()
     == CommandResult { exit_code: 2, stderr: "reconcile: {message}\n" }
+}
+
+test "a fraction of a cent is refused before any row of the CSV is printed" with scenarios {
+  filings = """
+    employer,employee,quarter,regular,bonus,k401,fit
+    acme,ann,Q1,5000,100,,5000
+    acme,bo,Q1,3000,,,3000
+    """
+  statements = """
+    employer,employee,regular,bonus,k401,fit
+    acme,ann,5000,100,,5100
+    acme,bo,3000.005,,,3000
+    """
+  problem = "regular: expected dollars and whole cents, such as 1200.50, but found \"3000.005\""
+  expect Files { taxes: fit_only, filings, statements }.run("--format csv")
+    == CommandResult { exit_code: 2, stderr: "reconcile: statements:3: {problem}\n" }
 }

@@ -1,6 +1,6 @@
 // Runs the command with --returns.
 import server/scenarios { CommandResult }
-import ../main { Files, damaged, example, ss_and_futa, taxes_csv }
+import ../main { Files, damaged, example, fit_only, ss_and_futa, taxes_csv }
 
 test "the corrections are printed as amended returns, with their tax" with scenarios {
   stdout = """
@@ -302,4 +302,36 @@ test "damaged rates give whole returns or none" (position: u8, new_byte: u8?) wi
   } else {
     expect outcome.exit_code == 1 and outcome.stdout.ends_with("3 corrections, 0 unexplained.\n")
   }
+}
+
+test "in the returns, an employee who's missing from either file is one to check" with scenarios {
+  filings = """
+    employer,employee,quarter,regular,bonus,k401,fit
+    acme,ann,Q1,5000,,,5000
+    """
+  statements = """
+    employer,employee,regular,bonus,k401,fit
+    acme,bo,3000,,,3000
+    """
+  rate_rows = "tax,employer_rate,employee_rate\nfit,6.2,6.2\n"
+  stdout = """
+    acme / Q4 / fit at 6.2% + 6.2%
+      wages 0.00 -> 3,000.00, tax +372.00 (employer +186.00, employees +186.00), 1 to check
+      bo  0.00  ->  3,000.00  +3,000.00  +186.00  UNEXPLAINED
+                                                  note: the employee is in no filing, so Q4 is assumed
+
+    acme / statement / fit
+      wages 3,000.00 -> 8,000.00, 1 to check
+      ann  0.00  ->  5,000.00  +5,000.00  UNEXPLAINED
+                                          note: the employee has no statement
+
+    Totals for acme
+      owed 372.00, overpaid 0.00
+      collect from bo 186.00
+
+    2 employees checked, 2 corrections, 2 unexplained.
+
+    """
+  expect Files { taxes: fit_only, filings, statements, rates: rate_rows }.run()
+    == CommandResult { exit_code: 1, stdout }
 }

@@ -177,3 +177,111 @@ test "further deductions can be in any quarter, and can reduce only some taxes" 
   stdout = "3 employees checked, 0 corrections, 0 unexplained.\n"
   expect Files { taxes: tax_rows, filings, statements }.run() == CommandResult { stdout }
 }
+
+test "missing pay comes off the quarter that paid just that much, or else off the latest"
+    with scenarios {
+  filings = """
+    employer,employee,quarter,regular,bonus,k401,fit
+    acme,ann,Q1,5000,500,,5500
+    acme,ann,Q3,5000,800,,5800
+    acme,bo,Q1,5000,500,,5500
+    acme,bo,Q3,5000,800,,5800
+    """
+  statements = """
+    employer,employee,regular,bonus,k401,fit
+    acme,ann,10000,800,,10800
+    acme,bo,10000,400,,10400
+    """
+  stdout = """
+    acme / ann / fit
+      filings 11,300.00, statement 10,800.00, gap +500.00 (explained +500.00, unexplained 0.00)
+      Q1  5,500.00  ->  5,000.00  -500.00  statement's adjustment (bonus -500.00) left out in Q1
+      note: the statement's pay differs from the filings', so a quarter is assumed: bonus -500.00 in Q1
+
+    acme / bo / fit
+      filings 11,300.00, statement 10,400.00, gap +900.00 (explained +900.00, unexplained 0.00)
+      Q1  5,500.00  ->  5,400.00  -100.00  statement's adjustment (bonus -100.00) left out in Q1
+      Q3  5,800.00  ->  5,000.00  -800.00  statement's adjustment (bonus -800.00) left out in Q3
+      note: the statement's pay differs from the filings', so a quarter is assumed: bonus -800.00 in Q3, bonus -100.00 in Q1
+
+    Totals for acme / fit
+      gap +1,400.00 (explained +1,400.00, unexplained 0.00)
+      Q1  11,000.00  ->  10,400.00  -600.00
+      Q3  11,600.00  ->  10,800.00  -800.00
+
+    2 employees checked, 3 corrections, 0 unexplained.
+
+    """
+  expect Files { taxes: fit_only, filings, statements }.run()
+    == CommandResult { exit_code: 1, stdout }
+}
+
+test "a fall is only a further deduction if the employee has a negative amount in the category"
+    with scenarios {
+  filings = """
+    employer,employee,quarter,regular,bonus,k401,fit
+    acme,ann,Q1,5000,,40,5040
+    acme,ann,Q4,5000,,,5000
+    acme,bo,Q1,5000,,40,5040
+    acme,bo,Q4,5000,,-100,4900
+    """
+  statements = """
+    employer,employee,regular,bonus,k401,fit
+    acme,ann,10000,,10,10010
+    acme,bo,10000,,-90,9910
+    """
+  stdout = """
+    acme / ann / fit
+      filings 10,040.00, statement 10,010.00, gap +30.00 (explained +30.00, unexplained 0.00)
+      Q1  5,040.00  ->  5,010.00  -30.00  statement's adjustment (k401 -30.00) left out in Q1
+      note: the statement's pay differs from the filings', so a quarter is assumed: k401 -30.00 in Q1
+
+    acme / bo / fit
+      filings 9,940.00, statement 9,910.00, gap +30.00 (explained +30.00, unexplained 0.00)
+      Q4  4,900.00  ->  4,870.00  -30.00  statement's adjustment (k401 -30.00) left out in Q4
+      note: the statement's pay differs from the filings', so a quarter is assumed: k401 -30.00 in Q4
+
+    Totals for acme / fit
+      gap +60.00 (explained +60.00, unexplained 0.00)
+      Q1  10,080.00  ->  10,050.00  -30.00
+      Q4   9,900.00  ->   9,870.00  -30.00
+
+    2 employees checked, 2 corrections, 0 unexplained.
+
+    """
+  expect Files { taxes: fit_only, filings, statements }.run()
+    == CommandResult { exit_code: 1, stdout }
+}
+
+test "a statement that's over by a check is out of date, unless a move makes every filing right"
+    with scenarios {
+  filings = """
+    employer,employee,quarter,voids,regular,bonus,k401,fit
+    acme,ann,Q1,,5000,,,4000
+    acme,ann,Q2,Q1,-1000,,,
+    acme,ann,Q4,,5000,,,5300
+    acme,bo,Q1,,5000,1000,,5000
+    acme,bo,Q2,Q1,-1000,,,
+    acme,bo,Q4,,5000,,,4800
+    """
+  statements = """
+    employer,employee,regular,bonus,k401,fit
+    acme,ann,10000,300,,10300
+    acme,bo,10000,,-200,9800
+    """
+  stdout = """
+    acme / ann / fit
+      filings 9,300.00, statement 10,300.00, gap -1,000.00 (explained -1,000.00, unexplained 0.00)
+      statement  10,300.00  ->  9,300.00  -1,000.00  Q1 check of 1,000.00 voided in Q2 but still counted in Q1
+      note: the statement's pay differs from the filings', so a quarter is assumed: bonus +300.00 in Q4
+
+    Totals for acme / fit
+      gap -1,000.00 (explained -1,000.00, unexplained 0.00)
+      statement  20,100.00  ->  19,100.00  -1,000.00
+
+    2 employees checked, 1 correction, 0 unexplained.
+
+    """
+  expect Files { taxes: fit_only, filings, statements }.run()
+    == CommandResult { exit_code: 1, stdout }
+}

@@ -253,3 +253,33 @@ test "a statement inherits two quarters' causes, beside a year of slips that sta
   expect Files { taxes: tax_rows, filings, statements }.run("--tolerance 0.05")
     == CommandResult { exit_code: 1, stdout }
 }
+
+test "a slip just under the ceiling stands, and one just over it doesn't" with scenarios {
+  tax_rows = "tax,ceiling,regular\nfuta,7000,yes\n"
+  filings = """
+    employer,employee,quarter,regular,futa
+    acme,ann,Q1,9000,7000.02
+    acme,bo,Q1,9000,6999.98
+    """
+  statements = """
+    employer,employee,regular,futa
+    acme,ann,9000,7000.02
+    acme,bo,9000,6999.98
+    """
+  stdout = """
+    acme / ann / futa
+      filings 7,000.02, statement 7,000.02, gap 0.00 (explained 0.00, unexplained 0.00)
+      Q1         7,000.02  ->  7,000.00  -0.02  UNEXPLAINED
+      statement  7,000.02  ->  7,000.00  -0.02  UNEXPLAINED
+
+    Totals for acme / futa
+      gap 0.00 (explained 0.00, unexplained 0.00)
+      Q1         14,000.00  ->  13,999.98  -0.02
+      statement  14,000.00  ->  13,999.98  -0.02
+
+    2 employees checked, 2 corrections, 2 unexplained, 1 within tolerance.
+
+    """
+  expect Files { taxes: tax_rows, filings, statements }.run("--tolerance 0.05")
+    == CommandResult { exit_code: 1, stdout }
+}

@@ -151,3 +151,19 @@ test "a statement for the whole year's pay can have any unit's voided check" wit
   expect Files { taxes: fit_only, filings, statements }.run()
     == CommandResult { exit_code: 1, stdout }
 }
+
+test "a statement has the pay of a unit with none, rather than a voided check of that amount"
+    with scenarios {
+  filings = """
+    employer,employee,quarter,unit,voids,regular,bonus,k401,fit
+    acme,ann,Q1,east,,5000,,,4000
+    acme,ann,Q2,east,Q1,-1000,,,
+    acme,ann,Q3,west,,1000,,,1000
+    """
+  statements = """
+    employer,employee,unit,regular,bonus,k401,fit
+    acme,ann,east,5000,,,5000
+    """
+  stdout = "1 employee checked, 0 corrections, 0 unexplained.\n"
+  expect Files { taxes: fit_only, filings, statements }.run() == CommandResult { stdout }
+}
