@@ -4,7 +4,7 @@ import ./export
 import ./layout
 import ./money { grouped, signed }
 import ./payroll { Employee }
-import ./placement
+import ./statement_pay/placement
 import ./rates { Rate, RateTable }
 import ./report { Format }
 import ./returns { Amendment, Return, Row }

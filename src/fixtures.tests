@@ -2,7 +2,7 @@
 import ./ledger { Ledger }
 import ./money
 import ./payroll { Employee, Payroll }
-import ./placement
+import ./statement_pay/placement
 import ./reconcile
 import ./taxes { Table, Tax }
 import ./wording

@@ -1,12 +1,12 @@
 // One employee's year as one tax sees it: what was paid, and what was reported as taxable.
-import ./falls { Reading }
+import ./statement_pay/falls { Reading }
 import ./given
 import ./money { Cents }
 import ./payroll { Employee, Filing, Void, VoidDates }
 import ./periods { Period }
 import ./taxes { Category, Table, Tax }
 import ./wages { Quarter, Quarterly }
-import ./year_end
+import ./statement_pay/year_end
 
 // The five places where a year's taxable wages are reported.
 pub type Form = filing(Quarter) | statement

@@ -4,7 +4,7 @@ import ./causes { Cause }
 import ./fixtures
 import ./ledger { Form, Ledger }
 import ./payroll { VoidDates }
-import ./placement
+import ./statement_pay/placement
 import ./reconcile
 import ./taxes { Table }
 import ./wages { Quarter }

@@ -4,7 +4,7 @@ import ./layout
 import ./ledger { Ledger }
 import ./money { grouped }
 import ./payroll { Employee }
-import ./placement
+import ./statement_pay/placement
 import ./reconcile { Line, Reconciliation }
 import ./taxes { Table }
 import ./tolerance { Tolerance }

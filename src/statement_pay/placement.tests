@@ -1,10 +1,10 @@
 // Draws years in which the statement has extra pay. The model's amounts are whole dollars.
 import csv
-import ./fixtures { findings }
-import ./report
-import ./taxes
-import ./wages { Quarter }
-import ./wording
+import ../fixtures { findings }
+import ../report
+import ../taxes
+import ../wages { Quarter }
+import ../wording
 
 const taxes_csv = "tax,ceiling,regular,car,pension\nfit,,yes,yes,yes\nfuta,700,yes,yes,no"
 const amount_headings = "regular,car,pension,fit,futa"

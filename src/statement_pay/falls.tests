@@ -1,4 +1,4 @@
-import ./fixtures { findings }
+import ../fixtures { findings }
 
 const headings = "quarter,regular,bonus,pension,state,futa"
 

@@ -1,8 +1,8 @@
-import ./fixtures { findings }
-import ./payroll { VoidDates }
-import ./reconcile
-import ./wording
-import ./wages
+import ../fixtures { findings }
+import ../payroll { VoidDates }
+import ../reconcile
+import ../wording
+import ../wages
 
 test "a benefit that's only on the statement goes in the employee's last quarter" {
   filings = "quarter,regular,state 1,100,100 3,100,100"

@@ -1,8 +1,8 @@
 // Works out how much more pay the statements have than the filings, apart from voided checks.
 import ./falls { Reading, taxable_total }
-import ./given
-import ./money { Cents }
-import ./payroll { Employee }
+import ../given
+import ../money { Cents }
+import ../payroll { Employee }
 import ./stale
 
 // Returns the pay to add in each category. A statement that's out of date doesn't undo a void.

@@ -1,8 +1,8 @@
 // A category that's lower on the statement than in the filings may have missing pay, a further
 // deduction, or pay that moved to another. The files don't say which.
-import ./given
-import ./money { Cents }
-import ./payroll { Employee }
+import ../given
+import ../money { Cents }
+import ../payroll { Employee }
 
 // The others are only for a year in which they make every filing right.
 pub type Reading =

@@ -1,14 +1,14 @@
 // Brings the filings' pay into line with the statement's. A statement has no dates, so the quarter
 // of each adjustment has to be assumed.
 import ./falls { Reading, taxable_total }
-import ./given
-import ./ledger { Entry, Ledger }
-import ./money { Cents }
-import ./payroll { Employee }
-import ./periods
+import ../given
+import ../ledger { Entry, Ledger }
+import ../money { Cents }
+import ../payroll { Employee }
+import ../periods
 import ./stale
-import ./taxes { Category }
-import ./wages { Quarter }
+import ../taxes { Category }
+import ../wages { Quarter }
 import ./surplus
 
 // Extra pay and further deductions go in `extra_in`, or else the last open period. Missing pay

@@ -1,9 +1,9 @@
 // Chooses the quarter of a statement's extra pay, which takes the figures of every tax.
 import ./falls { Reading }
-import ./ledger { Ledger }
-import ./payroll { Employee }
-import ./taxes { Table }
-import ./wages { Quarter }
+import ../ledger { Ledger }
+import ../payroll { Employee }
+import ../taxes { Table }
+import ../wages { Quarter }
 import ./year_end
 
 // Returns the employee's year under each tax, in the table's order.

@@ -1,7 +1,7 @@
 // A statement that's out of date still has checks that were voided. They aren't extra pay.
-import ./given
-import ./money { Cents }
-import ./payroll { Void }
+import ../given
+import ../money { Cents }
+import ../payroll { Void }
 
 // Each one doubles the number of sets to try, and the odds that one fits by chance.
 const max_voids_to_combine = 10
