@@ -1,4 +1,5 @@
 // One employee's year as one tax sees it: what was paid, and what was reported as taxable.
+import ./statement_pay/coverage
 import ./statement_pay/falls { Reading }
 import ./given
 import ./money { Cents }
@@ -116,7 +117,7 @@ pub fn Ledger.new(
     stated: employee.statements.sum(statement => statement.amounts.taxable[tax_index]),
     has_filing,
     has_statement: not employee.statements.is_empty(),
-    lost_statements: year_end.lost_statements(employee, tax_table.categories.size),
+    lost_statements: coverage.lost_statements(employee, tax_table.categories.size),
   }
 
   year.post_filings(employee.filings, tax_index)

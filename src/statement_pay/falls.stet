@@ -1,8 +1,8 @@
 // A category that's lower on the statement than in the filings may have missing pay, a further
 // deduction, or pay that moved to another. The files don't say which.
-import ../given
 import ../money { Cents }
 import ../payroll { Employee }
+import ./by_category { taxable_total }
 
 // The others are only for a year in which they make every filing right.
 pub type Reading =
@@ -75,15 +75,4 @@ fn has_negative(employee: Employee, category: Int) -> Bool {
 
 fn lacks_refund(employee: Employee, category: Int, difference: Cents) -> Bool {
   difference < 0 and employee.filings.any(row => row.amounts.pay[category] == -difference)
-}
-
-pub fn taxable_total(amounts: [Cents], is_taxable: [Bool]) -> Cents {
-  claim result == given.taxable_in_first(amounts.size, amounts, is_taxable)
-
-  var total: Cents = 0
-  for category, amount in amounts {
-    if is_taxable[category] { total += amount }
-  }
-
-  total
 }

@@ -1,6 +1,7 @@
 // Brings the filings' pay into line with the statement's. A statement has no dates, so the quarter
 // of each adjustment has to be assumed.
-import ./falls { Reading, taxable_total }
+import ./by_category { taxable_total }
+import ./falls { Reading }
 import ../given
 import ../ledger { Entry, Ledger }
 import ../money { Cents }
@@ -75,22 +76,6 @@ pub fn adjustments(
 pub fn assumed_quarter(year: Ledger, employee: Employee) -> Quarter {
   open = open_periods(year, employee)
   year.periods[open[open.size - 1]].quarter
-}
-
-// Returns the units whose statements were lost, in order of name. They're the ones that have none,
-// if the statements fall short by exactly what those paid.
-pub fn lost_statements(employee: Employee, category_count: Size) -> List<Text> {
-  if not employee.has_statements_by_unit() { return [] }
-  lacking = employee.filings.filter(row => not employee.has_statement_from(row.unit))
-  if lacking.is_empty() or has_same_pay(employee, category_count) { return [] }
-
-  others = employee.in_units(unit => employee.has_statement_from(unit))
-  if not has_same_pay(others, category_count) { return [] }
-  Set.of(lacking.map(row => row.unit)).keys().sorted()
-}
-
-fn has_same_pay(employee: Employee, category_count: Size) -> Bool {
-  every category in 0..category_count { surplus.difference(employee, category) == 0 }
 }
 
 // No other quarter has any taxable pay in these entries.
