@@ -1,13 +1,10 @@
 // One employee's year as one tax sees it: what was paid, and what was reported as taxable.
-import ./statement_pay/coverage
-import ./statement_pay/falls { Reading }
 import ./given
 import ./money { Cents }
 import ./payroll { Employee, Filing, Void, VoidDates }
 import ./periods { Period }
 import ./taxes { Category, Table, Tax }
 import ./wages { Quarter, Quarterly }
-import ./statement_pay/year_end
 
 // The five places where a year's taxable wages are reported.
 pub type Form = filing(Quarter) | statement
@@ -61,49 +58,21 @@ pub data Ledger {
   lost_statements: List<Text>,
 }
 
-// `extra_in` is the quarter for the statement's extra pay, in place of the one that's assumed.
+// Returns the year with the filings' pay. statement_pay/steps adds what the statement changes.
 pub fn Ledger.new(
   employee: Employee,
   tax_table: Table,
   tax_index: Int,
-  extra_in: Quarter?,
-  reading: Reading,
+  take lost_statements: List<Text>,
 ) -> Ledger {
   from tax_table
   claim tax_table.taxes.get(tax_index) == result.tax
-
-  // The reported figures are the sums of the employee's rows, under this tax.
-  claim every quarter in 0..4 {
-    result.filed[quarter]
-      == given.wages_filed(employee.filings, tax_index, quarter)
-        + given.wages_voided(employee.voids, tax_index, quarter)
-  }
-
-  claim result.stated == employee.statements.sum(row => row.amounts.taxable.get(tax_index) else 0)
-
-  // A statement that has the same taxable pay, or is missing, changes no quarter's pay.
-  claim if given.is_read_whole(employee) and given.surplus(employee, result.tax.is_taxable) == 0 {
-    result.has_pay_of(employee)
-  }
-
-  claim if employee.statements.is_empty() or not result.lost_statements.is_empty() {
-    result.has_pay_of(employee)
-  }
-
-  // Nor does one that's over by exactly one whole voided check, or by all of them.
-  claim if given.is_read_whole(employee)
-      and given.is_out_of_date(result.tax.is_taxable.size, employee) {
-    result.has_pay_of(employee)
-  }
-
-  claim if given.covers_every_unit(employee) { result.lost_statements.is_empty() }
-
-  // Without voids or a lost statement, the year's taxable pay is the statement's.
-  claim if employee.voids.is_empty()
-      and not employee.statements.is_empty()
-      and result.lost_statements.is_empty() {
+  claim result.has_figures_of(employee, tax_index) and result.has_pay_of(employee)
+  claim result.has_statement == not employee.statements.is_empty()
+  claim result.lost_statements == lost_statements
+  claim if employee.voids.is_empty() {
     yearly_pay(result.entries, result.tax)
-      == employee.statements.sum(row => given.taxable_part(row.amounts.pay, result.tax.is_taxable))
+      == employee.filings.sum(row => given.taxable_part(row.amounts.pay, result.tax.is_taxable))
   }
 
   has_filing = not employee.filings.is_empty()
@@ -117,7 +86,7 @@ pub fn Ledger.new(
     stated: employee.statements.sum(statement => statement.amounts.taxable[tax_index]),
     has_filing,
     has_statement: not employee.statements.is_empty(),
-    lost_statements: coverage.lost_statements(employee, tax_table.categories.size),
+    lost_statements,
   }
 
   year.post_filings(employee.filings, tax_index)
@@ -125,20 +94,7 @@ pub fn Ledger.new(
 
   // Ties between causes go by the order of the entries, which mustn't depend on that of the rows.
   year.entries.sort_by(entry => (entry.quarter, entry.category, entry.source.dates()))
-  prove year.has_pay_of(employee)
-
   proof given.quarters_add_up(employee.filings, year.tax.is_taxable)
-  prove if employee.voids.is_empty() {
-    yearly_pay(year.entries, year.tax)
-      == employee.filings.sum(row => given.taxable_part(row.amounts.pay, year.tax.is_taxable))
-  }
-
-  if year.is_listed(:statement) {
-    adjustments = year_end.adjustments(year, employee, extra_in, reading)
-    proof pay_of_both(year.entries, adjustments, year.tax)  // This makes the proof much quicker.
-    year.entries.append(adjustments)
-  }
-
   year
 }
 
@@ -244,14 +200,24 @@ pub spec fn yearly_pay(entries: [Entry], tax: Tax) -> Int {
   [0, 1, 2, 3].sum(quarter => taxable_pay(entries, tax, quarter))
 }
 
-proof fn pay_of_both(a: [Entry], b: [Entry], tax: Tax) {
+pub proof fn pay_of_both(a: [Entry], b: [Entry], tax: Tax) {
   claim yearly_pay(a + b, tax) == yearly_pay(a, tax) + yearly_pay(b, tax)
 }
 
 pub spec fn Ledger.pay_in(self, quarter: Int) -> Int { taxable_pay(@entries, @tax, quarter) }
 
+// The reported figures are the sums of the employee's rows, under this tax.
+pub spec fn Ledger.has_figures_of(self, employee: Employee, tax_index: Int) -> Bool {
+  @stated == employee.statements.sum(row => row.amounts.taxable.get(tax_index) else 0)
+    and every quarter in 0..4 {
+      @filed[quarter]
+        == given.wages_filed(employee.filings, tax_index, quarter)
+          + given.wages_voided(employee.voids, tax_index, quarter)
+    }
+}
+
 // Each quarter's taxable pay is that of the employee's filings, less their voids.
-spec fn Ledger.has_pay_of(self, employee: Employee) -> Bool {
+pub spec fn Ledger.has_pay_of(self, employee: Employee) -> Bool {
   every quarter in 0..4 {
     @pay_in(quarter) == given.pay_in(employee, @tax.is_taxable, quarter)
   }

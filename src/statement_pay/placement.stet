@@ -1,16 +1,18 @@
 // Chooses the quarter of a statement's extra pay, which takes the figures of every tax.
-import ./falls { Reading }
 import ../ledger { Ledger }
 import ../payroll { Employee }
 import ../taxes { Table }
 import ../wages { Quarter }
+import ./steps { Reading }
 import ./year_end
+
+const usual = Reading.negative_totals_are_deductions
 
 // Returns the employee's year under each tax, in the table's order.
 pub fn ledgers(employee: Employee, tax_table: Table) -> List<Ledger> {
   from tax_table
 
-  assumed = with_extra_pay_in(none, :usual, employee, tax_table)
+  assumed = with_extra_pay_in(none, usual, employee, tax_table)
   is_adjusted = assumed.any(year => year.entries.any(entry => entry.source is :year_end))
   if is_adjusted { likeliest(assumed, employee, tax_table) } else { assumed }
 }
@@ -20,14 +22,12 @@ fn likeliest(take assumed: List<Ledger>, employee: Employee, tax_table: Table) -
 
   // If any quarter for the extra pay makes every filing right, no filing is corrected.
   claim every quarter in 0..4 {
-    if is_all_right(with_extra_pay_in(quarter, :usual, employee, tax_table)) {
-      is_all_right(result)
-    }
+    if is_all_right(with_extra_pay_in(quarter, usual, employee, tax_table)) { is_all_right(result) }
   }
 
   if is_all_right(assumed) { return assumed }
 
-  moved = wages.quarters.map(quarter => with_extra_pay_in(quarter, :usual, employee, tax_table))
+  moved = wages.quarters.map(quarter => with_extra_pay_in(quarter, usual, employee, tax_table))
   if moved.last_where(is_all_right) is some(years) { return years }
 
   has_fall =
@@ -45,7 +45,7 @@ fn read_otherwise(employee: Employee, tax_table: Table) -> List<Ledger>? {
   claim if result is some(years) { is_all_right(years) }
   claim every reading: Reading {
     every quarter in 0..4 {
-      if reading is not :usual
+      if reading != usual
           and employee.has_row(quarter)
           and is_all_right(with_extra_pay_in(quarter, reading, employee, tax_table)) {
         result is not none
@@ -55,7 +55,7 @@ fn read_otherwise(employee: Employee, tax_table: Table) -> List<Ledger>? {
 
   for reading in Reading.all {
     for quarter in reverse wages.quarters {
-      if reading is :usual or not employee.has_row(quarter) { continue }
+      if reading == usual or not employee.has_row(quarter) { continue }
       years = with_extra_pay_in(quarter, reading, employee, tax_table)
       if is_all_right(years) { return years }
     }
@@ -74,7 +74,7 @@ fn with_extra_pay_in(
 
   List.filled_by(
     tax_table.taxes.size,
-    index => Ledger.new(employee, tax_table, index, quarter, reading),
+    index => steps.ledger_for(employee, tax_table, index, quarter, reading),
   )
 }
 

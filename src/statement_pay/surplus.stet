@@ -4,11 +4,14 @@ import ../money { Cents }
 import ../payroll { Employee }
 import ./by_category { differences_of, taxable_total }
 import ./coverage
-import ./falls { Reading }
+import ./falls
 import ./stale
 
+// What an excess of just a voided check's amount is, if other pay on the statement fell.
+pub type Excess = voided_check | moved_pay
+
 // Returns the pay to add in each category. A statement that's out of date doesn't undo a void.
-pub fn to_adjust(employee: Employee, is_taxable: [Bool], reading: Reading) -> List<Cents> {
+pub fn to_adjust(employee: Employee, is_taxable: [Bool], excess: Excess) -> List<Cents> {
   claim result.size == is_taxable.size
   claim if employee.voids.is_empty()
       or (given.is_read_whole(employee) and given.surplus(employee, is_taxable) == 0) {
@@ -27,9 +30,17 @@ pub fn to_adjust(employee: Employee, is_taxable: [Bool], reading: Reading) -> Li
   if employee.voids.is_empty() { return whole }
 
   match coverage.of(employee, is_taxable) {
-    :whole_year => without_voided(whole, employee, is_taxable, reading)
-    :by_statement(parts) => statement_by_statement(parts, employee, is_taxable, reading)
+    :whole_year => without_voided(whole, employee, is_taxable, excess)
+    :by_statement(parts) => statement_by_statement(parts, employee, is_taxable, excess)
   }
+}
+
+// Returns the units that have their own statement, and no taxable pay to adjust on it.
+pub fn agreeing_units(employee: Employee, is_taxable: [Bool]) -> List<Text> {
+  employee.statements.map(row => row.unit).filter(unit => {
+    own = employee.in_units(each => each == unit)
+    taxable_total(to_adjust(own, is_taxable, :voided_check), is_taxable) == 0
+  })
 }
 
 spec fn is_whole_but_for_voids(amounts: [Cents], employee: Employee) -> Bool {
@@ -46,7 +57,7 @@ fn statement_by_statement(
   parts: [Employee],
   employee: Employee,
   is_taxable: [Bool],
-  reading: Reading,
+  excess: Excess,
 ) -> List<Cents> {
   claim result.size == is_taxable.size and is_whole_but_for_voids(result, employee)
 
@@ -56,25 +67,24 @@ fn statement_by_statement(
     invariant every void in undecided { employee.voids.has(void) }
 
     over = differences_of(rows, is_taxable.size)
-    extra = without_voided(over, rows, is_taxable, reading)
+    extra = without_voided(over, rows, is_taxable, excess)
     left = List.filled_by(left.size, category => left[category] - over[category] + extra[category])
     undecided.retain(void => not rows.has_filing_from(void.unit))
   }
 
-  without_voided(left, Employee { ..employee, voids: undecided }, is_taxable, reading)
+  without_voided(left, Employee { ..employee, voids: undecided }, is_taxable, excess)
 }
 
 // If a statement has the same taxable pay as the filings, then pay has only moved between
-// categories, even if the amount is that of a void. `most_moved` supposes so whenever some pay
-// fell.
+// categories, even if the amount is that of a void.
 fn without_voided(
   differences: [Cents],
   rows: Employee,
   is_taxable: [Bool],
-  reading: Reading,
+  excess: Excess,
 ) -> List<Cents> {
   rest = stale.without_kept_checks(differences, rows.voids)
   has_moved = taxable_total(differences, is_taxable) == 0
-    or (reading is :most_moved and falls.has_lower_pay(differences, rows))
+    or (excess is :moved_pay and falls.has_lower_pay(differences, rows))
   if has_moved and taxable_total(rest, is_taxable) != 0 { copy differences } else { rest }
 }

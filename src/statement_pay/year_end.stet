@@ -1,82 +1,90 @@
 // Brings the filings' pay into line with the statement's. A statement has no dates, so the quarter
 // of each adjustment has to be assumed.
-import ./by_category { taxable_total }
-import ./falls { Reading }
 import ../given
 import ../ledger { Entry, Ledger }
 import ../money { Cents }
 import ../payroll { Employee }
 import ../periods
-import ./stale
 import ../taxes { Category }
 import ../wages { Quarter }
+import ./falls { Shortfall }
 import ./surplus
 
-// Extra pay and further deductions go in `extra_in`, or else the last open period. Missing pay
-// comes off the open periods that had it. But pay that only moved between two taxable categories
-// mustn't move wages between quarters, so no more than the net shortfall is taken that way, and the
-// rest goes with the extra.
+// Returns entries for the differences, in order of category. The shortfall comes off the open
+// periods that had it. All the rest goes in `extra_in`, or else in the last open period.
 pub fn adjustments(
   year: Ledger,
   employee: Employee,
+  differences: [Cents],
+  shortfall: Shortfall,
   extra_in: Quarter?,
-  reading: Reading,
 ) -> List<Entry> {
-  // If the two sides agree on the year's taxable pay, no quarter's pay changes.
-  claim if given.is_read_whole(employee) and given.surplus(employee, year.tax.is_taxable) == 0 {
+  spec net = given.taxable_in_first(differences.size, differences, year.tax.is_taxable)
+
+  // They add up to the whole difference.
+  claim ledger.yearly_pay(result, year.tax) == net
+
+  // If nothing is missing, and the differences cancel, no quarter's pay changes.
+  claim if shortfall.total == 0 and net == 0 {
     every quarter in 0..4 { ledger.taxable_pay(result, year.tax, quarter) == 0 }
   }
 
-  claim if given.is_read_whole(employee)
-      and given.is_out_of_date(year.tax.is_taxable.size, employee) {
-    result.is_empty()
-  }
-
-  // Without voids, the adjustments add up to the whole difference.
-  claim if employee.voids.is_empty() {
-    ledger.yearly_pay(result, year.tax) == given.surplus(employee, year.tax.is_taxable)
-  }
-
-  differences = surplus.to_adjust(employee, year.tax.is_taxable, reading)
-  pay = falls.without_deductions(differences, employee, year.tax.is_taxable, reading)
   open = open_periods(year, employee)
-  extra_quarter = extra_in else assumed_quarter(year, employee)
-  extra_period =
-    open.last_where(period => year.periods[period].quarter <= extra_quarter) else open[0]
-  var shortfall = -taxable_total(pay, year.tax.is_taxable), entries = List<Entry>()
-  spec lacks_none = shortfall <= 0
-  for category, amount in differences {
-    invariant ledger.yearly_pay(entries, year.tax)
-      == given.taxable_in_first(category, differences, year.tax.is_taxable)
-    invariant if lacks_none { shortfall <= 0 and is_all_in(extra_quarter, entries, year) }
+  var unplaced = copy differences
+  missing = take_off(shortfall, edit unplaced, year, open)
+  extra = put_in(extra_in else last_quarter(year, open), unplaced, year, open)
+  (missing + extra).sorted_by(entry => entry.category)
+}
 
-    var unplaced = amount
-    if year.tax.is_taxable[category] and falls.is_missing(pay[category], pay, year.tax.is_taxable) {
-      for period in periods_to_take_from(year, open, category, -amount) {
-        invariant ledger.yearly_pay(entries, year.tax) + unplaced
-          == given.taxable_in_first(category + 1, differences, year.tax.is_taxable)
-        invariant if lacks_none { shortfall <= 0 and is_all_in(extra_quarter, entries, year) }
-
-        taken = min(paid_in(year, period, category), min(-unplaced, shortfall))
-        if taken <= 0 { continue }
-        adjust(edit entries, year, year.periods[period].quarter, period, category, -taken)
-        unplaced += taken
-        shortfall -= taken
-      }
-    }
-
-    if unplaced != 0 {
-      adjust(edit entries, year, extra_quarter, extra_period, category, unplaced)
+// Returns entries for the pay that's missing, and leaves the rest of each difference in `unplaced`.
+fn take_off(
+  shortfall: Shortfall,
+  edit unplaced: List<Cents>,
+  year: Ledger,
+  open: [Size],
+) -> List<Entry> {
+  var entries = List<Entry>(), left = shortfall.total
+  for category in shortfall.categories {
+    for period in periods_to_take_from(year, open, category, -unplaced[category]) {
+      taken = min(paid_in(year, period, category), min(-unplaced[category], left))
+      if taken <= 0 { continue }
+      adjust(edit entries, year, year.periods[period].quarter, period, category, -taken)
+      unplaced[category] += taken
+      left -= taken
     }
   }
 
   entries
 }
 
-pub fn assumed_quarter(year: Ledger, employee: Employee) -> Quarter {
-  open = open_periods(year, employee)
-  year.periods[open[open.size - 1]].quarter
+// Returns entries that put these amounts in one quarter. They're the last open unit's to have paid
+// by then, or else the first's to pay.
+fn put_in(quarter: Quarter, amounts: [Cents], year: Ledger, open: [Size]) -> List<Entry> {
+  claim is_all_in(quarter, result, year)
+  claim ledger.yearly_pay(result, year.tax)
+    == given.taxable_in_first(amounts.size, amounts, year.tax.is_taxable)
+
+  period = open.last_where(each => year.periods[each].quarter <= quarter) else open[0]
+  var entries = List<Entry>()
+  for category, amount in amounts {
+    invariant is_all_in(quarter, entries, year)
+    invariant ledger.yearly_pay(entries, year.tax)
+      == given.taxable_in_first(category, amounts, year.tax.is_taxable)
+
+    if amount != 0 {
+      adjust(edit entries, year, quarter, period, category, amount)
+    }
+  }
+
+  entries
 }
+
+// Returns the quarter that extra pay goes in, unless another is chosen for it.
+pub fn assumed_quarter(year: Ledger, employee: Employee) -> Quarter {
+  last_quarter(year, open_periods(year, employee))
+}
+
+fn last_quarter(year: Ledger, open: [Size]) -> Quarter { year.periods[open[open.size - 1]].quarter }
 
 // No other quarter has any taxable pay in these entries.
 spec fn is_all_in(quarter: Quarter, entries: [Entry], year: Ledger) -> Bool {
@@ -91,16 +99,8 @@ fn open_periods(year: Ledger, employee: Employee) -> List<Size> {
   all = List.filled_by(year.periods.size, period => Size(period))
   if periods.changes_of_unit(year.periods).is_empty() { return all }
 
-  agreeing = employee.statements.filter(statement => {
-    own = surplus.to_adjust(
-      employee.in_units(unit => unit == statement.unit),
-      year.tax.is_taxable,
-      :usual,
-    )
-    taxable_total(own, year.tax.is_taxable) == 0
-  })
-
-  open = all.filter(period => not agreeing.any(row => row.unit == year.periods[period].unit))
+  agreeing = surplus.agreeing_units(employee, year.tax.is_taxable)
+  open = all.filter(period => not agreeing.has(year.periods[period].unit))
   if open.is_empty() { all } else { open }
 }
 
