@@ -1,4 +1,5 @@
-// Chooses the quarter of a statement's extra pay, which takes the figures of every tax.
+// Chooses how to read a statement, and the quarter of its extra pay, which takes the figures of
+// every tax. `steps` gives the year that each guess leads to.
 import ../ledger { Ledger }
 import ../payroll { Employee }
 import ../taxes { Table }
@@ -27,16 +28,12 @@ fn likeliest(take assumed: List<Ledger>, employee: Employee, tax_table: Table) -
 
   if is_all_right(assumed) { return assumed }
 
-  moved = wages.quarters.map(quarter => with_extra_pay_in(quarter, usual, employee, tax_table))
-  if moved.last_where(is_all_right) is some(years) { return years }
-
-  has_fall =
-    assumed.any(year => year.entries.any(entry => entry.source is :year_end and entry.amount < 0))
-  if has_fall and read_otherwise(employee, tax_table) is some(years) { return years }
-
-  // A quarter with no row can't speak against the pay, so it only gets it to mend an earlier one.
-  if not assumed.any(year => corrects_earlier(year, employee)) { return assumed }
-  moved.last_where(years => are_rows_right(years, employee)) else assumed
+  // These are tried in order, and the first that gives any years wins.
+  by_quarter = wages.quarters.map(quarter => with_extra_pay_in(quarter, usual, employee, tax_table))
+  by_quarter.last_where(is_all_right)
+    else (if has_fall(assumed) { read_otherwise(employee, tax_table) } else { none })
+    else mend_earlier_quarter(assumed, by_quarter, employee)
+    else assumed
 }
 
 // Returns years in which every filing is right, if another reading of the statement gives any.
@@ -64,6 +61,19 @@ fn read_otherwise(employee: Employee, tax_table: Table) -> List<Ledger>? {
   none
 }
 
+// Returns the years that make every quarter with a row right. A quarter with no row can't speak
+// against the pay, so it only gets it if the assumed quarter would have an earlier one corrected.
+fn mend_earlier_quarter(
+  assumed: [Ledger],
+  by_quarter: [List<Ledger>],
+  employee: Employee,
+) -> read List<Ledger>? {
+  from by_quarter
+
+  if not assumed.any(year => corrects_earlier(year, employee)) { return none }
+  by_quarter.last_where(years => are_rows_right(years, employee))
+}
+
 fn with_extra_pay_in(
   quarter: Quarter?,
   reading: Reading,
@@ -76,6 +86,10 @@ fn with_extra_pay_in(
     tax_table.taxes.size,
     index => steps.ledger_for(employee, tax_table, index, quarter, reading),
   )
+}
+
+fn has_fall(years: [Ledger]) -> Bool {
+  years.any(year => year.entries.any(entry => entry.source is :year_end and entry.amount < 0))
 }
 
 fn is_all_right(years: [Ledger]) -> Bool { years.all(year => year.corrected() == year.filed) }
