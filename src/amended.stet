@@ -1,17 +1,15 @@
 // Reconciles an employer at a time, and writes out its corrections as amended returns.
-import unicode
+import ./audit { Counts }
 import ./export
 import ./layout
 import ./money { grouped, signed }
 import ./payroll { Employee }
-import ./statement_pay/placement
 import ./rates { Rate, RateTable }
 import ./report { Format }
 import ./returns { Amendment, Return, Row }
 import ./settlement
 import ./taxes { Table }
 import ./tolerance { Tolerance }
-import ./totals { Totals }
 import ./wording
 
 // Returns whether anything needs correcting. The employees are sorted, and the rates cover them.
@@ -24,20 +22,16 @@ pub fn write<E>(
   add: fn([u8]) fails E,
 ) -> Bool {
   // Each year is judged at this tolerance, as it is for the ordinary report.
-  claim before Totals.add(reconciled: counted) {
-    last tolerance.reconcile_within(_, limit) returned counted
-  }
-
   claim before Amendment.add(reconciled: listed) {
     last tolerance.reconcile_within(_, limit) returned listed
   }
 
   if format is :csv { add(export.return_headings()) }
 
-  var totals = Totals.new()
+  var counts = Counts {}
   for staff in employees.chunks_by(employee => employee.employer[..]) {
     employer = staff[0].employer
-    amendments = amend(staff, tax_table, rate_table, limit, edit totals)
+    amendments = amend(staff, tax_table, rate_table, limit, edit counts)
     amended = returns.in_order(amendments)
     for found in amended {
       match format {
@@ -50,10 +44,10 @@ pub fn write<E>(
   }
 
   if format is :text {
-    add(totals.summary(employees.size, has_tolerance: limit is not none))
+    add(layout.last_line(employees.size, counts, has_tolerance: limit is not none))
   }
 
-  totals.correction_count > 0
+  counts.corrections > 0
 }
 
 // Returns one employer's year under each tax, in the table's order.
@@ -62,7 +56,7 @@ fn amend(
   tax_table: Table,
   rate_table: RateTable,
   limit: Tolerance?,
-  edit totals: Totals,
+  edit counts: Counts,
 ) -> List<Amendment> {
   employer = staff[0].employer
   var amendments = tax_table.taxes.map(tax => {
@@ -72,13 +66,9 @@ fn amend(
     )
   })
 
-  for employee in staff {
-    for tax_index, year in placement.ledgers(employee, tax_table) {
-      reconciled = tolerance.reconcile_within(year, limit)
-      totals.add(employer, year.tax.name, reconciled)
-      amendments[tax_index].add(employee.id, year, reconciled)
-    }
-  }
+  audit.each_year(staff, tax_table, limit, edit counts, (employee, tax_index, year, reconciled) => {
+    amendments[tax_index].add(employee.id, year, reconciled)
+  })
 
   amendments
 }
@@ -86,27 +76,25 @@ fn amend(
 fn section(employer: Str, found: Return) -> Text {
   var text = "{employer} / {found.form.title()} / {found.tax}"
   var figures = "wages {grouped(found.section.filed)} -> {grouped(found.section.corrected)}"
-  var alignments: List<unicode.Align> = [:left, :right, :left, :right, :right]
   if found.charge is some(charge) {
     text.add(" at {percent(found.rates.employer)} + {percent(found.rates.employee)}")
     figures.add(", tax {signed(charge.total)}")
     figures.add(" (employer {signed(charge.employer)}, employees {signed(charge.employees)})")
-    alignments.push(:right)
   }
 
   to_check = found.section.rows.count(row => row.needs_checking())
   text.add("\n  {figures}, {to_check.with_commas()} to check\n")
-  cells = found.section.rows.flat_map(row => lines(row, has_tax: found.charge is not none))
-  text + unicode.format_table(cells, alignments) + "\n"
+  has_shares = found.charge is not none
+  cells = found.section.rows.flat_map(row => lines(row, has_shares))
+  text + layout.aligned(cells, has_shares) + "\n"
 }
 
 fn percent(rate: Rate) -> Text { "{rate.text().without_trailing_zeros()}%" }
 
 // Tied causes and then the note go beneath the first cause.
-fn lines(row: Row, has_tax: Bool) -> List<List<Text>> {
-  var figures = layout.row(row.employee, row.line.filed, row.line.corrected)
-  if has_tax { figures.push(signed(row.share)) }
-
+fn lines(row: Row, has_share: Bool) -> List<List<Text>> {
+  share = if has_share { some(row.share) } else { none }
+  figures = layout.row(row.employee, row.line.filed, row.line.corrected, share)
   var remarks = wording.alternatives(row.reasons)
   if row.note is some(note) { remarks.push("note: {note}") }
   layout.with_remarks(figures, remarks)

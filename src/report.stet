@@ -1,10 +1,10 @@
-// Reconciles every employee under every tax, and writes out the corrections as it goes.
+// The ordinary report: each employee's corrections, as they're found, and then the totals.
+import ./audit { Counts }
 import ./export
 import ./layout
 import ./ledger { Ledger }
 import ./money { grouped }
 import ./payroll { Employee }
-import ./statement_pay/placement
 import ./reconcile { Line, Reconciliation }
 import ./taxes { Table }
 import ./tolerance { Tolerance }
@@ -28,24 +28,22 @@ pub fn write<E>(
 
   if format is :csv { add(export.headings()) }
 
-  var totals = Totals.new()
-  for employee in employees {
-    for year in placement.ledgers(employee, tax_table) {
-      reconciled = tolerance.reconcile_within(year, limit)
-      totals.add(employee.employer, year.tax.name, reconciled)
-      if reconciled.corrections().is_empty() { continue }
-      match format {
-        :text => add(section(employee, year, reconciled))
-        :csv => add(export.rows(employee, year, reconciled))
-      }
+  var totals = Totals.new(), counts = Counts {}
+  audit.each_year(employees, tax_table, limit, edit counts, (employee, _, year, reconciled) => {
+    totals.add(employee.employer, year.tax.name, reconciled)
+    if reconciled.corrections().is_empty() { return }
+    match format {
+      :text => add(section(employee, year, reconciled))
+      :csv => add(export.rows(employee, year, reconciled))
     }
-  }
+  })
 
   if format is :text {
-    add(totals.sections() + totals.summary(employees.size, has_tolerance: limit is not none))
+    add(total_sections(totals))
+    add(layout.last_line(employees.size, counts, has_tolerance: limit is not none))
   }
 
-  totals.correction_count > 0
+  counts.corrections > 0
 }
 
 fn section(employee: Employee, year: Ledger, reconciled: Reconciliation) -> Text {
@@ -61,4 +59,22 @@ fn section(employee: Employee, year: Ledger, reconciled: Reconciliation) -> Text
 fn rows(line: Line, year: Ledger) -> List<List<Text>> {
   figures = layout.row(line.form.title(), line.filed, line.corrected)
   layout.with_remarks(figures, wording.alternatives(wording.reasons(line, year)))
+}
+
+// Shows each employer and tax whose totals change.
+pub fn total_sections(totals: Totals) -> Text {
+  var text = ""
+  for (employer, tax), account in totals.accounts {
+    changes = account.forms.filter_map((form, sums) => {
+      if sums.filed == sums.corrected { return none }
+      layout.row(form.title(), sums.filed, sums.corrected)
+    })
+
+    if changes.is_empty() { continue }
+    text.add("Totals for {employer} / {tax}\n")
+    text.add("  {layout.gap(account.gap, account.explained, account.unexplained)}\n")
+    text.add("{layout.aligned(changes)}\n")
+  }
+
+  text
 }

@@ -1,13 +1,12 @@
 // Adds up the employees' figures, as an employer's amended filings will need them.
-import ./layout
 import ./ledger { Form }
 import ./money { Cents }
 import ./reconcile { Line, Reconciliation }
 
-data Sums { filed: Cents = 0, corrected: Cents = 0 }
+pub data Sums { filed: Cents = 0, corrected: Cents = 0 }
 
 // One employer's figures under one tax.
-data Account {
+pub data Account {
   forms: Map<Form, Sums> = Map(),
   gap: Cents = 0,
   explained: Cents = 0,
@@ -62,12 +61,8 @@ fn Account.add_line(edit self, line: Line) {
   sums.corrected += line.corrected
 }
 
-pub type Totals {
-  accounts: Map<(Text, Text), Account> = Map(),
-  pub readonly correction_count: Int = 0,
-  unexplained_count: Int = 0,  // Unexplained amounts can cancel out, so they're counted too.
-  standing_count: Int = 0,
-}
+// The accounts are by employer and tax.
+pub type Totals { pub readonly accounts: Map<(Text, Text), Account> = Map() }
   claim every _, account in @accounts { account.explained + account.unexplained == account.gap }
 
 spec fn Totals.account(self, employer: Str, tax: Str) -> Account {
@@ -84,36 +79,4 @@ pub fn Totals.add(edit self, employer: Str, tax: Str, reconciled: Reconciliation
   }
 
   @accounts.get_or_insert((employer, tax), Account {}).add(reconciled)
-
-  corrections = reconciled.corrections()
-  @correction_count += corrections.size
-  @unexplained_count += corrections.count(line => not line.is_explained())
-  if reconciled.stands { @standing_count += 1 }
-}
-
-// Shows each employer and tax whose totals change.
-pub fn Totals.sections(self) -> Text {
-  var text = ""
-  for (employer, tax), account in @accounts {
-    var rows = List<List<Text>>()
-    for form, sums in account.forms {
-      if sums.filed != sums.corrected {
-        rows.push(layout.row(form.title(), sums.filed, sums.corrected))
-      }
-    }
-
-    if rows.is_empty() { continue }
-    text.add("Totals for {employer} / {tax}\n")
-    text.add("  {layout.gap(account.gap, account.explained, account.unexplained)}\n")
-    text.add("{layout.aligned(rows)}\n")
-  }
-
-  text
-}
-
-pub fn Totals.summary(self, employee_count: Int, has_tolerance: Bool = false) -> Text {
-  employees = employee_count.with_noun("employee", "employees")
-  corrections = @correction_count.with_noun("correction", "corrections")
-  standing = if has_tolerance { ", {@standing_count.with_commas()} within tolerance" } else { "" }
-  "{employees} checked, {corrections}, {@unexplained_count.with_commas()} unexplained{standing}.\n"
 }
