@@ -23,18 +23,18 @@ fn Counts.add(edit self, reconciled: Reconciliation) {
 pub fn each_year<E>(
   employees: [Employee],
   tax_table: Table,
-  limit: Tolerance?,
+  max_slip: Tolerance?,
   edit counts: Counts,
   handle: fn(Employee, Int, Ledger, Reconciliation) fails E,
 ) {
   // Each year is counted as it's judged at this tolerance.
   claim before Counts.add(reconciled: counted) {
-    last tolerance.reconcile_within(_, limit) returned counted
+    last tolerance.reconcile_within(_, max_slip) returned counted
   }
 
   for employee in employees {
     for tax_index, year in placement.ledgers(employee, tax_table) {
-      reconciled = tolerance.reconcile_within(year, limit)
+      reconciled = tolerance.reconcile_within(year, max_slip)
       counts.add(reconciled)
       handle(employee, tax_index, year, reconciled)
     }

@@ -50,33 +50,33 @@ pub fn return_headings() -> Text {
 }
 
 // The return's totals come first, and then its corrections.
-pub fn return_rows(employer: Str, found: Return) -> Text {
+pub fn return_rows(employer: Str, amended: Return) -> Text {
   var out = new_writer()
   out.write_row([
     employer,
-    found.form.title(),
-    found.tax,
+    amended.form.title(),
+    amended.tax,
     "",
-    money.plain(found.section.filed),
-    money.plain(found.section.corrected),
-    money.plain(found.section.change()),
-    found.charge.map(charge => money.plain(charge.total)) else "",
-    found.charge.map(charge => money.plain(charge.employees)) else "",
+    money.plain(amended.section.filed),
+    money.plain(amended.section.corrected),
+    money.plain(amended.section.change()),
+    amended.charge.map(charge => money.plain(charge.total)) else "",
+    amended.charge.map(charge => money.plain(charge.employees)) else "",
     "",
     "",
   ])
 
-  for row in found.section.rows {
+  for row in amended.section.rows {
     out.write_row([
       employer,
-      found.form.title(),
-      found.tax,
+      amended.form.title(),
+      amended.tax,
       row.employee,
       money.plain(row.line.filed),
       money.plain(row.line.corrected),
       money.plain(row.line.change()),
       "",
-      if found.charge is none { "" } else { money.plain(row.share) },
+      if amended.charge is none { "" } else { money.plain(row.share) },
       cause(row.reasons),
       row.note else "",
     ])

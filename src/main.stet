@@ -2,7 +2,7 @@
 import cli
 import io
 import system
-import ./amended
+import ./returns_report
 import ./payroll { Employee, Payroll }
 import ./rates { RateTable }
 import ./report
@@ -60,7 +60,7 @@ fn read_tolerance(text: Str) -> Tolerance {
 
 // Returns whether anything needs correcting. Nothing is printed until all the input is accepted.
 fn run(options: Options) -> Bool {
-  limit = options.tolerance.map(text => read_tolerance(text))
+  max_slip = options.tolerance.map(text => read_tolerance(text))
   tax_table = taxes.read_table(read(options.taxes)) catch sheet.Mistake(mistake) {
     fail mistake_in(options.taxes, mistake)
   }
@@ -79,8 +79,9 @@ fn run(options: Options) -> Bool {
   var needs_correction = false
   io.with_stdout(add => {
     needs_correction = match rate_table {
-      some(given) => amended.write(employees, tax_table, given, limit, options.format, add)
-      none => report.write(employees, tax_table, limit, options.format, add)
+      some(all_rates) =>
+        returns_report.write(employees, tax_table, all_rates, max_slip, options.format, add)
+      none => report.write(employees, tax_table, max_slip, options.format, add)
     }
   }) catch e {
     fail Failure.lost_output("the output is incomplete: {e.text()}")

@@ -149,9 +149,14 @@ pub fn Employee.filing(self, quarter: Int, unit: Str) -> read Filing? {
   @filings.first_where(filing => filing.quarter == quarter and filing.unit == unit)
 }
 
-// Returns whether the quarter's filing has a row for the employee, if only a void.
+// A void isn't a `Filing`, so it doesn't count here.
+pub fn Employee.has_filing_in(self, quarter: Quarter) -> Bool {
+  @filings.any(row => row.quarter == quarter)
+}
+
+// Returns whether the quarter has any row for the employee, if only a void.
 pub fn Employee.has_row(self, quarter: Quarter) -> Bool {
-  @filings.any(row => row.quarter == quarter) or @voids.any(row => row.dates.voided == quarter)
+  @has_filing_in(quarter) or @voids.any(row => row.dates.voided == quarter)
 }
 
 pub fn Employee.has_filing_from(self, unit: Str) -> Bool { @filings.any(row => row.unit == unit) }

@@ -38,21 +38,19 @@ fn is_transfer(employee: Employee, previous: Period, next: Period) -> Bool {
   has_order and not pays_after(employee, previous) and not paid_before(employee, next)
 }
 
-// These two skip the quarters in which the employee has no row.
+// These two skip the quarters in which no unit paid the employee.
 fn paid_before(employee: Employee, period: Period) -> Bool {
-  before =
-    wages.quarters.last_where(quarter => quarter < period.quarter and has_row(employee, quarter))
+  before = wages.quarters.last_where(
+    quarter => quarter < period.quarter and employee.has_filing_in(quarter)
+  )
   before is some(quarter) and employee.filing(quarter, period.unit) is not none
 }
 
 fn pays_after(employee: Employee, period: Period) -> Bool {
-  after =
-    wages.quarters.first_where(quarter => quarter > period.quarter and has_row(employee, quarter))
+  after = wages.quarters.first_where(
+    quarter => quarter > period.quarter and employee.has_filing_in(quarter)
+  )
   after is some(quarter) and employee.filing(quarter, period.unit) is not none
-}
-
-fn has_row(employee: Employee, quarter: Quarter) -> Bool {
-  employee.filings.any(filing => filing.quarter == quarter)
 }
 
 // Returns the periods whose unit isn't that of the one before.

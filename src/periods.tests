@@ -123,12 +123,12 @@ test "the only transfer that's found is one that happened" (
   shows_a_move =
     paid.size > 1 and with_first.size > 0 and not with_first.any(quarter => quarter > start)
   expected: List<Text> = if shows_a_move { ["{first} to {second} in {start}"] } else { [] }
-  found = fixtures.year("quarter,unit,state {rows.join(" ")}", "state").periods
+  transfers = fixtures.year("quarter,unit,state {rows.join(" ")}", "state").periods
     .filter_map(period => {
       period.came_from.map(unit => "{unit} to {period.unit} in {period.quarter}")
     })
 
-  expect found == expected
+  expect transfers == expected
 }
 
 test "three units that each keep a ceiling are one cause" {

@@ -18,7 +18,7 @@ pub type RateTable { rows: Map<(Text, Text), Row> }
 pub data MissingRate { employer: Text, tax: Text }
 
 pub fn read_table(text: Str, tax_table: Table) -> RateTable {
-  var rows = Sheet.new(text), found = Map<(Text, Text), Row>()
+  var rows = Sheet.new(text), by_key = Map<(Text, Text), Row>()
   tax_column = rows.column("tax")
   employer_rate_column = rows.column("employer_rate")
   employee_rate_column = rows.column("employee_rate")
@@ -38,7 +38,7 @@ pub fn read_table(text: Str, tax_table: Table) -> RateTable {
       fail rows.bad_cell(tax_column, "a tax in the table")
     }
 
-    if found.get((employer, tax)) is some(earlier) {
+    if by_key.get((employer, tax)) is some(earlier) {
       fail rows.mistake("line {earlier.line} has the same employer and tax")
     }
 
@@ -47,10 +47,10 @@ pub fn read_table(text: Str, tax_table: Table) -> RateTable {
       employee: read_rate(rows, employee_rate_column),
     }
 
-    found[(employer, tax)] = Row { line: rows.line(), rates }
+    by_key[(employer, tax)] = Row { line: rows.line(), rates }
   }
 
-  RateTable { rows: found }
+  RateTable { rows: by_key }
 }
 
 // An empty cell is refused, since a rate that was forgotten would look like no tax.

@@ -17,19 +17,19 @@ pub type Format = text | csv
 pub fn write<E>(
   employees: [Employee],
   tax_table: Table,
-  limit: Tolerance?,
+  max_slip: Tolerance?,
   format: Format,
   add: fn([u8]) fails E,
 ) -> Bool {
   // Each year is judged at this tolerance, as it is for the returns.
   claim before Totals.add(reconciled: counted) {
-    last tolerance.reconcile_within(_, limit) returned counted
+    last tolerance.reconcile_within(_, max_slip) returned counted
   }
 
   if format is :csv { add(export.headings()) }
 
   var totals = Totals.new(), counts = Counts {}
-  audit.each_year(employees, tax_table, limit, edit counts, (employee, _, year, reconciled) => {
+  audit.each_year(employees, tax_table, max_slip, edit counts, (employee, _, year, reconciled) => {
     totals.add(employee.employer, year.tax.name, reconciled)
     if reconciled.corrections().is_empty() { return }
     match format {
@@ -40,7 +40,7 @@ pub fn write<E>(
 
   if format is :text {
     add(total_sections(totals))
-    add(layout.last_line(employees.size, counts, has_tolerance: limit is not none))
+    add(layout.last_line(employees.size, counts, has_tolerance: max_slip is not none))
   }
 
   counts.corrections > 0

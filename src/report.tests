@@ -1,6 +1,6 @@
 // Runs whole payrolls from the model, and compares all that's printed with the model's figures.
 import csv
-import ./amended
+import ./returns_report
 import ./fixtures
 import ./ledger { Form }
 import ./model { Case, Tax }
@@ -16,7 +16,7 @@ type Id = ann | bo | cy
 data Person { case: Case, slip: Slip, is_slip_filed: Bool }
 type Slip = Int where -2 <= it <= 2  // In cents.
 type Staff = [[Person?; 3]; 2]
-type Limit = Int where 0 <= it <= 100_000  // A tolerance, in cents.
+type MaxSlip = Int where 0 <= it <= 100_000  // A tolerance, in cents.
 
 // A slip in a filing would move extra pay back to Q4, and the model's cases know nothing of slips.
 fn Person.filed_slip(self) -> Slip {
@@ -62,7 +62,7 @@ fn year_of(person: Person, employer: Employer, id: Id, tax: Tax) -> Year {
   Year { employer, id, tax, figures, note: wording.note(alone) }
 }
 
-fn Year.may_stand(self, limit: Limit) -> Bool {
+fn Year.may_stand(self, max_slip: MaxSlip) -> Bool {
   if @wrong().is_empty() or @note is not none { return false }
   var so_far = 0
   for figure in @figures[..4] {
@@ -71,22 +71,23 @@ fn Year.may_stand(self, limit: Limit) -> Bool {
   }
 
   so_far == @figures[4].filed
-    and @wrong()
-      .all(figure => figure.reasons.is_empty() and -limit <= figure.right - figure.filed <= limit)
+    and @wrong().all(
+      figure => figure.reasons.is_empty() and -max_slip <= figure.right - figure.filed <= max_slip
+    )
 }
 
-fn Year.within(self, limit: Limit?) -> Year {
-  if not (limit is some(cents) and @may_stand(cents)) { return self }
+fn Year.within(self, max_slip: MaxSlip?) -> Year {
+  if not (max_slip is some(cents) and @may_stand(cents)) { return self }
   as_filed = @figures.map(figure => Figure { ..figure, right: figure.filed })
   Year { ..self, figures: as_filed, stands: true }
 }
 
-fn years_of(staff: Staff, limit: Limit?) -> List<Year> {
+fn years_of(staff: Staff, max_slip: MaxSlip?) -> List<Year> {
   var years = List<Year>()
   for employer in Employer.all {
     for id in Id.all {
       person = staff[Int(employer)][Int(id)] else continue
-      years.append(Tax.all.map(tax => year_of(person, employer, id, tax).within(limit)))
+      years.append(Tax.all.map(tax => year_of(person, employer, id, tax).within(max_slip)))
     }
   }
 
@@ -97,7 +98,7 @@ fn Year.wrong(self) -> List<Figure> { @figures.filter(figure => figure.filed != 
 
 // Returns what the program prints, and whether it says that anything needs correcting. With rates,
 // it prints amended returns.
-fn run(staff: Staff, limit: Limit?, format: Format, prices: Prices? = none) -> (Text, Bool) {
+fn run(staff: Staff, max_slip: MaxSlip?, format: Format, prices: Prices? = none) -> (Text, Bool) {
   var filings = List<Text>(), statements = "unit,{model.statement_headings}"
   for id in reverse Id.all {
     for employer in reverse Employer.all {
@@ -113,10 +114,10 @@ fn run(staff: Staff, limit: Limit?, format: Format, prices: Prices? = none) -> (
   tax_table = taxes.read_table(model.taxes_csv)
   employees = fixtures.employees(tax_table, model.filing_headings + filings.join(""), statements)
   var output = ""
-  allowed = limit.map(cents => Tolerance(cents))
-  needs_correction = if prices is some(given) {
-    rate_table = rates.read_table(given.csv(), tax_table)
-    amended.write(
+  allowed = max_slip.map(cents => Tolerance(cents))
+  needs_correction = if prices is some(priced) {
+    rate_table = rates.read_table(priced.csv(), tax_table)
+    returns_report.write(
       employees,
       tax_table,
       rate_table,
@@ -131,10 +132,13 @@ fn run(staff: Staff, limit: Limit?, format: Format, prices: Prices? = none) -> (
   (output, needs_correction)
 }
 
-test "the CSV has just the wrong figures of every employee and tax" (staff: Staff, limit: Limit?) {
+test "the CSV has just the wrong figures of every employee and tax" (
+  staff: Staff,
+  max_slip: MaxSlip?,
+) {
   expected =
-    years_of(staff, limit).flat_map(year => year.wrong().map(figure => csv_row(year, figure)))
-  (output, needs_correction) = run(staff, limit, :csv)
+    years_of(staff, max_slip).flat_map(year => year.wrong().map(figure => csv_row(year, figure)))
+  (output, needs_correction) = run(staff, max_slip, :csv)
   expect csv.rows(output, ',')[1..] == expected
   expect needs_correction == not expected.is_empty()
 }
@@ -159,9 +163,9 @@ fn Figure.cause(self, separator: Str) -> Text {
 
 test "the text report has just the wrong figures, with each employer's totals" (
   staff: Staff,
-  limit: Limit?,
+  max_slip: MaxSlip?,
 ) {
-  years = years_of(staff, limit)
+  years = years_of(staff, max_slip)
   var expected = years.flat_map(year => employee_lines(year))
   for employer in Employer.all {
     for tax in Tax.all {
@@ -171,21 +175,21 @@ test "the text report has just the wrong figures, with each employer's totals" (
     }
   }
 
-  expected.push(last_line(years, limit))
+  expected.push(last_line(years, max_slip))
 
   // The examples in command/ check how the columns line up.
-  (output, needs_correction) = run(staff, limit, :text)
+  (output, needs_correction) = run(staff, max_slip, :text)
   expect output.lines().map(line => line.words().list().join(" ")) == expected
   expect needs_correction == years.any(year => not year.wrong().is_empty())
 }
 
-fn last_line(years: [Year], limit: Limit?) -> Text {
+fn last_line(years: [Year], max_slip: MaxSlip?) -> Text {
   wrong = years.flat_map(year => year.wrong())
   employees = (years.size / 3).with_noun("employee", "employees")
   corrections = wrong.size.with_noun("correction", "corrections")
   unexplained = wrong.count(figure => figure.reasons.is_empty())
   counts = "{employees} checked, {corrections}, {unexplained} unexplained"
-  if limit is none { return "{counts}." }
+  if max_slip is none { return "{counts}." }
   "{counts}, {years.count(year => year.stands)} within tolerance."
 }
 
@@ -327,12 +331,12 @@ fn Section.csv_rows(self) -> List<List<Text>> {
 
 test "the returns' CSV has each correction once, with the model's tax" (
   staff: Staff,
-  limit: Limit?,
+  max_slip: MaxSlip?,
   prices: Prices,
 ) {
-  years = years_of(staff, limit)
+  years = years_of(staff, max_slip)
   sections = Employer.all.flat_map(employer => sections_of(years, employer, prices))
-  (output, needs_correction) = run(staff, limit, :csv, prices)
+  (output, needs_correction) = run(staff, max_slip, :csv, prices)
   expect csv.rows(output, ',')[1..] == sections.flat_map(section => section.csv_rows())
   expect needs_correction == not sections.is_empty()
 }
@@ -383,10 +387,10 @@ fn settlement_lines(years: [Year], sections: [Section], prices: Prices) -> List<
 
 test "the returns' text has each correction once, with what each employer settles" (
   staff: Staff,
-  limit: Limit?,
+  max_slip: MaxSlip?,
   prices: Prices,
 ) {
-  years = years_of(staff, limit)
+  years = years_of(staff, max_slip)
   var expected = List<Text>()
   for employer in Employer.all {
     sections = sections_of(years, employer, prices)
@@ -396,7 +400,7 @@ test "the returns' text has each correction once, with what each employer settle
     expected.append(settlement_lines(own, sections, prices))
   }
 
-  expected.push(last_line(years, limit))
-  (output, _) = run(staff, limit, :text, prices)
+  expected.push(last_line(years, max_slip))
+  (output, _) = run(staff, max_slip, :text, prices)
   expect output.lines().map(line => line.words().list().join(" ")) == expected
 }

@@ -139,22 +139,23 @@ fn Amendment.returns(self) -> List<Return> {
   from self
 
   // A form is listed once if it has a correction, and otherwise not at all.
-  claim every found in result { found.section == @section(found.form) }
+  claim every amended in result { amended.section == @section(amended.form) }
   claim every form: Form {
-    result.count(found => found.form == form) == if @section(form).rows.is_empty() { 0 } else { 1 }
+    result.count(amended => amended.form == form)
+      == if @section(form).rows.is_empty() { 0 } else { 1 }
   }
 
   // Each return has its own quarter's tax, and the statements have none.
-  claim every found in result {
-    if found.form is :filing(quarter) {
-      found.charge == @charges()[quarter]
+  claim every amended in result {
+    if amended.form is :filing(quarter) {
+      amended.charge == @charges()[quarter]
     } else {
-      found.charge is none
+      amended.charge is none
     }
   }
 
   // Those that are listed add up to the tax on the year's whole change in wages, rounded once.
-  claim result.sum(found => found.tax_change()) == rounded_tax(
+  claim result.sum(amended => amended.tax_change()) == rounded_tax(
     @quarters.sum(section => section.corrected - section.filed),
     @rates.employer + @rates.employee,
   )
@@ -167,7 +168,7 @@ fn Amendment.returns(self) -> List<Return> {
     @on_form(:filing(3), charges[3]),
     @on_form(:statement, none),
   ]
-  all.filter(found => not found.section.rows.is_empty())
+  all.filter(amended => not amended.section.rows.is_empty())
 }
 
 fn Amendment.on_form(self, form: Form, charge: Charge?) -> Return {
@@ -181,6 +182,6 @@ pub fn in_order(amendments: [Amendment]) -> List<Return> {
   from amendments
 
   var all = amendments.flat_map(amendment => amendment.returns())
-  all.sort_by(found => if found.form is :filing(quarter) { Int(quarter) } else { 4 })
+  all.sort_by(amended => if amended.form is :filing(quarter) { Int(quarter) } else { 4 })
   all
 }

@@ -17,20 +17,21 @@ test "a return's wages cover every employee, and the employer bears the odd cent
   amendment.add_filed("bo", "110", "110")
   amendment.add_filed("cy", "100", "110")
 
-  found = amendment.returns()
-  expect found.map(one => (one.section.filed, one.section.corrected))
+  amended_returns = amendment.returns()
+  expect amended_returns.map(amended => (amended.section.filed, amended.section.corrected))
     == [(310_00, 330_00), (320_00, 330_00)]
-  expect found[0].section.rows.map(row => "{row.employee} {row.share}") == ["ann 15", "cy 15"]
-  expect found[0].charge == Charge { total: 58, employer: 28, employees: 30 }
-  expect found[1].section.rows.map(row => "{row.employee} {row.share}") == ["ann 14"]
-  expect found[1].charge == Charge { total: 29, employer: 15, employees: 14 }
+  expect amended_returns[0].section.rows.map(row => "{row.employee} {row.share}")
+    == ["ann 15", "cy 15"]
+  expect amended_returns[0].charge == Charge { total: 58, employer: 28, employees: 30 }
+  expect amended_returns[1].section.rows.map(row => "{row.employee} {row.share}") == ["ann 14"]
+  expect amended_returns[1].charge == Charge { total: 29, employer: 15, employees: 14 }
 }
 
 test "corrections that cancel are still a return" {
   var amendment = Amendment.new("state", medicare)
   amendment.add_filed("ann", "109", "110")
   amendment.add_filed("bo", "111", "110")
-  expect amendment.returns().map(one => one.charge)
+  expect amendment.returns().map(amended => amended.charge)
     == [Charge { total: 0, employer: 0, employees: 0 }]
 }
 
@@ -39,8 +40,8 @@ test "returns go by form and then by tax, and statements carry no tax" {
   state.add_filed("ann", "110", "100", stated: "200")
   futa.add_filed("ann", "100", "100")
   amendments = [state, futa]
-  found = in_order(amendments)
-  expect found.map(one => "{one.form.title()} {one.tax}")
+  amended_returns = in_order(amendments)
+  expect amended_returns.map(amended => "{amended.form.title()} {amended.tax}")
     == ["Q1 futa", "Q2 state", "Q2 futa", "statement state"]
-  expect found[3].charge is none
+  expect amended_returns[3].charge is none
 }

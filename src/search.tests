@@ -93,9 +93,9 @@ test "a statement can inherit one mistake without another" {
 }
 
 test "a mistake that's made in every quarter is named once for the statement" {
-  found =
+  lines =
     findings("quarter,regular,meals,state 1,100,3,103 2,100,4,104", "regular,meals,state 200,7,207")
-  expect found[2] == "statement -7.00: meals of 7.00 wrongly counted for the year"
+  expect lines[2] == "statement -7.00: meals of 7.00 wrongly counted for the year"
 }
 
 test "a restart that another mistake hid in one quarter is found in the next" {

@@ -63,7 +63,7 @@ pub fn Sheet.name(self, column: Int) -> Str {
 
 // The name is empty if the cell is, or if there's no such column.
 pub fn Sheet.optional_name(self, column: Int?) -> Text {
-  if column is some(found) and not @cell(found).is_empty() { @name(found) } else { "" }
+  if column is some(index) and not @cell(index).is_empty() { @name(index) } else { "" }
 }
 
 // An empty cell is zero.

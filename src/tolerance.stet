@@ -17,10 +17,10 @@ pub fn reconcile_within(year: Ledger, tolerance: Tolerance?) -> Reconciliation {
 
   // A year stands just when it has no gap and no note, and has only slips, none over the ceiling.
   claim result.stands
-    == (tolerance is some(limit)
+    == (tolerance is some(max_slip)
       and year.filed.sum() == year.stated
       and wording.note(year) is none
-      and has_only_slips(exact, limit)
+      and has_only_slips(exact, max_slip)
       and wages.is_under(year.filed, year.tax.ceiling))
 
   // It stands whole, as filed, or else is just what it would be with no tolerance.
@@ -53,30 +53,34 @@ pub fn reconcile_within(year: Ledger, tolerance: Tolerance?) -> Reconciliation {
   claim wages.is_under(reconcile.corrected_quarters(result), year.tax.ceiling)
   claim if year.tax.ceiling is some(ceiling) { result.statement.corrected <= ceiling }
 
-  found = reconcile.reconcile(year)
-  if tolerance is some(limit) and may_stand(year, found, limit) { found.as_filed() } else { found }
+  reconciled = reconcile.reconcile(year)
+  if tolerance is some(max_slip) and may_stand(year, reconciled, max_slip) {
+    reconciled.as_filed()
+  } else {
+    reconciled
+  }
 }
 
-// Some figure is wrong, but none has a cause or is off by more than the limit.
-spec fn has_only_slips(exact: Reconciliation, limit: Int) -> Bool {
+// Some figure is wrong, but none has a cause or is off by more than `max_slip`.
+spec fn has_only_slips(exact: Reconciliation, max_slip: Int) -> Bool {
   lines = exact.quarters[..] + [exact.statement]
   lines.any(line => line.filed != line.corrected) and every line in lines {
-    line.explanations.size == 0 and -limit <= line.filed - line.corrected <= limit
+    line.explanations.size == 0 and -max_slip <= line.filed - line.corrected <= max_slip
   }
 }
 
 // A year that stands counts as corrected, and corrected wages never exceed the ceiling.
-fn may_stand(year: Ledger, found: Reconciliation, limit: Tolerance) -> Bool {
-  is_slight(found, limit)
-    and found.gap() == 0
+fn may_stand(year: Ledger, reconciled: Reconciliation, max_slip: Tolerance) -> Bool {
+  is_slight(reconciled, max_slip)
+    and reconciled.gap() == 0
     and wording.note(year) is none
     and not wages.exceeds(year.filed, year.tax.ceiling)
 }
 
-fn is_slight(found: Reconciliation, limit: Tolerance) -> Bool {
-  claim result == has_only_slips(found, limit)
+fn is_slight(reconciled: Reconciliation, max_slip: Tolerance) -> Bool {
+  claim result == has_only_slips(reconciled, max_slip)
 
-  lines = found.lines()
+  lines = reconciled.lines()
   lines.any(line => line.needs_correction())
-    and lines.all(line => not line.is_explained() and -limit <= line.change() <= limit)
+    and lines.all(line => not line.is_explained() and -max_slip <= line.change() <= max_slip)
 }

@@ -3,13 +3,13 @@ import ./fixtures
 // Returns whether the year stands at five cents, once it has checked that it's whole or not at all.
 fn stands(filings: Str, statements: Str) -> Bool {
   year = fixtures.year(filings, statements)
-  found = reconcile.reconcile(year)
+  exact = reconcile.reconcile(year)
   shown = reconcile_within(year, 5)
   if shown.stands {
-    expect shown.lines().map(line => line.corrected) == found.lines().map(line => line.filed)
+    expect shown.lines().map(line => line.corrected) == exact.lines().map(line => line.filed)
     expect shown.corrections().is_empty()
   } else {
-    expect shown.lines() == found.lines()
+    expect shown.lines() == exact.lines()
   }
 
   shown.stands
@@ -59,7 +59,7 @@ test "a slip stands at the ceiling or below it, but not above" {
 
 test "with no tolerance, or one of zero, nothing stands" {
   year = fixtures.year("quarter,regular,state 1,100,100.01", "regular,state 100,100.01")
-  found = reconcile.reconcile(year)
+  exact = reconcile.reconcile(year)
   shown = reconcile_within(year, each(none, 0))
-  expect not shown.stands and shown.lines() == found.lines()
+  expect not shown.stands and shown.lines() == exact.lines()
 }

@@ -17,13 +17,13 @@ pub fn write<E>(
   employees: [Employee],
   tax_table: Table,
   rate_table: RateTable,
-  limit: Tolerance?,
+  max_slip: Tolerance?,
   format: Format,
   add: fn([u8]) fails E,
 ) -> Bool {
   // Each year is judged at this tolerance, as it is for the ordinary report.
   claim before Amendment.add(reconciled: listed) {
-    last tolerance.reconcile_within(_, limit) returned listed
+    last tolerance.reconcile_within(_, max_slip) returned listed
   }
 
   if format is :csv { add(export.return_headings()) }
@@ -31,20 +31,22 @@ pub fn write<E>(
   var counts = Counts {}
   for staff in employees.chunks_by(employee => employee.employer[..]) {
     employer = staff[0].employer
-    amendments = amend(staff, tax_table, rate_table, limit, edit counts)
-    amended = returns.in_order(amendments)
-    for found in amended {
+    amendments = amend(staff, tax_table, rate_table, max_slip, edit counts)
+    amended_returns = returns.in_order(amendments)
+    for amended in amended_returns {
       match format {
-        :text => add(section(employer, found))
-        :csv => add(export.return_rows(employer, found))
+        :text => add(section(employer, amended))
+        :csv => add(export.return_rows(employer, amended))
       }
     }
 
-    if format is :text and not amended.is_empty() { add(employer_totals(employer, amended)) }
+    if format is :text and not amended_returns.is_empty() {
+      add(employer_totals(employer, amended_returns))
+    }
   }
 
   if format is :text {
-    add(layout.last_line(employees.size, counts, has_tolerance: limit is not none))
+    add(layout.last_line(employees.size, counts, has_tolerance: max_slip is not none))
   }
 
   counts.corrections > 0
@@ -55,7 +57,7 @@ fn amend(
   staff: [Employee],
   tax_table: Table,
   rate_table: RateTable,
-  limit: Tolerance?,
+  max_slip: Tolerance?,
   edit counts: Counts,
 ) -> List<Amendment> {
   employer = staff[0].employer
@@ -66,26 +68,32 @@ fn amend(
     )
   })
 
-  audit.each_year(staff, tax_table, limit, edit counts, (employee, tax_index, year, reconciled) => {
-    amendments[tax_index].add(employee.id, year, reconciled)
-  })
+  audit.each_year(
+    staff,
+    tax_table,
+    max_slip,
+    edit counts,
+    (employee, tax_index, year, reconciled) => {
+      amendments[tax_index].add(employee.id, year, reconciled)
+    },
+  )
 
   amendments
 }
 
-fn section(employer: Str, found: Return) -> Text {
-  var text = "{employer} / {found.form.title()} / {found.tax}"
-  var figures = "wages {grouped(found.section.filed)} -> {grouped(found.section.corrected)}"
-  if found.charge is some(charge) {
-    text.add(" at {percent(found.rates.employer)} + {percent(found.rates.employee)}")
+fn section(employer: Str, amended: Return) -> Text {
+  var text = "{employer} / {amended.form.title()} / {amended.tax}"
+  var figures = "wages {grouped(amended.section.filed)} -> {grouped(amended.section.corrected)}"
+  if amended.charge is some(charge) {
+    text.add(" at {percent(amended.rates.employer)} + {percent(amended.rates.employee)}")
     figures.add(", tax {signed(charge.total)}")
     figures.add(" (employer {signed(charge.employer)}, employees {signed(charge.employees)})")
   }
 
-  to_check = found.section.rows.count(row => row.needs_checking())
+  to_check = amended.section.rows.count(row => row.needs_checking())
   text.add("\n  {figures}, {to_check.with_commas()} to check\n")
-  has_shares = found.charge is not none
-  cells = found.section.rows.flat_map(row => lines(row, has_shares))
+  has_shares = amended.charge is not none
+  cells = amended.section.rows.flat_map(row => lines(row, has_shares))
   text + layout.aligned(cells, has_shares) + "\n"
 }
 
@@ -100,10 +108,10 @@ fn lines(row: Row, has_share: Bool) -> List<List<Text>> {
   layout.with_remarks(figures, remarks)
 }
 
-fn employer_totals(employer: Str, amended: [Return]) -> Text {
-  due = settlement.with_agencies(amended)
+fn employer_totals(employer: Str, amended_returns: [Return]) -> Text {
+  due = settlement.with_agencies(amended_returns)
   var text = "Totals for {employer}\n  owed {grouped(due.owed)}, overpaid {grouped(due.overpaid)}\n"
-  for (employee, amount) in settlement.with_employees(amended) {
+  for (employee, amount) in settlement.with_employees(amended_returns) {
     action = if amount > 0 { "collect from" } else { "repay" }
     text.add("  {action} {employee} {grouped(amount.abs())}\n")
   }
