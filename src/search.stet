@@ -3,7 +3,7 @@ import ./causes { Cause, Explanation, recompute, reproduces }
 import ./combinations
 import ./ledger { Form, Ledger }
 import ./suspects
-import ./wages
+import ./wages { Quarter }
 
 // With more new causes than this, some combination would often fit by chance.
 const max_new_causes = 3
@@ -14,28 +14,41 @@ const max_new_causes = 3
 pub fn explain(year: Ledger, form: Form, history: [Cause], named: [Cause]) -> List<Explanation> {
   claim every explanation in result { reproduces(year, explanation, form) }
 
-  candidates = suspects.list(year, form, named)
-  found = with_fewest_new_causes(year, form, history, candidates)
-
-  // An earlier quarter's mistake can be hidden, which keeps it out of the history. So the last
-  // resort is to try the mistakes that last all year, which are the statement's suspects.
-  if found.is_empty() and form is :filing(quarter) and suspects.could_be_hidden(year, quarter) {
-    return with_fewest_new_causes(year, form, [], suspects.list(year, :statement, named))
+  match form {
+    :filing(quarter) => explain_filing(year, quarter, history, named)
+    :statement => explain_statement(year, history, named)
   }
+}
 
-  // A statement may have inherited only some of the quarters' mistakes.
-  if found.is_empty() and form is :statement {
-    return with_fewest_new_causes(year, form, [], history)
-  }
+// An earlier quarter's mistake can be hidden, which keeps it out of the history. So the last resort
+// is to try the mistakes that last all year, which are the statement's suspects.
+fn explain_filing(
+  year: Ledger,
+  quarter: Quarter,
+  history: [Cause],
+  named: [Cause],
+) -> List<Explanation> {
+  claim every explanation in result { reproduces(year, explanation, :filing(quarter)) }
 
-  // What takes a cause for each quarter may take just one for the year.
-  if form is :statement and found.first() is some(inherited) and inherited.size > 1 {
-    afresh =
-      with_fewest_new_causes(year, form, [], candidates, min(inherited.size - 1, max_new_causes))
-    if not afresh.is_empty() { return afresh }
-  }
+  form = Form.filing(quarter)
+  found = with_fewest_new_causes(year, form, history, suspects.list(year, form, named))
+  if not found.is_empty() or not suspects.could_be_hidden(year, quarter) { return found }
+  with_fewest_new_causes(year, form, [], suspects.list(year, :statement, named))
+}
 
-  found
+// A statement may have inherited all of the quarters' mistakes, only some of them, or none.
+fn explain_statement(year: Ledger, history: [Cause], named: [Cause]) -> List<Explanation> {
+  claim every explanation in result { reproduces(year, explanation, :statement) }
+
+  candidates = suspects.list(year, :statement, named)
+  inherited = with_fewest_new_causes(year, :statement, history, candidates)
+  if inherited.is_empty() { return with_fewest_new_causes(year, :statement, [], history) }
+
+  // What takes a cause for each quarter may take fewer for the year.
+  fewer = min(inherited[0].size - 1, max_new_causes)
+  if fewer <= 0 { return inherited }
+  own = with_fewest_new_causes(year, :statement, [], candidates, fewer)
+  if own.is_empty() { inherited } else { own }
 }
 
 fn with_fewest_new_causes(
