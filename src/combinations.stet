@@ -18,21 +18,27 @@ pub fn that_fit(
   candidates: [Cause],
   count: Int,
 ) -> List<Explanation> {
+  require count >= 1
+
   search = Search.new(year, form, candidates.filter(cause => not start.has(cause)))
   choices = search.choices(start, search.others, count).map(choice => choice.sorted()).sorted()
   choices
     .map(choice => choice.map(position => search.candidates[position]))
-    .filter(chosen => Set.of(chosen).size == count)
+    .filter(are_distinct)
     .map(chosen => start + chosen)
 }
 
+// A cause that's twice among the candidates has two positions, but mustn't count as two causes.
+fn are_distinct(chosen: [Cause]) -> Bool { Set.of(chosen).size == chosen.size }
+
+// Each candidate is either a shifter or one of the others, which have to be recomputed.
 type Search {
   year: read Ledger,
   form: Form,
   candidates: List<Cause>,
   shifters: Choice,  // Miscounted categories, no two of which are about the same pay.
   others: Choice,
-  shifter_of: List<[Int?; 4]>,  // A position in `shifters`, by category and quarter.
+  shifter_of: List<[Int?; 4]>,  // An index in `shifters`, by category and quarter.
 }
 
 fn Search.new(year: Ledger, form: Form, take candidates: List<Cause>) -> Search {
@@ -56,33 +62,35 @@ fn Search.new(year: Ledger, form: Form, take candidates: List<Cause>) -> Search 
   Search { year, form, candidates, shifters, others, shifter_of }
 }
 
-// Tries any of `others` on top of `base`, and makes up the count with shifters.
+// Returns each `count` candidates that give the figure on top of `base`: any of `others`, with
+// shifters to make up the count.
 fn Search.choices(self, base: [Cause], others: [Int], count: Int) -> List<Choice> {
-  if count == 0 {
-    return if causes.reproduces(@year, base, @form) { [[]] } else { [] }
-  }
-
   tally = @tally(base)
-  var all =
-    tally.choices(tally.totals, 0, count).map(choice => choice.map(shifter => @shifters[shifter]))
+  var all = tally.shifters_that_fit(tally.totals, 0, count)
   for index, position in others {
-    rest = @choices(base + [@candidates[position]], others[index + 1..], count - 1)
-    all.append(rest.map(choice => choice + [position]))
+    wider = base + [@candidates[position]]
+    if count > 1 {
+      for rest in @choices(wider, others[index + 1..], count - 1) { all.push(rest + [position]) }
+    } else if causes.reproduces(@year, wider, @form) {
+      all.push([position])
+    }
   }
 
   all
 }
 
 fn Search.tally(self, base: [Cause]) -> Tally {
+  from self
+
   starts = List.filled_by(@year.periods.size, period => causes.running_total(@year, period, base))
   in_use = Set.of(starts).keys()
   total_of = starts.map(start => in_use.find(start) else panic("each start is in use"))
 
-  var shifts = List.filled(@shifters.size * in_use.size, PaySoFar {})
+  var shifts = in_use.map(_ => List.filled(@shifters.size, PaySoFar {}))
   for entry in @year.entries {
     shifter = @shifter_of[entry.category][entry.quarter] else continue
     change = causes.change_if_miscounted(@year, entry, base)
-    shifts[shifter * in_use.size + total_of[entry.period]].add(@form, entry.quarter, change)
+    shifts[total_of[entry.period]][shifter].add(@form, entry.quarter, change)
   }
 
   pay = causes.pay_by_total(@year, base)
@@ -94,6 +102,7 @@ fn Search.tally(self, base: [Cause]) -> Tally {
 
   Tally {
     totals,
+    shifters: @shifters,
     shifts,
     ceiling: causes.applied_ceiling(@year, base),
     target: @year.reported(@form),
@@ -117,21 +126,27 @@ fn PaySoFar.figure(self, ceiling: Ceiling?) -> Cents {
   wages.taxable_to_date(@after, ceiling) - wages.taxable_to_date(@before, ceiling)
 }
 
-// `shifts` has a row for each shifter, with what it adds to each of the running totals.
-type Tally { totals: List<PaySoFar>, shifts: List<PaySoFar>, ceiling: Ceiling?, target: Cents }
+// The running totals under some causes, and what each shifter would do to them.
+type Tally {
+  totals: List<PaySoFar>,
+  shifters: read Choice,
+  shifts: List<List<PaySoFar>>,  // By running total, and then in the order of `shifters`.
+  ceiling: Ceiling?,
+  target: Cents,
+}
 
-// Returns each `count` of the shifters from `first` on that bring the totals to the target.
-fn Tally.choices(self, totals: [PaySoFar], first: Int, count: Int) -> List<List<Int>> {
-  var all = List<List<Int>>(), shifted = copy totals
-  for shifter in first..@shifts.size / totals.size {
-    for index, total in totals {
-      shifted[index] = total.plus(@shifts[shifter * totals.size + index])
-    }
+// Returns each `count` shifters that bring the totals to the target, after skipping the first few.
+fn Tally.shifters_that_fit(self, totals: [PaySoFar], skipped: Int, count: Int) -> List<Choice> {
+  var all = List<Choice>(), shifted = copy totals
+  for shifter in skipped..@shifters.size {
+    for index, total in totals { shifted[index] = total.plus(@shifts[index][shifter]) }
 
     if count > 1 {
-      for rest in @choices(shifted, shifter + 1, count - 1) { all.push(rest + [shifter]) }
+      for rest in @shifters_that_fit(shifted, shifter + 1, count - 1) {
+        all.push(rest + [@shifters[shifter]])
+      }
     } else if shifted.sum(total => total.figure(@ceiling)) == @target {
-      all.push([shifter])
+      all.push([@shifters[shifter]])
     }
   }
 
