@@ -142,6 +142,26 @@ pub proof fn beyond_the_end(a: Int, b: Int, pay: [Cents], is_taxable: [Bool]) {
   if a != b { beyond_the_end(min(a, b), max(a, b) - 1, pay, is_taxable) }
 }
 
+// A change to one category changes the taxable pay by as much, if that category is taxable.
+pub proof fn change_in_one(
+  count: Int,
+  before: [Cents],
+  after: [Cents],
+  changed: Int,
+  is_taxable: [Bool],
+) {
+  require count <= before.size == after.size and 0 <= changed < before.size
+  require every category, amount in before { category == changed or after[category] == amount }
+  claim taxable_in_first(count, after, is_taxable) - taxable_in_first(count, before, is_taxable)
+    == if changed < count and is_taxable.get(changed) == true {
+      after[changed] - before[changed]
+    } else {
+      0
+    }
+
+  if count > 0 { change_in_one(count - 1, before, after, changed, is_taxable) }
+}
+
 pub proof fn quarters_add_up(filings: [Filing], is_taxable: [Bool]) {
   claim [0, 1, 2, 3].sum(quarter => pay_filed(filings, is_taxable, quarter))
     == filings.sum(row => taxable_part(row.amounts.pay, is_taxable))

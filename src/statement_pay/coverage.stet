@@ -26,10 +26,18 @@ pub type Coverage =
   | by_statement(List<Employee>)  // Each has the rows that it's for. Some may be left over.
 
 pub fn of(employee: Employee, is_taxable: [Bool]) -> Coverage {
+  claim if result is :by_statement(parts) { has_only_voids_of(employee, parts) }
+
   if not employee.has_statements_by_unit() { return :whole_year }
   units = units_with_statement(employee, is_taxable)
   if units.size == 1 and is_covered(employee, is_taxable) { return :whole_year }
   :by_statement(rows_by_statement(units, employee, is_taxable))
+}
+
+pub spec fn has_only_voids_of(employee: Employee, parts: [Employee]) -> Bool {
+  every rows in parts {
+    every void in rows.voids { employee.voids.has(void) }
+  }
 }
 
 // If one statement has all the pay, another unit's empty one is as good as none, unless that unit
@@ -49,9 +57,7 @@ fn units_with_statement(employee: Employee, is_taxable: [Bool]) -> List<Text> {
 // Returns the rows that each unit's statement is for. They're that unit's, unless its pay shows
 // that it's also for the units that have none. If it fits both ways, it's for those if no other is.
 fn rows_by_statement(units: [Text], employee: Employee, is_taxable: [Bool]) -> List<Employee> {
-  claim every rows in result {
-    every void in rows.voids { employee.voids.has(void) }
-  }
+  claim has_only_voids_of(employee, result)
 
   lacking = employee.filings.map(row => row.unit).filter(unit => not units.has(unit))
   choices = units.map(unit => {

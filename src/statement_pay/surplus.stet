@@ -59,6 +59,7 @@ fn statement_by_statement(
   is_taxable: [Bool],
   excess: Excess,
 ) -> List<Cents> {
+  proved require coverage.has_only_voids_of(employee, parts)
   claim result.size == is_taxable.size and is_whole_but_for_voids(result, employee)
 
   var left = differences_of(employee, is_taxable.size), undecided = copy employee.voids

@@ -8,6 +8,7 @@ import ../periods
 import ../taxes { Category }
 import ../wages { Quarter }
 import ./falls { Shortfall }
+import ./stale
 import ./surplus
 
 // Returns entries for the differences, in order of category. The shortfall comes off the open
@@ -19,15 +20,15 @@ pub fn adjustments(
   shortfall: Shortfall,
   extra_in: Quarter?,
 ) -> List<Entry> {
-  spec net = given.taxable_in_first(differences.size, differences, year.tax.is_taxable)
-
   // They add up to the whole difference.
-  claim ledger.yearly_pay(result, year.tax) == net
+  claim ledger.yearly_pay(result, year.tax) == net_pay(differences, year)
 
   // If nothing is missing, and the differences cancel, no quarter's pay changes.
-  claim if shortfall.total == 0 and net == 0 {
+  claim if shortfall.total == 0 and net_pay(differences, year) == 0 {
     every quarter in 0..4 { ledger.taxable_pay(result, year.tax, quarter) == 0 }
   }
+
+  claim if stale.is_nothing(differences) { result.is_empty() }
 
   open = open_periods(year, employee)
   var unplaced = copy differences
@@ -43,13 +44,33 @@ fn take_off(
   year: Ledger,
   open: [Size],
 ) -> List<Entry> {
+  claim ledger.yearly_pay(result, year.tax) + net_pay(unplaced, year) == net_pay(old unplaced, year)
+  claim if shortfall.total == 0 or stale.is_nothing(old unplaced) {
+    result.is_empty() and unplaced == old unplaced
+  }
+
   var entries = List<Entry>(), left = shortfall.total
+  spec has_none = shortfall.total == 0 or stale.is_nothing(unplaced)
   for category in shortfall.categories {
+    invariant ledger.yearly_pay(entries, year.tax) + net_pay(unplaced, year)
+      == net_pay(old unplaced, year)
+    invariant if has_none {
+      left <= shortfall.total and entries.is_empty() and unplaced == old unplaced
+    }
+
     for period in periods_to_take_from(year, open, category, -unplaced[category]) {
+      invariant ledger.yearly_pay(entries, year.tax) + net_pay(unplaced, year)
+        == net_pay(old unplaced, year)
+      invariant if has_none {
+        left <= shortfall.total and entries.is_empty() and unplaced == old unplaced
+      }
+
       taken = min(paid_in(year, period, category), min(-unplaced[category], left))
       if taken <= 0 { continue }
       adjust(edit entries, year, year.periods[period].quarter, period, category, -taken)
+      spec before = unplaced
       unplaced[category] += taken
+      proof given.change_in_one(before.size, before, unplaced, category, year.tax.is_taxable)
       left -= taken
     }
   }
@@ -61,8 +82,8 @@ fn take_off(
 // by then, or else the first's to pay.
 fn put_in(quarter: Quarter, amounts: [Cents], year: Ledger, open: [Size]) -> List<Entry> {
   claim is_all_in(quarter, result, year)
-  claim ledger.yearly_pay(result, year.tax)
-    == given.taxable_in_first(amounts.size, amounts, year.tax.is_taxable)
+  claim if stale.is_nothing(amounts) { result.is_empty() }
+  claim ledger.yearly_pay(result, year.tax) == net_pay(amounts, year)
 
   period = open.last_where(each => year.periods[each].quarter <= quarter) else open[0]
   var entries = List<Entry>()
@@ -85,6 +106,10 @@ pub fn assumed_quarter(year: Ledger, employee: Employee) -> Quarter {
 }
 
 fn last_quarter(year: Ledger, open: [Size]) -> Quarter { year.periods[open[open.size - 1]].quarter }
+
+spec fn net_pay(amounts: [Cents], year: Ledger) -> Int {
+  given.taxable_in_first(amounts.size, amounts, year.tax.is_taxable)
+}
 
 // No other quarter has any taxable pay in these entries.
 spec fn is_all_in(quarter: Quarter, entries: [Entry], year: Ledger) -> Bool {
