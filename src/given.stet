@@ -55,6 +55,25 @@ pub spec fn surplus(employee: Employee, is_taxable: [Bool]) -> Int {
   surplus_in_first(is_taxable.size, employee, is_taxable)
 }
 
+// The same, for just the rows of these units.
+pub spec fn surplus_of(units: [Text], employee: Employee, is_taxable: [Bool]) -> Int {
+  employee.statements.sum(row => pay_if_in(units, row.unit, row.amounts, is_taxable))
+    - employee.filings.sum(row => pay_if_in(units, row.unit, row.amounts, is_taxable))
+    - employee.voids.sum(row => pay_if_in(units, row.unit, row.amounts, is_taxable))
+}
+
+spec fn pay_if_in(units: [Text], unit: Text, amounts: Amounts, is_taxable: [Bool]) -> Int {
+  if units.has(unit) { taxable_part(amounts.pay, is_taxable) } else { 0 }
+}
+
+// Each unit has its own statement, with that unit's taxable pay after its voids.
+pub spec fn every_unit_agrees(employee: Employee, is_taxable: [Bool]) -> Bool {
+  stated = employee.statements.map(row => row.unit)
+  employee.filings.all(row => stated.has(row.unit))
+    and employee.voids.all(row => stated.has(row.unit))
+    and every unit in stated { surplus_of([unit], employee, is_taxable) == 0 }
+}
+
 pub spec fn difference(employee: Employee, category: Int) -> Int {
   employee.statements.sum(row => row.amounts.pay.get(category) else 0)
     - employee.filings.sum(row => row.amounts.pay.get(category) else 0)
@@ -133,6 +152,52 @@ proof fn last_column<T: Exact>(
   }
 }
 
+// If every unit agrees with its statement, so does the whole year.
+pub proof fn units_add_up(employee: Employee, is_taxable: [Bool]) {
+  claim if every_unit_agrees(employee, is_taxable) { surplus(employee, is_taxable) == 0 }
+
+  if every_unit_agrees(employee, is_taxable) {
+    no_surplus_in(employee.statements.map(row => row.unit), employee, is_taxable)
+  }
+}
+
+proof fn no_surplus_in(units: [Text], employee: Employee, is_taxable: [Bool]) {
+  require every unit in units { surplus_of([unit], employee, is_taxable) == 0 }
+  claim surplus_of(units, employee, is_taxable) == 0
+
+  if units.size > 0 {
+    no_surplus_in(units[..units.size - 1], employee, is_taxable)
+    last_unit(units, employee.statements, row => row.unit, row => row.amounts, is_taxable)
+    last_unit(units, employee.filings, row => row.unit, row => row.amounts, is_taxable)
+    last_unit(units, employee.voids, row => row.unit, row => row.amounts, is_taxable)
+  }
+}
+
+// The last unit adds its own rows to the others', unless it's one of them.
+proof fn last_unit<T: Exact>(
+  units: [Text],
+  rows: [T],
+  unit: fn(T) -> Text,
+  amounts: fn(T) -> Amounts,
+  is_taxable: [Bool],
+) {
+  require units.size > 0
+
+  spec others = units[..units.size - 1]
+  spec last = units[units.size - 1]
+  claim rows.sum(row => pay_if_in(units, unit(row), amounts(row), is_taxable))
+    == rows.sum(row => pay_if_in(others, unit(row), amounts(row), is_taxable))
+      + if others.has(last) {
+        0
+      } else {
+        rows.sum(row => pay_if_in([last], unit(row), amounts(row), is_taxable))
+      }
+
+  if rows.size > 0 {
+    last_unit(units, rows[..rows.size - 1], unit, amounts, is_taxable)
+  }
+}
+
 // Counting categories that the row or the table doesn't have adds nothing.
 pub proof fn beyond_the_end(a: Int, b: Int, pay: [Cents], is_taxable: [Bool]) {
   require min(a, b) >= min(pay.size, is_taxable.size)
@@ -160,6 +225,29 @@ pub proof fn change_in_one(
     }
 
   if count > 0 { change_in_one(count - 1, before, after, changed, is_taxable) }
+}
+
+// Swapping one part of the pay for another changes the taxable pay by the difference between
+// theirs.
+pub proof fn swap_of_parts(
+  count: Int,
+  before: [Cents],
+  removed: [Cents],
+  added: [Cents],
+  after: [Cents],
+  is_taxable: [Bool],
+) {
+  require before.size == removed.size == added.size == after.size and count <= before.size
+  require every category, amount in before {
+    after[category] == amount - removed[category] + added[category]
+  }
+
+  claim taxable_in_first(count, after, is_taxable) - taxable_in_first(count, before, is_taxable)
+    == taxable_in_first(count, added, is_taxable) - taxable_in_first(count, removed, is_taxable)
+
+  if count > 0 {
+    swap_of_parts(count - 1, before, removed, added, after, is_taxable)
+  }
 }
 
 pub proof fn quarters_add_up(filings: [Filing], is_taxable: [Bool]) {

@@ -181,6 +181,8 @@ pub fn Employee.in_units(self, is_wanted: fn(Str) -> Bool) -> Employee {
   }
 }
 
+pub fn Employee.in_unit(self, unit: Str) -> Employee { @in_units(each => each == unit) }
+
 // Where a file has the columns that filings and statements have in common.
 data Columns { employer: Int, employee: Int, unit: Int?, pay: List<Int>, taxable: List<Int> }
 

@@ -4,8 +4,14 @@ import ../money { Cents }
 import ../payroll { Employee }
 
 // Returns how much more the statements have in each category than the filings, after their voids.
-pub fn differences_of(employee: Employee, category_count: Size) -> List<Cents> {
-  List.filled_by(category_count, category => difference(employee, category))
+pub fn differences_of(employee: Employee, is_taxable: [Bool]) -> List<Cents> {
+  claim result.size == is_taxable.size
+  claim every category, amount in result { amount == given.difference(employee, category) }
+  claim given.taxable_part(result, is_taxable) == given.surplus(employee, is_taxable)
+
+  differences = List.filled_by(is_taxable.size, category => difference(employee, category))
+  proof given.surplus_by_category(is_taxable.size, employee, is_taxable, differences)
+  differences
 }
 
 pub fn difference(employee: Employee, category: Int) -> Cents {

@@ -46,6 +46,9 @@ pub fn ledger_for(
     result.has_pay_of(employee)
   }
 
+  // Nor do any number of statements, if each unit has its own, with that unit's taxable pay.
+  claim if given.every_unit_agrees(employee, result.tax.is_taxable) { result.has_pay_of(employee) }
+
   claim if given.covers_every_unit(employee) { result.lost_statements.is_empty() }
 
   // Without voids or a lost statement, the year's taxable pay is the statement's.

@@ -22,11 +22,15 @@ pub fn to_adjust(employee: Employee, is_taxable: [Bool], excess: Excess) -> List
     stale.is_nothing(result)
   }
 
+  claim if given.every_unit_agrees(employee, is_taxable) {
+    given.taxable_part(result, is_taxable) == 0
+  }
+
   // If the taxable pay differs, a category that no void has pay in is adjusted in full.
   claim if given.surplus(employee, is_taxable) != 0 { is_whole_but_for_voids(result, employee) }
 
-  whole = differences_of(employee, is_taxable.size)
-  proof given.surplus_by_category(is_taxable.size, employee, is_taxable, whole)
+  whole = differences_of(employee, is_taxable)
+  proof given.units_add_up(employee, is_taxable)
   if employee.voids.is_empty() { return whole }
 
   match coverage.of(employee, is_taxable) {
@@ -38,8 +42,7 @@ pub fn to_adjust(employee: Employee, is_taxable: [Bool], excess: Excess) -> List
 // Returns the units that have their own statement, and no taxable pay to adjust on it.
 pub fn agreeing_units(employee: Employee, is_taxable: [Bool]) -> List<Text> {
   employee.statements.map(row => row.unit).filter(unit => {
-    own = employee.in_units(each => each == unit)
-    taxable_total(to_adjust(own, is_taxable, :voided_check), is_taxable) == 0
+    taxable_total(to_adjust(employee.in_unit(unit), is_taxable, :voided_check), is_taxable) == 0
   })
 }
 
@@ -61,15 +64,21 @@ fn statement_by_statement(
 ) -> List<Cents> {
   proved require coverage.has_only_voids_of(employee, parts)
   claim result.size == is_taxable.size and is_whole_but_for_voids(result, employee)
+  spec all_agree =
+    given.surplus(employee, is_taxable) == 0 and coverage.all_agree(parts, is_taxable)
+  claim if all_agree { given.taxable_part(result, is_taxable) == 0 }
 
-  var left = differences_of(employee, is_taxable.size), undecided = copy employee.voids
+  var left = differences_of(employee, is_taxable), undecided = copy employee.voids
   for rows in parts {
     invariant left.size == is_taxable.size and is_whole_but_for_voids(left, employee)
     invariant every void in undecided { employee.voids.has(void) }
+    invariant if all_agree { given.taxable_part(left, is_taxable) == 0 }
 
-    over = differences_of(rows, is_taxable.size)
+    over = differences_of(rows, is_taxable)
     extra = without_voided(over, rows, is_taxable, excess)
+    spec before = left
     left = List.filled_by(left.size, category => left[category] - over[category] + extra[category])
+    proof given.swap_of_parts(left.size, before, over, extra, left, is_taxable)
     undecided.retain(void => not rows.has_filing_from(void.unit))
   }
 
