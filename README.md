@@ -1,6 +1,9 @@
 # reconcile
 
-Reconciles a year's quarterly wage filings with the annual employee statements. It recomputes each employee's taxable wages from your own table, finds the pay category, ceiling or voided check that was treated differently, and prints corrections by employee and quarter.
+Before tax season, a payroll provider has to make each employer's four quarterly wage filings agree with its employees' annual statements. This command does the comparison. It recomputes each employee's taxable wages from your own table of taxes, finds the pay category, ceiling or voided check that was treated differently, and prints corrections by employee and quarter.
+
+## Running it
+From this folder, build the command and run it on the example:
 
     stet build -o tmp/reconcile
     tmp/reconcile example/taxes.csv example/filings.csv example/statements.csv
@@ -38,10 +41,10 @@ Totals for acme / futa
 
 Each correction reads *filed -> corrected*. The *gap* is the four filings' taxable wages less the statement's. Both sides are recomputed, so a statement can be corrected too, and so can a year with no gap. Check anything that's UNEXPLAINED or has a `note:` before you amend it, since the mistake may be in the pay that you supplied.
 
-Add `--format csv` for a row for each correction. The exit code is 0 if there are no corrections, 1 if there are, 2 if the input is refused, 101 if output was lost, and 141 if its reader went away, as with `| head`.
+Add `--format csv` to get a row for each correction. The exit code is 0 if there are no corrections, 1 if there are, 2 if the input is refused, 101 if output was lost, and 141 if its reader went away, as with `| head`.
 
 ## The three files
-They're UTF-8 CSV with headings, and cover one year. Amounts are dollars and whole cents, such as `1200.50`, and an empty one is zero. See [example/](example).
+The files are UTF-8 CSV with headings, and cover one year. Amounts are dollars and whole cents, such as `1200.50`, and an empty one is zero. The folder [example/](example) has one of each.
 
 | File | A row for each | Columns |
 |-|-|-|
@@ -49,11 +52,11 @@ They're UTF-8 CSV with headings, and cover one year. Amounts are dollars and who
 | FILINGS | employee, quarter and unit | `employer`, `employee`, `quarter` (`Q1` or `1`), optionally `unit` and `voids`, one for each category with the pay, and one for each tax with the taxable wages as filed |
 | STATEMENTS | employee, or employee and unit | the same, without `quarter` and `voids` |
 
-- **Transfers.** A `unit` is the part of the employer that paid, such as a division. It's a transfer when one unit stops paying and another starts. An employee has one ceiling across all of an employer's units.
-- **Statements by unit** are added up. If they lack exactly the pay of the units that have none, those are reported as missing, and the filings' pay stands. The shortfall has to be exact: if another unit's statement is off by a cent, or still has a voided check, the lost unit's pay comes off the filings as missing pay, with a note. A statement with no unit is refused beside one that has a unit, unless the employee's filings mix the two as well.
-- **Voided checks.** Give a void its own row, in the quarter when it was voided. Put the quarter that paid the check in `voids`, the pay as negative amounts, and under each tax the change that it made to this filing, if any. Leave the check in the pay of the quarter that paid it, even if that filing was amended, since the correction takes it off there. Voids that take off more than that row paid are refused.
-- **A reissued check belongs in the filings' pay,** in the quarter that paid it again. If only the statement has it, the statement is over by exactly the voided check, so it's taken to be out of date, and lowered. A unit's own statement decides that for its checks. One that covers the whole year's pay can have any unit's.
-- **Pre-tax deductions** are a category with negative amounts, marked `yes` for the taxes that they reduce. A refund is a positive amount. If an employee has no negative amount in the category in either file, it's taken for pay.
+- A `unit` is the part of the employer that paid, such as a division. It's a transfer when one unit stops paying and another starts. An employee has one ceiling for each tax, across all of an employer's units.
+- Statements by unit are added up. If they lack exactly the pay of the units that have none, those units' statements are reported as lost, and the filings' pay stands. A statement with no unit is refused beside one that has a unit, unless the employee's filings mix the two as well.
+- A voided check gets its own row, in the quarter when it was voided. Put the quarter that paid the check in `voids`, the pay as negative amounts, and under each tax the change that it made to this filing, if any. Leave the check in the pay of the quarter that paid it, even if that filing was amended, since the correction takes it off there. Voids that take off more than that row paid, in their largest category, are refused.
+- A reissued check belongs in the filings' pay, in the quarter that paid it again. If only the statement has it, the statement is over by exactly the voided check, so it's taken to be out of date, and lowered.
+- A pre-tax deduction is a category with negative amounts, marked `yes` for the taxes that it reduces. A refund is a positive amount. If an employee has no negative amount in the category, it's taken for pay.
 
 ## Amended returns
 `--returns RATES` prints the same corrections as amended returns, with the tax that's owed or overpaid. The exit codes are the same.
@@ -88,14 +91,12 @@ Totals for acme
 
 RATES is CSV like the other files, with `tax`, `employer_rate`, `employee_rate` and optionally `employer`. Rates are percentages from 0 to 100 with up to four decimals, and can't be empty. An employer's own row beats the one that names none. Every employer in the filings or statements needs a rate for every tax.
 
-- **A return** is one employer, quarter and tax with a correction. Its heading has the employer's rate first, and its wages cover all the employer's employees. A row's last amount is the employee's share. Corrected statements are listed too, but carry no tax.
-- **Every correction counts,** explained or not. "To check" counts the rows that are UNEXPLAINED or have a note.
-- **Tax is rounded to the cent,** with halves away from zero, on the year so far: a quarter's amount is the rounded tax on the changes through that quarter, less the rounded tax on those before it. A return's tax uses the employer's total changes and both rates, and an employee's share uses their own changes and the employee rate. The employer's share is the rest, so it bears the odd cents.
-- **Owed and overpaid** add up the returns whose tax rises and falls, and are never netted. An employee's shares are netted over all quarters and taxes.
+- A return is one employer, quarter and tax with a correction. Its heading has the employer's rate first, and its wages cover all the employer's employees. A row's last amount is the employee's share. Corrected statements are listed too, but carry no tax.
+- "To check" counts the rows that are UNEXPLAINED or have a note.
+- Tax is rounded to the cent on the year so far. A quarter's amount is the rounded tax on the changes through that quarter, less the rounded tax on those before it. A return's tax uses the employer's total changes and both rates, and an employee's share uses their own changes and the employee rate. The employer's share is the rest, so it bears the odd cents.
+- "Owed" and "overpaid" add up the returns whose tax rises and falls, and are never netted. An employee's shares are netted over all quarters and taxes.
 
 With `--format csv`, the columns are `employer,form,tax,employee,filed,corrected,change,tax_change,employee_share,cause,note`. Each return has a row of totals with no employee, and then its corrections, so filter on `employee` before you add up a column.
-
-An employer's corrections are held until its returns are printed. 350,000 of them for one employer take about 270 MB.
 
 ## Letting slips stand
 `--tolerance AMOUNT`, such as `--tolerance 0.05`, lets small slips stand as filed. It works in both formats, with or without `--returns`. An amount that's empty, negative or malformed is refused.
@@ -120,61 +121,43 @@ Extra pay, with any further deductions, is assumed for the last filed quarter. I
 
 For each figure it tries up to three causes together, on top of those found in earlier quarters, and names the fewest that fit to the cent. Explanations that fit equally well are listed with "or". A fit shows that a cause could have produced the figure, not that it did.
 
-50,000 employees with twelve categories and 10,000 unexplained figures take about a second and 100 MB. With 30 categories and three taxes, 10,000 employees whose benefit was left out for half the year take about 2 seconds, and so do 2,000 with a slip in every figure. Unexplained figures are the slow ones: about 0.1 ms each for an employee who's paid in 40 categories, and 4 ms in 150.
+## Limits
+- Every tax applies to every employee, and an empty figure is zero. So each state needs its own run, or its own pay categories.
+- Units' figures are added up, so opposite mistakes cancel. If two units' statements both differ from their filings, the difference can go in the wrong unit's quarter.
+- A void's size is checked only in its largest category.
+- An employer that's misspelled in RATES gets the general rate.
+- A lost or out-of-date statement is only found if it's exact. Otherwise the lost pay comes off the filings, or the voided check is added to them, with a note. The quarter of extra pay is only found if every figure fits to the cent.
+- With many categories, a cause can fit by chance. That year then doesn't stand under a tolerance.
+- "Owed" and "collect from" include corrections that have a note or are UNEXPLAINED.
 
-## What's proved, and what's tested
-Amounts are integers of cents throughout. The proofs start at an employee's rows once they've been read, and stop at the figures before they're printed. They don't rule out a crash.
+## Speed
+A run of 50,000 employees with twelve categories takes about a second and 100 MB. Unexplained figures are the slow ones: each takes about 0.1 ms for an employee who's paid in 40 categories, and 4 ms in 150. With `--returns`, an employer's corrections are held until its returns are printed, and 350,000 of them take about 270 MB.
 
-Where a statement's taxable pay differs from the filings', the program has to guess which quarter the difference belongs to. The proofs don't say that the guess is right, so a filing that was right can be corrected. [REVIEWS.md](REVIEWS.md) has examples.
+## What's proved, and what's only tested
+The proofs start at an employee's rows once they've been read, and stop at the figures before they're printed. They don't rule out a crash.
 
-Proved, for each employee and tax, before any tolerance is applied:
-- The filed figures are the sums of the employee's rows.
-- At each quarter's end, the corrected wages so far are the taxable pay so far, held between zero and the ceiling. Recomputing with no cause gives the same figures.
-- A quarter's taxable pay is that of its own rows, less its checks that were voided later, in each of these cases:
-  - There's no statement, or a unit's is found to be lost.
-  - There's one statement or no void, and the statements have the same taxable pay as the filings, after their voids.
-  - There's one statement, and its pay is over by exactly one whole voided check, or by all of them, in every category. That's so even if the check was really reissued.
-- If there's a statement, no void and no lost statement, the year's taxable pay is the statement's.
-- No statement is called lost if each unit has one, or if every filing names a unit and the statement is for all of them.
-- A figure that already equals the corrected one gets no correction and no cause. Every other figure gets exactly one correction.
-- Corrected taxable wages never exceed the yearly ceiling: in a quarter, in the year so far, or on the statement.
-- The corrected quarters add up to the corrected statement.
-- The explained and unexplained differences add up to the original gap, and only figures with a named cause count as explained.
+These are proved for each employee and tax:
+- Corrected taxable wages never exceed the ceiling, and the corrected quarters add up to the corrected statement.
+- With no tolerance, a figure is corrected just when it differs from what the pay and the table give.
+- The explained and unexplained differences add up to the original gap. They do in each employer's totals too.
+- No quarter's taxable pay changes if there's no statement, if one is found to be lost, or if each unit has its own, with that unit's taxable pay after voids. Nor does it if the only statement has the filings' taxable pay, or is over by exactly one whole voided check or all of them.
+- A year stands just when it meets the conditions under "Letting slips stand". Any other year is what it would be with no tolerance.
+- Each correction gets exactly one row in the returns. Tax is rounded once on the year so far, and the shares add up to it exactly.
 
-No filing should be corrected if the statement's extra pay and further deductions, put in one quarter that has a row, make every filing right under every tax. The exception is a statement that's out of date. Only the last step of that is proved: if one of the placements that the program tries makes every filing right, no filing is corrected. Telling extra pay and further deductions from pay that's missing or has changed category, and putting them in the quarter that's tried, is only tested.
+It's checked on every run that recomputing with a cause reproduces the filed figure, and it's proved that no cause is named without that check.
 
-Proved, for each employee and tax, at any tolerance:
-- A year stands exactly when it has something to correct and meets the conditions under "Letting slips stand". It then keeps every figure as filed. Any other year is just what it would be with no tolerance.
-- A correction that's larger than the tolerance, or has a cause or a note, is never left out. A year never stands if the employee is missing from either file, or a unit's statement is found to be lost.
-- Corrected taxable wages still never exceed the ceiling, and the corrected quarters still add up to the corrected statement.
-- The ordinary report's totals and the amended returns both use this one rule. That the same years stand in both is only tested.
+The rest is only tested, on examples, on generated payrolls and against separate models of a payroll system with planted faults:
+- Reading the files and the options, gathering the results and printing them are only tested.
+- So is how any other statement is read: which units and voided checks it has, what's a deduction, and which quarter its extra or missing pay belongs to. That's a guess, so a filing that was right can be corrected.
+- So are what each cause does to the figures, and that the search finds the likeliest one. It can miss one.
 
-Proved, for the totals:
-- Adding an employee adds each of their figures to the totals for that employer and tax, and changes no other totals.
-- Each employer's explained and unexplained differences add up to its gap, under each tax.
+## Changing the program
+`stet test --scripts` runs the tests, and `stet prove` checks the proofs. [NOTES.md](NOTES.md) has the rules that must always hold, and the finer ones that this page leaves out.
 
-Proved, for an employer's amended returns under one tax:
-- Adding an employee adds their wages to each form's. Each of their corrections gets exactly one row, on its own form, with the same figures and causes, and no other row changes.
-- At each quarter's end, the returns so far add up to the tax on the employer's changes so far, rounded once, and so do each employee's shares on theirs. So the year's tax and shares don't depend on which quarters the changes are in.
-- The employer's share and those on the rows add up exactly to each return's tax.
-- A form is listed once if it has a correction, and otherwise not at all. Those that are listed carry all of the year's tax, and the statements none.
+The code in src/ follows the job in order:
+1. `taxes`, `payroll` and `rates` read the files.
+2. `ledger` holds an employee's year under one tax, and statement_pay/ brings its pay into line with the statement's. Start there at `steps`.
+3. `reconcile` sets each filed figure beside the right one, `search` looks for its causes, and `tolerance` lets slips stand.
+4. `audit` does that for every employee, and `report` or `returns_report` prints the result.
 
-Proved, once an employer's returns have been gathered: "owed" is the sum of those whose tax rises, and "overpaid" of those whose tax falls.
-
-Checked on every run: a cause is named only after recomputing with it has reproduced the filed figure. It's proved that no cause skips that check.
-
-Only tested:
-- Reading the files, which includes refusing a fraction of a cent, a void that's too large in its largest category, and a total beside the units' statements.
-- Finding that a unit's statement is lost. It's only found if the other units' statements match their pay exactly. Otherwise the lost pay comes off the filings.
-- Choosing the unit and the quarter for pay that the statement adds or lacks.
-- Deciding which voided checks a statement still has, apart from the exact cases above, and that a unit's own statement decides for its checks. The year's taxable pay depends on that.
-- What each cause does to the recomputation, and finding the transfers.
-- That the search finds a cause, stops at three new ones and names the likeliest. It can miss one. For example, if an earlier quarter fits a wrong cause by coincidence, a later figure may stay UNEXPLAINED.
-- That the search's shortcuts change no answer. Its combinations are compared with those of a plain search that recomputes every one.
-- That a void with no row is at least 1.00, and that no quarter is the evidence for two of them. Such a void takes its amount from the figures, so its only evidence is the other quarter.
-- Reading the rates, choosing an employer's, and refusing a missing one.
-- Gathering and sorting the returns of all taxes, the words for their causes and notes, the count to check, and whom to collect from or repay.
-- Reading the tolerance, counting the years that stood, and giving a year a note when its statement's pay differs.
-- That every employee is reconciled once under each tax and added to their own employer's totals and returns, the printing, and the exit codes.
-
-The tests use examples, generated payrolls, and a separate model of a payroll system with planted faults. The model has three taxes, a transfer, a pre-tax deduction, up to three voids, and statements whose pay differs from the filings'. Both output formats are compared with its figures, for up to six employees of two employers, and so are the amended returns, at any rates. All four are compared with and without a tolerance, so the same years have to stand in each. A second model has extra pay in any quarter, and quarters with no row. A third has refunds, two further deductions and pay that changed category.
+The claims about an employee's rows use the terms that `given` defines, apart from the code that they check. The tests in src/command/ run the whole command, and the scripts in test/ run the built one on large payrolls.
