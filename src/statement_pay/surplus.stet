@@ -72,6 +72,8 @@ fn statement_by_statement(
   for rows in parts {
     invariant left.size == is_taxable.size and is_whole_but_for_voids(left, employee)
     invariant every void in undecided { employee.voids.has(void) }
+
+    // A statement that agrees with its own rows leaves the year's taxable pay as it was.
     invariant if all_agree { given.taxable_part(left, is_taxable) == 0 }
 
     over = differences_of(rows, is_taxable)

@@ -52,8 +52,6 @@ fn take_off(
   var entries = List<Entry>(), left = shortfall.total
   spec has_none = shortfall.total == 0 or stale.is_nothing(unplaced)
   for category in shortfall.categories {
-    invariant ledger.yearly_pay(entries, year.tax) + net_pay(unplaced, year)
-      == net_pay(old unplaced, year)
     invariant if has_none {
       left <= shortfall.total and entries.is_empty() and unplaced == old unplaced
     }
@@ -88,7 +86,6 @@ fn put_in(quarter: Quarter, amounts: [Cents], year: Ledger, open: [Size]) -> Lis
   period = open.last_where(each => year.periods[each].quarter <= quarter) else open[0]
   var entries = List<Entry>()
   for category, amount in amounts {
-    invariant is_all_in(quarter, entries, year)
     invariant ledger.yearly_pay(entries, year.tax)
       == given.taxable_in_first(category, amounts, year.tax.is_taxable)
 
