@@ -27,7 +27,7 @@
 ### Wages and ceilings
 - Where the pay itself differs, the statement's pay by category is the year's pay.
 - An employee's ceiling doesn't follow them to another employer. Companies that share a ceiling, such as a successor and its predecessor, have to be given as units of one employer.
-- A quarter's taxable wages are what it adds to the year so far. So negative pay that isn't marked as a void can make a quarter negative.
+- A quarter's taxable wages are what it adds to the year so far, which is held between zero and the ceiling. So negative pay that isn't marked as a void can make a quarter negative.
 
 ### Which units a statement is for
 - An employee who's missing from one file is corrected from the other, with a note, and the missing figure is unexplained.

@@ -93,7 +93,7 @@ RATES is CSV like the other files, with `tax`, `employer_rate`, `employee_rate` 
 
 - A return is one employer, quarter and tax with a correction. Its heading has the employer's rate first, and its wages cover all the employer's employees. A row's last amount is the employee's share. Corrected statements are listed too, but carry no tax.
 - "To check" counts the rows that are UNEXPLAINED or have a note.
-- Tax is rounded to the cent on the year so far. A quarter's amount is the rounded tax on the changes through that quarter, less the rounded tax on those before it. A return's tax uses the employer's total changes and both rates, and an employee's share uses their own changes and the employee rate. The employer's share is the rest, so it bears the odd cents.
+- Tax is rounded to the cent on the year so far, with halves away from zero. A quarter's amount is the rounded tax on the changes through that quarter, less the rounded tax on those before it. A return's tax uses the employer's total changes and both rates, and an employee's share uses their own changes and the employee rate. The employer's share is the rest, so it bears the odd cents.
 - "Owed" and "overpaid" add up the returns whose tax rises and falls, and are never netted. An employee's shares are netted over all quarters and taxes.
 
 With `--format csv`, the columns are `employer,form,tax,employee,filed,corrected,change,tax_change,employee_share,cause,note`. Each return has a row of totals with no employee, and then its corrections, so filter on `employee` before you add up a column.
@@ -140,9 +140,9 @@ These are proved for each employee and tax:
 - Corrected taxable wages never exceed the ceiling, and the corrected quarters add up to the corrected statement.
 - With no tolerance, a figure is corrected just when it differs from what the pay and the table give.
 - The explained and unexplained differences add up to the original gap. They do in each employer's totals too.
-- No quarter's taxable pay changes if there's no statement, if one is found to be lost, or if each unit has its own, with that unit's taxable pay after voids. Nor does it if the only statement has the filings' taxable pay, or is over by exactly one whole voided check or all of them.
-- A year stands just when it meets the conditions under "Letting slips stand". Any other year is what it would be with no tolerance.
-- Each correction gets exactly one row in the returns. Tax is rounded once on the year so far, and the shares add up to it exactly.
+- No quarter's taxable pay changes if there's no statement, if one is found to be lost, or if each unit has its own, with that unit's taxable pay after voids. Nor does it if the only statement has the filings' taxable pay after voids, or is over in every category by exactly one voided check or all of them.
+- A year with something to correct stands just when it meets the conditions under "Letting slips stand". Any other year is what it would be with no tolerance.
+- When an employee is added to the returns, each of their corrections gets exactly one row. Tax is rounded once on the year so far, and the shares add up to it exactly.
 
 It's checked on every run that recomputing with a cause reproduces the filed figure, and it's proved that no cause is named without that check.
 
